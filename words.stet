@@ -1,0 +1,48 @@
+// Text as the search sees it: a list of words, without case, accents or punctuation.
+
+import text_search
+import unicode
+
+pub type Words { pub readonly list: List<Text> = [] }
+
+pub fn Words.of(text: Str) -> Words {
+  folded = text_search.fold(unicode.nfc(text))
+  parts = unicode.split_where(folded, c => not is_in_word(c))
+  Words { list: parts.filter(part => not part.is_empty()).map(part => Text(part)) }
+}
+
+// Marks count, since in scripts such as Hindi and Thai they're the vowels.
+fn is_in_word(c: Char) -> Bool {
+  unicode.is_letter(c)
+    or unicode.is_digit(c)
+    or unicode.category(c) is :nonspacing_mark | :spacing_mark
+}
+
+pub fn Words.is_empty(self) -> Bool { @list.is_empty() }
+
+// A wide character, as in Chinese, says as much as two letters do.
+pub fn Words.has_letters(self, count: Int) -> Bool {
+  unicode.display_width(@list.join("")) >= count
+}
+
+// Whether a search for these words finds a place called `name`: each has to begin one of its words.
+pub fn Words.finds(self, name: Words) -> Bool {
+  @list.all(typed => name.list.any(word => word.starts_with(typed)))
+}
+
+// Whether `later` is these words with nothing but more letters or more words after them.
+pub fn Words.leads_to(self, later: Words) -> Bool {
+  if @list.size > later.list.size { return false }
+  for at, word in @list {
+    if not later.list[at].starts_with(word) { return false }
+  }
+
+  true
+}
+
+// Typing on can only lose matches, which is why an earlier answer can be narrowed.
+pub proof fn typing_on_finds_nothing_new(earlier: Words, later: Words, name: Words) {
+  require earlier.leads_to(later), later.finds(name)
+
+  claim earlier.finds(name)
+}
