@@ -1,0 +1,116 @@
+// What the server has answered so far, and what that says about other text.
+
+import ./words { Words }
+
+// A destination, as the server gives it.
+pub data Place {
+  id: Text,
+
+  // What the traveler sees.
+  label: Text,
+
+  // Any other words by which the server finds it, such as "München MUC" for Munich.
+  keywords: Text = "",
+}
+
+pub fn Place.name(self) -> Words { Words.of("{@label} {@keywords}") }
+
+// The places for some text. `is_complete` says that there are no others.
+pub data Found { places: List<Place>, is_complete: Bool }
+
+// False if this passes for every match for `query`, though `place` matches and is left out.
+pub spec fn Found.accounts_for(self, query: Words, place: Place) -> Bool {
+  if @is_complete and query.finds(place.name()) { @places.has(place) } else { true }
+}
+
+// A place with its name, which is worked out once and not at each keystroke.
+type Entry { place: Place, name: Words }
+  claim @name == @place.name()
+
+type Answer { query: Words, entries: List<Entry>, is_complete: Bool }
+
+spec fn Answer.accounts_for(self, place: Place) -> Bool {
+  if @is_complete and @query.finds(place.name()) {
+    any entry in @entries { entry.place == place }
+  } else {
+    true
+  }
+}
+
+// If the server gave a place that our rule wouldn't find, it matches in some other way. Narrowing
+// by our rule could then drop a place that it would have kept.
+fn Answer.can_be_narrowed(self) -> Bool {
+  @is_complete and @entries.all(entry => @query.finds(entry.name))
+}
+
+fn Answer.settles(self, query: Words) -> Bool {
+  @query == query or (@query.leads_to(query) and @can_be_narrowed())
+}
+
+fn Answer.found_for(self, query: Words) -> Found {
+  is_exact = @query == query
+  kept = @entries.filter(entry => is_exact or query.finds(entry.name))
+  Found { places: kept.map(entry => entry.place), is_complete: @is_complete }
+}
+
+// Enough to backspace through a long name without asking again.
+const answers_kept = 16
+
+pub type Answers { oldest_first: List<Answer> = [] }
+
+pub fn Answers.new() -> Answers { Answers {} }
+
+// Whether `place` is in each answer that the server called complete, and that should have it.
+pub spec fn Answers.account_for(self, place: Place) -> Bool {
+  every answer in @oldest_first { answer.accounts_for(place) }
+}
+
+pub spec fn Answers.gave(self, query: Words, place: Place) -> Bool {
+  any answer in @oldest_first {
+    answer.query == query and any entry in answer.entries { entry.place == place }
+  }
+}
+
+pub fn Answers.add(edit self, query: Words, found: Found) {
+  claim every place: Place {
+    if (old self).account_for(place) and found.accounts_for(query, place) { @account_for(place) }
+  }
+
+  if @oldest_first.size >= answers_kept { _ = @oldest_first.remove(0) }
+  entries = found.places.map(place => Entry { place, name: place.name() })
+  @oldest_first.push(Answer { query, entries, is_complete: found.is_complete })
+}
+
+// The answer for `query`, if the server has given it or it follows from one that it gave.
+pub fn Answers.look_up(self, query: Words) -> Found? {
+  // Narrowing loses no match, and never makes a cut-short answer complete.
+  claim if result is some(found) {
+    every place: Place {
+      if @account_for(place) { found.accounts_for(query, place) }
+    }
+  }
+
+  // Each place matches the text, or else the server gave it for that very text.
+  claim if result is some(found) {
+    every place in found.places { query.finds(place.name()) or @gave(query, place) }
+  }
+
+  answer = try @oldest_first.last_where(answer => answer.settles(query))
+  answer.found_for(query)
+}
+
+// Fills `rows` up to `max_rows` with places from any answer that match `query`. They're something
+// to show while its own answer is on the way.
+pub fn Answers.add_guesses(self, query: Words, edit rows: List<Place>, max_rows: Int) {
+  claim rows.size >= (old rows).size and rows[..(old rows).size] == old rows
+  claim every row in rows[(old rows).size..] { query.finds(row.name()) }
+
+  for answer in reverse @oldest_first {
+    for entry in answer.entries {
+      if rows.size >= max_rows { return }
+      if query.finds(entry.name) and not rows.any(row => row.id == entry.place.id) {
+        rows.push(entry.place)
+      }
+    }
+  }
+}

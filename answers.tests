@@ -1,0 +1,49 @@
+import ./places { palma, paris, parma, paros, rome }
+
+fn complete(take places: List<Place>) -> Found { Found { places, is_complete: true } }
+
+fn cut_short(take places: List<Place>) -> Found { Found { places, is_complete: false } }
+
+fn answered(text: Str, found: Found) -> Answers {
+  var answers = Answers()
+  answers.add(Words.of(text), found)
+  answers
+}
+
+test "a complete answer is narrowed, in the server's order" {
+  answers = answered("pa", complete([paros, palma, paris]))
+  expect answers.look_up(Words.of("par")) == complete([paros, paris])
+  expect answers.look_up(Words.of("pa mall")) == complete([palma])
+  expect answers.look_up(Words.of("pax")) == complete([])
+  expect answers.look_up(Words.of(each("p", "ro"))) is none
+}
+
+test "an answer that was cut short only settles its own text" {
+  answers = answered("pa", cut_short([paris, palma]))
+  expect answers.look_up(Words.of("PA ")) == cut_short([paris, palma])
+  expect answers.look_up(Words.of("par")) is none
+}
+
+test "an answer with a place that our rule wouldn't find is kept whole, and isn't narrowed" {
+  answers = answered("rom", complete([rome, parma]))
+  expect answers.look_up(Words.of("rom")) == complete([rome, parma])
+  expect answers.look_up(Words.of("roma")) is none
+}
+
+test "guesses go below the rows that are there, newest answer first, with no repeats" {
+  var answers = answered("pa", cut_short([palma, paris, parma]))
+  answers.add(Words.of("paro"), complete([paros]))
+
+  var rows: List<Place> = [parma]
+  answers.add_guesses(Words.of("par"), edit rows, 2)
+  expect rows == [parma, paros]
+  answers.add_guesses(Words.of("par"), edit rows, 8)
+  expect rows == [parma, paros, paris]
+}
+
+test "the oldest answer is forgotten" {
+  var answers = Answers()
+  for n in 0..=answers_kept { answers.add(Words.of("{n}"), cut_short([])) }
+  expect answers.look_up(Words.of("0")) is none
+  expect answers.look_up(Words.of("1")) is not none
+}
