@@ -1,0 +1,65 @@
+// The requests that have been sent, and whose replies are still wanted.
+
+import ./words { Words }
+
+const most_in_flight = 3
+
+type Pending { id: Int, query: Words, deadline: Duration }
+
+// Ids go up, and none is used twice.
+pub type Requests { oldest_first: List<Pending> = [], last_id: Int = 0, canceled: List<Int> = [] }
+
+pub fn Requests.new() -> Requests { Requests {} }
+
+pub fn Requests.are_asking(self, query: Words) -> Bool {
+  @oldest_first.any(request => request.query == query)
+}
+
+// What request `id` asked for, if its reply is still wanted.
+pub fn Requests.query_of(self, id: Int) -> Words? {
+  request = try @oldest_first.first_where(request => request.id == id)
+  request.query
+}
+
+pub fn Requests.next_deadline(self) -> Duration? {
+  @oldest_first.map(request => request.deadline).min()
+}
+
+// Returns the new request's id.
+pub fn Requests.start(edit self, query: Words, deadline: Duration) -> Int {
+  // The newest makes way. If the oldest did, a fast typist would never hear from a slow server.
+  if @oldest_first.size >= most_in_flight and @oldest_first.pop() is some(newest) {
+    @canceled.push(newest.id)
+  }
+
+  @last_id += 1
+  @oldest_first.push(Pending { id: @last_id, query, deadline })
+  @last_id
+}
+
+// Forgets a request that has ended by itself, and so needs no canceling.
+pub fn Requests.finish(edit self, id: Int) { @oldest_first.retain(request => request.id != id) }
+
+fn Requests.cancel_where(edit self, is_unwanted: pure fn(Pending) -> Bool) {
+  for request in @oldest_first {
+    if is_unwanted(request) { @canceled.push(request.id) }
+  }
+
+  @oldest_first.retain(request => not is_unwanted(request))
+}
+
+pub fn Requests.cancel_all(edit self) { @cancel_where(_ => true) }
+
+pub fn Requests.cancel_older_than(edit self, id: Int) { @cancel_where(request => request.id < id) }
+
+pub fn Requests.cancel_overdue(edit self, now: Duration) {
+  @cancel_where(request => request.deadline <= now)
+}
+
+// A request for the start of `query` is kept, since its answer may be complete.
+pub fn Requests.cancel_unless_leading_to(edit self, query: Words) {
+  @cancel_where(request => not request.query.leads_to(query))
+}
+
+// The ids that were canceled since the last call, for the gateway to be told.
+pub fn Requests.take_canceled(edit self) -> List<Int> { replace(edit @canceled, []) }
