@@ -1,0 +1,128 @@
+// Keeps the best suggestions that are known for the text in the box, and decides when to ask for
+// better ones. It knows nothing of the highlight, or of what's on the screen.
+
+import ./answers { Answers, Found, Place }
+import ./requests { Requests }
+import ./rhythm { Edit, Rhythm }
+import ./settings { Settings }
+import ./words { Words }
+
+// Someone who never pauses still gets a request this long after an edit.
+const longest_wait = 800ms
+
+// What a list of suggestions amounts to.
+pub type Status =
+  // Nothing is being searched for.
+  | idle
+  // The rows are guesses, from answers for other text.
+  | provisional
+  // The rows are all the matches that there are.
+  | complete
+  // The rows are the first matches, and there may be others.
+  | partial
+  // The request failed or timed out. Any rows are guesses.
+  | failed
+
+pub fn Status.is_answered(self) -> Bool { self is :complete | :partial }
+
+// A search to run. `text` is as it was typed.
+pub data Request { id: Int, text: Text }
+
+// A request that's being held back in case more keys come. It won't be put off past `latest`.
+type Held { send_at: Duration, latest: Duration }
+
+pub type Search {
+  pub readonly settings: Settings,
+  pub readonly text: Text = "",
+  pub readonly query: Words = Words.of(""),
+  pub readonly rows: List<Place> = [],
+  pub readonly status: Status = :idle,
+  pub readonly answers: Answers = Answers(),
+  pub readonly requests: Requests = Requests(),
+  held: Held? = none,
+  rhythm: Rhythm = Rhythm(),
+}
+
+pub fn Search.new(settings: Settings) -> Search { Search { settings } }
+
+pub fn Search.set_text(edit self, text: Str, now: Duration) {
+  change = Edit.between(@text, text)
+  @rhythm.record(change, now)
+  @text = text
+
+  query = Words.of(if text.size <= @settings.max_text_bytes { text } else { "" })
+  if not query.has_letters(@settings.min_letters) {
+    @stop()
+    @query = query
+    return
+  }
+
+  // The first request goes at once, since there's nothing to show until it's answered.
+  pause = if @status is :idle { 0s } else { @rhythm.pause_after(change) }
+  latest = @held?.latest else (now + longest_wait)
+  @look_for(query, Held { send_at: min(now + pause, latest), latest })
+}
+
+pub fn Search.stop(edit self) {
+  @status = :idle
+  @rows = []
+  @held = none
+  @requests.cancel_all()
+}
+
+fn Search.look_for(edit self, take query: Words, held: Held) {
+  @status = :provisional
+  @rows.retain(row => query.finds(row.name()))
+  @held = if @requests.are_asking(query) { none } else { held }
+  @requests.cancel_unless_leading_to(query)
+  @query = query
+  @use_answers()
+}
+
+fn Search.use_answers(edit self) {
+  found = @answers.look_up(@query) else {
+    @answers.add_guesses(@query, edit @rows, @settings.max_rows)
+    return
+  }
+
+  @rows = copy found.places.first_items(@settings.max_rows)
+  @status = if found.is_complete and @rows.size == found.places.size { :complete } else { :partial }
+  @held = none
+  @requests.cancel_all()
+}
+
+pub fn Search.reply(edit self, id: Int, found: Found) {
+  asked = @requests.query_of(id) else return
+  @requests.finish(id)
+  @requests.cancel_older_than(id)
+  @answers.add(asked, found)
+  @use_answers()
+}
+
+pub fn Search.request_failed(edit self, id: Int) { @requests.finish(id) }
+
+// Does what's due by `now`. It has to follow each of the other calls.
+pub fn Search.advance(edit self, now: Duration) -> Request? {
+  @requests.cancel_overdue(now)
+
+  if @held is some(held) {
+    if held.send_at > now { return none }
+    @held = none
+    id = @requests.start(@query, now + @settings.request_timeout)
+    return Request { id, text: @text }
+  }
+
+  if @status is :provisional and not @requests.are_asking(@query) { @status = :failed }
+  none
+}
+
+pub fn Search.take_canceled(edit self) -> List<Int> { @requests.take_canceled() }
+
+// When `advance` next has something to do.
+pub fn Search.next_deadline(self) -> Duration? {
+  earlier(@held?.send_at, @requests.next_deadline())
+}
+
+pub fn earlier(a: Duration?, b: Duration?) -> Duration? {
+  if a is some(first) and b is some(second) { min(first, second) } else { a else b }
+}
