@@ -1,0 +1,105 @@
+// The list on the traveler's screen, and its highlight.
+//
+// A redraw takes time to reach the page, so an arrow key may be aimed at a list that has since been
+// replaced. Each list has a number, which the page sends back with the key.
+
+import ./answers { Place }
+import ./search { Status }
+
+// What the page should show.
+pub data View {
+  // The number of this list of rows. A page starts with list 0, which is empty.
+  list: Int = 0,
+  rows: List<Place> = [],
+  status: Status = :idle,
+
+  // The position of the highlighted row, counting from 0.
+  highlight: Int? = none,
+}
+
+pub type Direction = up | down
+
+// An arrow key named a list that was never drawn, or was replaced too long ago.
+pub data UnknownList { list: Int }
+
+UnknownList is Shown {
+  fn text(self) -> Text {
+    "list {@list} isn't one of the last {lists_kept} that were drawn"
+  }
+}
+
+const lists_kept = 16
+
+pub type Menu {
+  pub readonly view: View = View {},
+
+  // The latest lists. The first is number `oldest`.
+  recent: List<List<Place>> = [[]],
+  oldest: Int = 0,
+}
+  claim @view.highlight is none or (@view.highlight is some(row) and 0 <= row < @view.rows.size)
+
+  // A view's number always leads back to its rows.
+  claim @rows_of(@view.list) == @view.rows
+  claim @oldest >= 0
+
+pub fn Menu.new() -> Menu { Menu {} }
+
+pub fn Menu.rows_of(self, list: Int) -> List<Place>? {
+  if list < @oldest { none } else { @recent.get(list - @oldest) }
+}
+
+pub fn Menu.highlighted(self) -> Place? { @view.rows[try @view.highlight] }
+
+// Shows `rows`, unless a row is highlighted.
+pub fn Menu.offer(edit self, rows: [Place], status: Status) {
+  claim if old @view.highlight is not none {
+    self == old self
+  } else {
+    @view.rows == rows and @view.status == status and @view.highlight is none
+  }
+
+  // A number never comes to mean other rows.
+  claim every list: Int {
+    if (old self).rows_of(list) is some(before) and @rows_of(list) is some(after) {
+      before == after
+    }
+  }
+
+  if @view.highlight is not none { return }
+  @view.status = status
+  if rows == @view.rows { return }
+
+  @view.list = @oldest + @recent.size
+  @view.rows = copy rows
+  @recent.push(copy rows)
+  if @recent.size > lists_kept {
+    _ = @recent.remove(0)
+    @oldest += 1
+  }
+}
+
+pub fn Menu.clear_highlight(edit self) { @view.highlight = none }
+
+// Moves the highlight. If there was none, it enters list `seen`, which is brought back if need be.
+pub fn Menu.move(edit self, direction: Direction, seen: Int) fails UnknownList {
+  if @view.highlight is none {
+    rows = @rows_of(seen) else fail UnknownList { list: seen }
+    if rows.is_empty() { return }
+
+    // An earlier list may have been for earlier text.
+    if seen != @view.list { @view = View { list: seen, rows, status: :provisional } }
+  }
+
+  @view.highlight = next_row(@view.highlight, direction, @view.rows.size)
+}
+
+// The highlight goes round the rows and the text box, which is none.
+fn next_row(from: Int?, direction: Direction, rows: Int) -> Int? {
+  to = match direction {
+    :down => (from else -1) + 1
+    :up => (from else rows) - 1
+  }
+
+  if 0 <= to < rows { to } else { none }
+}
