@@ -63,6 +63,11 @@ pub fn Search.set_text(edit self, text: Str, now: Duration) {
   @look_for(query, Held { send_at: min(now + pause, latest), latest })
 }
 
+// Asks for the text's answer with no more delay, even if it's short or has failed before.
+pub fn Search.hurry(edit self, now: Duration) {
+  if not @query.is_empty() { @look_for(@query, Held { send_at: now, latest: now }) }
+}
+
 pub fn Search.stop(edit self) {
   @status = :idle
   @rows = []

@@ -13,4 +13,7 @@ pub data Settings {
 
   // How long a request may take before it's canceled, and counts as failed.
   request_timeout: Timeout = 5s,
+
+  // How long Enter waits for an answer before the text is submitted as typed.
+  enter_timeout: Timeout = 1.5s,
 }

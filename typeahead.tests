@@ -1,6 +1,8 @@
 import ./answers { Place }
 import ./places { palma, paris, parma }
 
+const nothing = Step { cancel: [], send: none, redraw: none, outcome: none, wake_at: none }
+
 fn complete(take places: List<Place>) -> Found { Found { places, is_complete: true } }
 
 fn cut_short(take places: List<Place>) -> Found { Found { places, is_complete: false } }
@@ -18,7 +20,7 @@ fn guessing() -> Session {
 
 test "a search is sent, drawn, and then narrowed with no second request" {
   var session = Session(default_settings())
-  expect session.set_text("p", 0s) == Step { cancel: [], send: none, redraw: none, wake_at: none }
+  expect session.set_text("p", 0s) == nothing
 
   asked = session.set_text("pa", 100ms)
   expect asked.send == Request { id: 1, text: "pa" } and asked.wake_at == 5100ms
@@ -60,4 +62,86 @@ test "a failed search keeps its guesses" {
 test "time never goes back" {
   var session = guessing()
   expect session.set_text("Palma de Mallorca", -1h).wake_at == 6s
+}
+
+test "Enter selects the highlighted place, whatever has arrived since" {
+  var session = guessing()
+  _ = session.arrow(:down, 1, 1s)
+  _ = session.reply(2, complete([paris]), 2s)
+  step = session.enter(3s)
+  expect step.outcome == :selected(parma)
+  expect step.redraw == View { list: 2 }
+}
+
+test "Down and Enter select the place on screen, though a redraw was on its way" {
+  var session = guessing()
+  expect session.reply(2, complete([paris, parma]), 2s).redraw?.list == 2
+  _ = session.arrow(:down, 1, 2s)
+  expect session.enter(2s).outcome == :selected(parma)
+}
+
+test "Enter waits for the text's own answer, and doesn't take a guess" {
+  var session = guessing()
+  expect session.enter(1s) == Step { ..nothing, wake_at: 2500ms }
+  expect session.enter(2s) == Step { ..nothing, wake_at: 2500ms }
+  expect session.reply(2, cut_short([paris, parma]), 2s).outcome == :best_match(paris)
+}
+
+test "Enter sends a held request at once, and a complete earlier answer can settle it" {
+  var session = Session(Settings {})
+  _ = session.set_text("pa", 0s)
+  expect session.set_text("pal", 100ms).send is none
+  expect session.enter(150ms).send == Request { id: 2, text: "pal" }
+
+  step = session.reply(1, complete([paris, palma]), 200ms)
+  expect step.outcome == :best_match(palma) and step.cancel == [2]
+}
+
+test "Enter needs no wait once the answer is in" {
+  var session = guessing()
+  _ = session.reply(2, complete([paris, parma]), 2s)
+  _ = session.set_text("parm", 3s)
+  step = session.enter(3s)
+  expect step.outcome == :best_match(parma) and step.send is none
+}
+
+test "with no match or no answer, Enter submits the text" {
+  var session = guessing()
+  _ = session.enter(1s)
+  step = each(session.reply(2, complete([]), 2s), session.request_failed(2, 2s), session.tick(2.5s))
+  expect step.outcome == :as_typed("par") and step.wake_at is none
+}
+
+test "Enter asks for text that's short, or whose search failed" {
+  var session = Session(Settings {})
+  _ = session.set_text("Y", 0s)
+  expect session.enter(1s).send == Request { id: 1, text: "Y" }
+
+  session = guessing()
+  _ = session.request_failed(2, 1s)
+  expect session.enter(2s).send == Request { id: 3, text: "par" }
+}
+
+test "Enter submits at once what can't be searched for" {
+  text = each("", "?!", "a".repeat(257))
+  var session = Session(Settings {})
+  _ = session.set_text(text, 0s)
+  expect session.enter(1s) == Step { ..nothing, outcome: :as_typed(text) }
+}
+
+test "an edit or a highlight calls off an Enter that's waiting" {
+  var session = guessing()
+  _ = session.enter(1s)
+  _ = each(session.set_text("parm", 2s), session.arrow(:down, 1, 2s))
+  expect session.reply(2, complete([paris, parma]), 2s).outcome is none
+  expect session.tick(1h).outcome is none
+}
+
+test "after an outcome, keys do nothing until the next edit" {
+  var session = guessing()
+  _ = session.arrow(:down, 1, 1s)
+  expect session.enter(1s).cancel == [2]
+  expect session.enter(1s) == nothing
+  expect session.arrow(:down, 1, 1s) == nothing
+  expect session.set_text("par", 2s).send == Request { id: 3, text: "par" }
 }
