@@ -14,7 +14,7 @@ pub data View {
   status: Status = :idle,
 
   // The position of the highlighted row, counting from 0.
-  highlight: Int? = none,
+  highlight: Size? = none,
 }
 
 pub type Direction = up | down
@@ -35,13 +35,12 @@ pub type Menu {
 
   // The latest lists. The first is number `oldest`.
   recent: List<List<Place>> = [[]],
-  oldest: Int = 0,
+  oldest: Size = 0,
 }
-  claim @view.highlight is none or (@view.highlight is some(row) and 0 <= row < @view.rows.size)
+  claim @view.highlight is none or (@view.highlight is some(row) and row < @view.rows.size)
 
   // A view's number always leads back to its rows.
   claim @rows_of(@view.list) == @view.rows
-  claim @oldest >= 0
 
 pub fn Menu.new() -> Menu { Menu {} }
 
@@ -68,10 +67,11 @@ pub fn Menu.offer(edit self, rows: [Place], status: Status) {
 
   if @view.highlight is not none { return }
   @view.status = status
-  if rows == @view.rows { return }
+  if rows != @view.rows { @show_new_list(rows, status) }
+}
 
-  @view.list = @oldest + @recent.size
-  @view.rows = copy rows
+fn Menu.show_new_list(edit self, rows: [Place], status: Status) {
+  @view = View { list: @oldest + @recent.size, rows, status }
   @recent.push(copy rows)
   if @recent.size > lists_kept {
     _ = @recent.remove(0)
@@ -87,15 +87,16 @@ pub fn Menu.move(edit self, direction: Direction, seen: Int) fails UnknownList {
     rows = @rows_of(seen) else fail UnknownList { list: seen }
     if rows.is_empty() { return }
 
-    // An earlier list may have been for earlier text.
-    if seen != @view.list { @view = View { list: seen, rows, status: :provisional } }
+    // Its rows may have been for earlier text. They get a new number, to be remembered for as long
+    // as any others that are drawn now.
+    if seen != @view.list { @show_new_list(rows, :provisional) }
   }
 
   @view.highlight = next_row(@view.highlight, direction, @view.rows.size)
 }
 
 // The highlight goes round the rows and the text box, which is none.
-fn next_row(from: Int?, direction: Direction, rows: Int) -> Int? {
+fn next_row(from: Size?, direction: Direction, rows: Size) -> Size? {
   to = match direction {
     :down => (from else -1) + 1
     :up => (from else rows) - 1

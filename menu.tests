@@ -37,7 +37,7 @@ test "an arrow key that crosses a redraw lands in the list that it was aimed at"
   var menu = showing([paris, parma])
   menu.offer([palma, rome], :complete)
   menu.move(:down, 1)
-  expect menu.view == View { list: 1, rows: [paris, parma], status: :provisional, highlight: 0 }
+  expect menu.view == View { list: 3, rows: [paris, parma], status: :provisional, highlight: 0 }
 
   // The newer list flashed by on the page, just as the next key was pressed.
   menu.move(:down, 2)
@@ -57,4 +57,15 @@ test "an unknown list is refused" {
   expect menu.move(:down, list) fails UnknownList { .. }
   menu.move(:down, 2)
   expect menu.highlighted()?.id == "2"
+}
+
+test "a list that was brought back is remembered like a new one" {
+  var menu = Menu()
+  for n in 1..=16 { menu.offer([Place { id: "{n}", label: "" }], :complete) }
+  menu.move(:down, 1)
+  on_page = menu.view.list
+  menu.clear_highlight()
+  menu.offer([rome], :complete)
+  menu.move(:down, on_page)
+  expect menu.highlighted()?.id == "1"
 }

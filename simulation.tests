@@ -1,0 +1,252 @@
+// Plays a traveler, a lagging page and an unreliable server against a Session, and checks the rules
+// after each event. It has its own matching and its own highlight, and uses only the exports.
+
+import random
+import ./answers { Found, Place }
+import ./menu { View }
+import ./settings { Settings }
+import ./typeahead { Session, Step }
+
+// Two letters, so that random typing keeps finding things.
+const labels = ["aab", "ab ba", "aaa", "abb", "ba", "aa b", "aaab", "bab a", "aba", "aaba", "bb"]
+const max_rows = 3
+const server_limit = 4
+const enter_timeout = 1.5s
+
+fn matches(text: Str) -> List<Place> {
+  found = labels.filter(label => text.words().all(typed => " {label}".contains(" {typed}")))
+  found.map(label => Place { id: label, label })
+}
+
+fn is_worth_asking(text: Str) -> Bool { text.replace(" ", "").size >= 2 and text.size <= 256 }
+
+type Action =
+  | a
+  | b
+  | space
+  | backspace
+  | clear
+  | down
+  | up
+  | enter
+  | page_draws
+  | short_wait
+  | long_wait
+  | oldest_reply
+  | newest_reply
+  | canceled_reply
+  | failure
+
+// The rows that the traveler's arrow keys are in, and which one they've reached.
+type Hand { rows: List<Place>, row: Int }
+
+type World {
+  session: Session = Session(Settings { max_rows, enter_timeout }),
+  now: Duration = 0s,
+  wake_at: Duration? = none,
+  text: Text = "",
+  hand: Hand? = none,
+  enter_pressed_at: Duration? = none,
+  is_finished: Bool = false,
+  on_page: View = View {},
+  on_the_way: List<View> = [],
+  in_flight: List<(Int, Text)> = [],
+  canceled: List<(Int, Text)> = [],
+
+  // The situations that this run has reached.
+  reached: Set<Text> = Set(),
+}
+
+fn World.latest_view(self) -> View { @on_the_way.last() else @on_page }
+
+fn World.act(edit self, action: Action) {
+  match action {
+    :a | :b => @set_text(@text + action.name)
+    :space => @set_text(@text + " ")
+    :backspace => if not @text.is_empty() { @set_text(@text[..@text.size - 1]) }
+    :clear => if not @text.is_empty() { @set_text("") }
+    :down => @arrow(1)
+    :up => @arrow(-1)
+    :enter => @enter()
+    :page_draws => if not @on_the_way.is_empty() { @on_page = @on_the_way.remove(0) }
+    :short_wait => @wait(120ms)
+    :long_wait => @wait(2s)
+    :oldest_reply => if not @in_flight.is_empty() { @reply(@in_flight.remove(0)) }
+    :newest_reply => if @in_flight.pop() is some(request) { @reply(request) }
+    :canceled_reply => if @canceled.pop() is some(request) { @reply(request) }
+    :failure => if @in_flight.pop() is some((id, _)) { @obey(@session.request_failed(id, @now)) }
+  }
+
+  // A page that's further behind than this would be refused, which menu.tests covers.
+  while @on_the_way.size > 10 { @on_page = @on_the_way.remove(0) }
+}
+
+fn World.set_text(edit self, take text: Text) {
+  @text = text
+  @hand = none
+  @enter_pressed_at = none
+  @is_finished = false
+  @obey(@session.set_text(@text, @now))
+}
+
+fn World.arrow(edit self, by: Int) {
+  if not @is_finished {
+    hand = @hand
+      else Hand { rows: @on_page.rows, row: if by > 0 { -1 } else { @on_page.rows.size } }
+    @hand = if 0 <= hand.row + by < hand.rows.size {
+      Hand { ..hand, row: hand.row + by }
+    } else {
+      none
+    }
+
+    if @hand is not none { @enter_pressed_at = none }
+    if @hand?.rows == @on_page.rows and @on_page.rows != @latest_view().rows {
+      @reached.add("crossed")
+    }
+  }
+
+  @obey(@session.arrow(if by > 0 { :down } else { :up }, @on_page.list, @now))
+}
+
+fn World.enter(edit self) {
+  if not @is_finished { @enter_pressed_at = @enter_pressed_at else @now }
+  step = @session.enter(@now)
+  if @hand is some(hand) { expect step.outcome == :selected(hand.rows[hand.row]) }
+  @obey(step)
+}
+
+fn World.wait(edit self, time: Duration) {
+  until = @now + time
+  while @wake_at is some(at) and at <= until {
+    @now = at
+    @obey(@session.tick(@now))
+  }
+
+  @now = until
+}
+
+fn World.reply(edit self, request: (Int, Text)) {
+  (id, text) = request
+  all = matches(text)
+  found = Found {
+    places: copy all.first_items(server_limit),
+    is_complete: all.size <= server_limit,
+  }
+
+  before = @latest_view()
+  step = @session.reply(id, found, @now)
+
+  if step.redraw is some(after) and step.outcome is none {
+    expect before.status is :provisional | :failed
+    if after.status is :provisional | :failed {
+      expect after.rows.first_items(before.rows.size) == before.rows
+      @reached.add("guessed")
+    } else if text != @text {
+      @reached.add("narrowed")
+    }
+  }
+
+  @obey(step)
+}
+
+fn World.obey(edit self, step: Step) {
+  for id in step.cancel {
+    at = @in_flight.find_where(request => request.0 == id) else panic("canceled, but not in flight")
+    @canceled.push(@in_flight.remove(at))
+  }
+
+  if step.send is some(request) {
+    expect request.text == @text and not @in_flight.any(other => other.1 == @text)
+    @in_flight.push((request.id, request.text))
+    expect @in_flight.size <= 3
+  }
+
+  if step.redraw is some(view) {
+    expect view != @latest_view()
+    @on_the_way.push(view)
+  }
+
+  @wake_at = step.wake_at
+  if @wake_at is some(at) { expect at > @now }
+  @check_outcome(step)
+  @check_view(@latest_view())
+}
+
+fn World.check_outcome(edit self, step: Step) {
+  outcome = step.outcome else {
+    if @enter_pressed_at is some(pressed_at) {
+      expect step.wake_at is some(at) and at <= pressed_at + enter_timeout
+    }
+
+    return
+  }
+
+  pressed_at = @enter_pressed_at else panic("an outcome with no Enter")
+  match outcome {
+    :selected(_) => {
+      expect @hand is not none
+      @reached.add("selected")
+    }
+    :best_match(place) => {
+      expect place == matches(@text).first()
+      if @now > pressed_at { @reached.add("waited") }
+    }
+    :as_typed(text) => {
+      expect text == @text
+      if @now == pressed_at + enter_timeout { @reached.add("gave up") }
+    }
+  }
+
+  @hand = none
+  @enter_pressed_at = none
+  @is_finished = true
+  expect @in_flight.is_empty()
+}
+
+fn World.check_view(self, view: View) {
+  expect view.highlight == @hand?.row
+  if @hand is some(hand) {
+    expect view.rows == hand.rows
+    return
+  }
+
+  all = matches(@text)
+  match view.status {
+    :idle => expect view.rows.is_empty() and (@is_finished or not is_worth_asking(@text))
+    :provisional | :failed =>
+      expect view.rows.size <= max_rows and view.rows.all(row => all.has(row))
+    :complete => expect view.rows == all
+    :partial => expect view.rows == all.first_items(max_rows) and all.size > max_rows
+  }
+
+  if view.status is :provisional { expect @wake_at is not none }
+}
+
+// The traveler stops typing, and the server answers whatever it's asked.
+fn World.expect_an_answer(edit self) {
+  @set_text(@text + " ")
+  @wait(400ms)
+  had_failed = @latest_view().status is :failed
+  while @in_flight.pop() is some(request) { @reply(request) }
+  expect had_failed or @latest_view().status is :idle | :complete | :partial
+  expect @wake_at is none
+}
+
+test "the rules hold after any events" (actions: List<Action>) {
+  var world = World {}
+  for action in actions { world.act(action) }
+  world.expect_an_answer()
+}
+
+test "the rules hold through long runs, which reach the hard cases" {
+  var reached = Set<Text>()
+  for seed in 0..300 {
+    var rng = random.new(seed), world = World {}
+    for _ in 0..200 { world.act(Action.all[rng.below(Action.all.size)]) }
+    world.expect_an_answer()
+    reached.add_all(world.reached)
+  }
+
+  expect reached
+    == Set.of<Text>(["crossed", "guessed", "narrowed", "selected", "waited", "gave up"])
+}
