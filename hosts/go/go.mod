@@ -1,0 +1,3 @@
+module typeahead
+
+go 1.24

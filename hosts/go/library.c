@@ -1,0 +1,2 @@
+#include "lib/typeahead_rt.c"
+#include "lib/typeahead_try.c"

@@ -1,0 +1,159 @@
+package typeahead
+
+import (
+	"errors"
+	"fmt"
+	"math"
+	"reflect"
+	"sync"
+	"testing"
+	"time"
+)
+
+var (
+	munich = Place{ID: "MUC", Label: "Munich", Keywords: "München"}
+	mumbai = Place{ID: "BOM", Label: "Mumbai"}
+	murcia = Place{ID: "RMU", Label: "Murcia"}
+)
+
+func at(ms int) time.Time {
+	return time.Unix(1_800_000_000, 0).Add(time.Duration(ms) * time.Millisecond)
+}
+
+func open(t testing.TB, settings Settings) *Session {
+	s, err := NewSession(settings)
+	if err != nil {
+		t.Fatal(err)
+	}
+	t.Cleanup(s.Close)
+	return s
+}
+
+// gives returns a check for a call's results, as in gives(t, Step{})(s.Tick(now)).
+func gives(t *testing.T, want Step) func(Step, error) {
+	return func(got Step, err error) {
+		t.Helper()
+		if err != nil || !reflect.DeepEqual(got, want) {
+			t.Errorf("got %s, %v\nwant %s", describe(got), err, describe(want))
+		}
+	}
+}
+
+func describe(s Step) string { return fmt.Sprint(s.Cancel, s.Send, s.Redraw, s.Outcome, s.WakeAt) }
+
+func failsWith(t *testing.T, want error) func(Step, error) {
+	return func(_ Step, err error) {
+		t.Helper()
+		if !errors.Is(err, want) {
+			t.Errorf("got the error %v, want %v", err, want)
+		}
+	}
+}
+
+func TestNarrowAndSelect(t *testing.T) {
+	s := open(t, DefaultSettings())
+	gives(t, Step{Send: &Request{1, "Mü"}, Redraw: &View{0, nil, Provisional, NoHighlight}, WakeAt: at(5000)})(
+		s.SetText("Mü", at(0)))
+
+	all := []Place{mumbai, munich, murcia}
+	gives(t, Step{Redraw: &View{1, all, Complete, NoHighlight}})(s.Reply(1, Found{all, true}, at(100)))
+	gives(t, Step{Redraw: &View{2, []Place{munich}, Complete, NoHighlight}})(s.SetText("Münc", at(200)))
+
+	// The page still shows list 1.
+	gives(t, Step{Redraw: &View{3, all, Provisional, 2}})(s.Arrow(Up, 1, at(210)))
+	gives(t, Step{Redraw: &View{3, all, Provisional, 1}})(s.Arrow(Up, 3, at(400)))
+	gives(t, Step{Redraw: &View{3, all, Provisional, 2}})(s.Arrow(Down, 3, at(500)))
+	gives(t, Step{Redraw: &View{4, nil, Idle, NoHighlight}, Outcome: &Outcome{Kind: Selected, Place: murcia}})(
+		s.Enter(at(600)))
+}
+
+func TestEnterBeforeTheAnswer(t *testing.T) {
+	entered := func() *Session {
+		s := open(t, DefaultSettings())
+		s.SetText("mu", at(0))
+		s.SetText("mur", at(100))
+		gives(t, Step{Send: &Request{2, "mur"}, WakeAt: at(1650)})(s.Enter(at(150)))
+		return s
+	}
+	closed := &View{0, nil, Idle, NoHighlight}
+	gives(t, Step{Cancel: []int64{1}, Redraw: closed, Outcome: &Outcome{Kind: BestMatch, Place: murcia}})(
+		entered().Reply(2, Found{Places: []Place{murcia}}, at(300)))
+	gives(t, Step{Cancel: []int64{1, 2}, Redraw: closed, Outcome: &Outcome{Kind: AsTyped, Text: "mur"}})(
+		entered().Tick(at(1650)))
+}
+
+func TestCutShortThenFailed(t *testing.T) {
+	s := open(t, DefaultSettings())
+	s.SetText("mu", at(0))
+	rows := []Place{mumbai}
+	gives(t, Step{Redraw: &View{1, rows, Partial, NoHighlight}})(s.Reply(1, Found{Places: rows}, at(100)))
+	gives(t, Step{Send: &Request{2, "mumbai"}, Redraw: &View{1, rows, Provisional, NoHighlight}, WakeAt: at(5200)})(
+		s.SetText("mumbai", at(200)))
+	gives(t, Step{Redraw: &View{1, rows, Failed, NoHighlight}})(s.RequestFailed(2, at(300)))
+}
+
+func TestBadInputLeavesTheSessionUsable(t *testing.T) {
+	s := open(t, DefaultSettings())
+	gives(t, Step{})(s.SetText("", at(0)))
+	s.SetText("mu", at(0))
+	failsWith(t, ErrInvalidText)(s.SetText("mu\xff", at(1)))
+	for _, place := range []Place{{ID: "\xff"}, {Label: "\xc3"}, {Keywords: "\xed\xa0\x80"}} {
+		failsWith(t, ErrInvalidText)(s.Reply(1, Found{Places: []Place{place}}, at(1)))
+	}
+	failsWith(t, ErrUnknownList)(s.Arrow(Down, math.MinInt64, at(1)))
+	gives(t, Step{Redraw: &View{0, nil, Complete, NoHighlight}})(s.Reply(1, Found{Complete: true}, at(2)))
+
+	s.Close()
+	failsWith(t, ErrClosed)(s.Tick(at(3)))
+}
+
+func TestSettings(t *testing.T) {
+	if got := DefaultSettings(); got != (Settings{2, 256, 8, 5 * time.Second, 1500 * time.Millisecond}) {
+		t.Errorf("the defaults are %v", got)
+	}
+	if _, err := NewSession(Settings{}); err == nil {
+		t.Error("settings of zero were accepted")
+	}
+
+	s := open(t, Settings{MinLetters: 1, MaxTextBytes: 3, MaxRows: 2, RequestTimeout: math.MaxInt64, EnterTimeout: time.Second})
+	gives(t, Step{})(s.SetText("muni", at(0)))
+	if step, _ := s.SetText("m", at(1000)); step.Send == nil || step.WakeAt.Year() < 2300 {
+		t.Errorf("with no timeout, got %s", describe(step))
+	}
+	gives(t, Step{Redraw: &View{1, []Place{mumbai, munich}, Partial, NoHighlight}})(
+		s.Reply(1, Found{[]Place{mumbai, munich, murcia}, true}, at(1100)))
+}
+
+// Several goroutines share each session, and it's closed while they're at it.
+func TestConcurrentCallers(t *testing.T) {
+	var group sync.WaitGroup
+	for range 4 {
+		s := open(t, DefaultSettings())
+		var sent sync.Map
+		for caller := range 4 {
+			group.Add(1)
+			go func() {
+				defer group.Done()
+				for n := range 500 {
+					place := Place{ID: "id", Label: fmt.Sprintf("town%dx%d", caller, n)}
+					s.SetText("", time.Now())
+					step, err := s.SetText(place.Label, time.Now())
+					if step.Send != nil {
+						if _, again := sent.LoadOrStore(step.Send.ID, true); again || step.Send.Text != place.Label {
+							t.Errorf("for %q, got %v", place.Label, step.Send)
+						}
+						step, err = s.Reply(step.Send.ID, Found{[]Place{place}, true}, time.Now())
+						if step.Redraw != nil && step.Redraw.Status == Complete && !reflect.DeepEqual(step.Redraw.Rows, []Place{place}) {
+							t.Errorf("for %q, got %v", place.Label, step.Redraw)
+						}
+					}
+					if err != nil && !errors.Is(err, ErrClosed) {
+						t.Error(err)
+					}
+				}
+				s.Close()
+			}()
+		}
+	}
+	group.Wait()
+}
