@@ -69,21 +69,30 @@ func cFound(found Found, pinner *runtime.Pinner) (C.typeahead_Found, error) {
 	return C.typeahead_Found{places: list, is_complete: C.bool(found.Complete)}, nil
 }
 
-func goText(text C.typeahead_Text) string {
-	return string(unsafe.Slice((*byte)(unsafe.Pointer(text.data)), text.size))
+// items views a list in the library's memory. An empty one's pointer may be anything, so it's
+// never loaded.
+func items[T any](data **T, size C.size_t) []T {
+	if size == 0 {
+		return nil
+	}
+	return unsafe.Slice(*data, size)
 }
 
-func goPlace(place C.typeahead_Place) Place {
-	return Place{ID: goText(place.id), Label: goText(place.label), Keywords: goText(place.keywords)}
+func goText(text *C.typeahead_Text) string {
+	return string(items((**byte)(unsafe.Pointer(&text.data)), text.size))
+}
+
+func goPlace(place *C.typeahead_Place) Place {
+	return Place{ID: goText(&place.id), Label: goText(&place.label), Keywords: goText(&place.keywords)}
 }
 
 func goStep(raw *C.typeahead_Step, origin time.Time) Step {
 	var step Step
-	for _, id := range unsafe.Slice(raw.cancel.data, raw.cancel.size) {
+	for _, id := range items(&raw.cancel.data, raw.cancel.size) {
 		step.Cancel = append(step.Cancel, int64(id))
 	}
 	if raw.send.is_some {
-		step.Send = &Request{ID: int64(raw.send.value.id), Text: goText(raw.send.value.text)}
+		step.Send = &Request{ID: int64(raw.send.value.id), Text: goText(&raw.send.value.text)}
 	}
 	if raw.redraw.is_some {
 		step.Redraw = goView(&raw.redraw.value)
@@ -107,8 +116,9 @@ var statuses = [...]Status{
 
 func goView(raw *C.typeahead_View) *View {
 	view := &View{List: int64(raw.list), Status: statuses[raw.status], Highlight: NoHighlight}
-	for _, place := range unsafe.Slice(raw.rows.data, raw.rows.size) {
-		view.Rows = append(view.Rows, goPlace(place))
+	rows := items(&raw.rows.data, raw.rows.size)
+	for i := range rows {
+		view.Rows = append(view.Rows, goPlace(&rows[i]))
 	}
 	if raw.highlight.is_some {
 		view.Highlight = int(raw.highlight.value)
@@ -120,11 +130,11 @@ func goOutcome(raw *C.typeahead_Outcome) *Outcome {
 	value := unsafe.Pointer(&raw.anon0)
 	switch raw.kind {
 	case C.typeahead_Outcome_selected:
-		return &Outcome{Kind: Selected, Place: goPlace(*(*C.typeahead_Place)(value))}
+		return &Outcome{Kind: Selected, Place: goPlace((*C.typeahead_Place)(value))}
 	case C.typeahead_Outcome_best_match:
-		return &Outcome{Kind: BestMatch, Place: goPlace(*(*C.typeahead_Place)(value))}
+		return &Outcome{Kind: BestMatch, Place: goPlace((*C.typeahead_Place)(value))}
 	case C.typeahead_Outcome_as_typed:
-		return &Outcome{Kind: AsTyped, Text: goText(*(*C.typeahead_Text)(value))}
+		return &Outcome{Kind: AsTyped, Text: goText((*C.typeahead_Text)(value))}
 	}
 	panic("typeahead: the library has an outcome that this package doesn't know")
 }

@@ -8,7 +8,11 @@ package typeahead
 // #include <stdlib.h>
 // #include "library.h"
 //
-// typedef struct { typeahead_Heap heap; typeahead_Session session; } State;
+// typedef struct {
+//   typeahead_Heap heap;
+//   typeahead_Session session;
+//   typeahead_StepOrUnknownList result;
+// } State;
 import "C"
 
 import (
@@ -81,19 +85,10 @@ func (s *Session) SetText(text string, now time.Time) (Step, error) {
 // Arrow reports an arrow key. seen is the List of the View that was on the page when it was
 // pressed, which may not be the last one that was sent there.
 func (s *Session) Arrow(direction Direction, seen int64, now time.Time) (Step, error) {
-	var result C.typeahead_StepOrUnknownList
-	step, err := s.report(now, func(at C.typeahead_Duration, step *C.typeahead_Step) C.typeahead_TryStatus {
-		status := C.typeahead_try_Session_arrow(
-			&s.state.heap, &s.state.session, cDirection(direction), C.int64_t(seen), at, &result)
-		if result.kind == C.typeahead_StepOrUnknownList_ok {
-			*step = *(*C.typeahead_Step)(unsafe.Pointer(&result.anon0))
-		}
-		return status
+	return s.report(now, func(at C.typeahead_Duration, _ *C.typeahead_Step) C.typeahead_TryStatus {
+		return C.typeahead_try_Session_arrow(
+			&s.state.heap, &s.state.session, cDirection(direction), C.int64_t(seen), at, &s.state.result)
 	})
-	if err == nil && result.kind != C.typeahead_StepOrUnknownList_ok {
-		return Step{}, ErrUnknownList
-	}
-	return step, err
 }
 
 // Enter reports the Enter key. Its Outcome is in this Step, or a later one if the answer is still
@@ -144,13 +139,21 @@ func (s *Session) report(now time.Time, call event) (Step, error) {
 		s.origin = &now
 	}
 
-	var raw C.typeahead_Step
+	// The result stays in C's memory. The parts that are absent hold leftover bytes, which Go's
+	// runtime would take for pointers. Only Arrow can fail, so the other events just fill in the step.
+	result := &s.state.result
+	result.kind = C.typeahead_StepOrUnknownList_ok
+	raw := (*C.typeahead_Step)(unsafe.Pointer(&result.anon0))
+
 	at := cDuration(now.Sub(*s.origin))
-	if err := s.try(func() C.typeahead_TryStatus { return call(at, &raw) }); err != nil {
+	if err := s.try(func() C.typeahead_TryStatus { return call(at, raw) }); err != nil {
 		return Step{}, err
 	}
-	step := goStep(&raw, *s.origin)
-	return step, s.try(func() C.typeahead_TryStatus { return C.typeahead_try_drop_Step(&s.state.heap, &raw) })
+	if result.kind != C.typeahead_StepOrUnknownList_ok {
+		return Step{}, ErrUnknownList
+	}
+	step := goStep(raw, *s.origin)
+	return step, s.try(func() C.typeahead_TryStatus { return C.typeahead_try_drop_Step(&s.state.heap, raw) })
 }
 
 // try makes a call of the library. One that stops loses the whole heap, so that closes the Session.
