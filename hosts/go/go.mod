@@ -1,3 +1,3 @@
 module typeahead
 
-go 1.24
+go 1.25

@@ -1,0 +1,135 @@
+// Demo plays a traveler's keys through a gateway (gateway.go) to a slow, pretend server, and prints
+// what happens. Each argument is text to type, or one of :back, :up, :down, :enter and :wait.
+package main
+
+import (
+	"context"
+	"fmt"
+	"io"
+	"log"
+	"os"
+	"slices"
+	"strings"
+	"sync/atomic"
+	"time"
+
+	"typeahead"
+)
+
+var cities = []string{
+	"San Francisco", "Salzburg", "Santiago", "San Diego", "Sapporo", "Santorini", "San Juan",
+	"Santa Fe", "San Jose", "Santander", "Paris", "Palma", "Parma", "Rome", "New York", "York",
+}
+
+const (
+	serverLimit = 4
+	keyGap      = 130 * time.Millisecond
+)
+
+type demo struct {
+	log     *log.Logger
+	started time.Time
+	keys    chan Key
+	seen    atomic.Int64
+}
+
+func (d *demo) say(format string, args ...any) {
+	d.log.Printf("%5d ms  %s", time.Since(d.started).Milliseconds(), fmt.Sprintf(format, args...))
+}
+
+func (d *demo) Keys() <-chan Key { return d.keys }
+
+func (d *demo) Draw(view typeahead.View) {
+	var rows []string
+	for at, place := range view.Rows {
+		if at == view.Highlight {
+			place.Label = ">" + place.Label + "<"
+		}
+		rows = append(rows, place.Label)
+	}
+	d.seen.Store(view.List)
+	d.say("  draw [%s] %s", strings.Join(rows, ", "), view.Status)
+}
+
+// search takes longer over shorter text, so replies can overtake each other.
+func (d *demo) search(ctx context.Context, text string) (typeahead.Found, error) {
+	d.say("  send %q", text)
+	select {
+	case <-time.After(1500 * time.Millisecond / time.Duration(len(text))):
+	case <-ctx.Done():
+		return typeahead.Found{}, ctx.Err()
+	}
+
+	var places []typeahead.Place
+	for _, city := range cities {
+		isMissing := func(word string) bool { return !strings.Contains(" "+strings.ToLower(city), " "+word) }
+		if !slices.ContainsFunc(strings.Fields(strings.ToLower(text)), isMissing) {
+			places = append(places, typeahead.Place{ID: city, Label: city})
+		}
+	}
+	given := places[:min(len(places), serverLimit)]
+	d.say("reply for %q, with %d of %d", text, len(given), len(places))
+	return typeahead.Found{Places: given, Complete: len(given) == len(places)}, nil
+}
+
+// travel presses the keys, waits a while, and hangs up.
+func (d *demo) travel(ctx context.Context, script []string) {
+	defer close(d.keys)
+	pause := func(length time.Duration) {
+		select {
+		case <-time.After(length):
+		case <-ctx.Done():
+		}
+	}
+	press := func(key Key, shown string) {
+		if ctx.Err() == nil {
+			d.say("%s", shown)
+			d.keys <- key
+			pause(keyGap)
+		}
+	}
+	var box []rune
+	edit := func(text []rune) {
+		box = text
+		press(Key{Name: "edit", Text: string(box)}, fmt.Sprintf("type %q", string(box)))
+	}
+
+	for _, word := range script {
+		switch word {
+		case ":wait":
+			pause(500 * time.Millisecond)
+		case ":back":
+			edit(box[:max(len(box)-1, 0)])
+		case ":up", ":down", ":enter":
+			press(Key{Name: word[1:], Seen: d.seen.Load()}, word[1:])
+		default:
+			for _, c := range word {
+				edit(append(box, c))
+			}
+		}
+	}
+	pause(2 * time.Second)
+}
+
+func run(script []string, out io.Writer) error {
+	d := &demo{log: log.New(out, "", 0), started: time.Now(), keys: make(chan Key, 1)}
+	ctx, stop := context.WithCancel(context.Background())
+	defer stop()
+	go d.travel(ctx, script)
+
+	outcome, err := Serve(d, d.search)
+	if outcome != nil {
+		d.say("  %s: %s", outcome.Kind, outcome.Place.Label+outcome.Text)
+	}
+	return err
+}
+
+func main() {
+	script := os.Args[1:]
+	if len(script) == 0 {
+		script = []string{"sant", ":wait", "a", ":down", ":down", ":enter"}
+	}
+	if err := run(script, os.Stdout); err != nil {
+		log.Fatal(err)
+	}
+}

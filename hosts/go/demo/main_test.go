@@ -1,0 +1,46 @@
+package main
+
+import (
+	"strings"
+	"testing"
+	"testing/synctest"
+)
+
+// Each script runs on a simulated clock, and has to print these lines, in order, as its last.
+func TestScripts(t *testing.T) {
+	for script, ending := range map[string]string{
+		"par :wait :wait m": `
+			  880 ms  reply for "pa", with 3 of 3
+			  880 ms    draw [Paris, Parma] complete
+			 1390 ms  type "parm"
+			 1390 ms    draw [Parma] complete`,
+		"santo :enter": `
+			  650 ms  enter
+			  650 ms    send "santo"
+			  880 ms  reply for "sa", with 4 of 10
+			  950 ms  reply for "santo", with 1 of 1
+			  950 ms    draw [] idle
+			  950 ms    best match: Santorini`,
+		"san :wait :wait t :up :wait :enter": `
+			 1520 ms  up
+			 1520 ms    draw [Santiago, >Santorini<] provisional
+			 1765 ms  reply for "sant", with 4 of 4
+			 2150 ms  enter
+			 2150 ms    draw [] idle
+			 2150 ms    selected: Santorini`,
+		"xyz :back :enter": `
+			  880 ms  reply for "xy", with 0 of 0
+			  880 ms    draw [] idle
+			  880 ms    as typed: xy`,
+	} {
+		synctest.Test(t, func(t *testing.T) {
+			var out strings.Builder
+			if err := run(strings.Fields(script), &out); err != nil {
+				t.Fatal(err)
+			}
+			if !strings.HasSuffix(out.String(), strings.ReplaceAll(ending, "\t", "")+"\n") {
+				t.Errorf("%s printed\n%s", script, &out)
+			}
+		})
+	}
+}
