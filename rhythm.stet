@@ -3,6 +3,10 @@
 // A longer gap is time spent thinking or reading, which says nothing about typing speed.
 const longest_gap = 1.5s
 
+// A gap counts as at most this much longer than usual, so one hesitation doesn't make a slow
+// typist.
+const largest_error = 150ms
+
 const shortest_pause = 50ms
 pub const longest_pause = 400ms
 
@@ -22,7 +26,7 @@ pub fn Rhythm.new() -> Rhythm { Rhythm {} }
 pub fn Rhythm.record(edit self, change: Edit, now: Duration) {
   // A held backspace repeats far faster than anyone types.
   if change is :typed and @last_edit is some(last) and now - last <= longest_gap {
-    error = now - last - @gap
+    error = min(now - last - @gap, largest_error)
     @gap += error / 4
     @spread += (error.abs() - @spread) / 4
   }

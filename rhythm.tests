@@ -32,6 +32,12 @@ test "there's no wait after a paste, or for a very slow typist" {
   expect slow.pause_after(:deleted) == longest_pause
 }
 
+test "one hesitation doesn't undo a quick rhythm" {
+  var rhythm = after_edits(:typed, [130ms])
+  rhythm.record(:typed, 20 * 130ms + 1.4s)
+  expect 130ms < rhythm.pause_after(:typed) < 260ms
+}
+
 test "thinking, deleting and pasting teach nothing" {
   rhythm =
     each(after_edits(:typed, [5s]), after_edits(:deleted, [30ms]), after_edits(:pasted, [1s]))

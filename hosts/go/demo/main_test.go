@@ -24,7 +24,8 @@ func TestScripts(t *testing.T) {
 		"san :wait :wait t :up :wait :enter": `
 			 1520 ms  up
 			 1520 ms    draw [Santiago, >Santorini<] provisional
-			 1765 ms  reply for "sant", with 4 of 4
+			 1722 ms    send "sant"
+			 2097 ms  reply for "sant", with 4 of 4
 			 2150 ms  enter
 			 2150 ms    draw [] idle
 			 2150 ms    selected: Santorini`,
