@@ -8,8 +8,15 @@ type Pending { id: Int, query: Words, deadline: Duration }
 
 // Ids go up, and none is used twice.
 pub type Requests { oldest_first: List<Pending> = [], last_id: Int = 0, canceled: List<Int> = [] }
+  claim every request in @oldest_first { request.id <= @last_id }
 
 pub fn Requests.new() -> Requests { Requests {} }
+
+pub spec fn Requests.are_none(self) -> Bool { @oldest_first.is_empty() }
+
+pub spec fn Requests.all_follow(self, id: Int) -> Bool {
+  every request in @oldest_first { request.id > id }
+}
 
 pub fn Requests.are_asking(self, query: Words) -> Bool {
   @oldest_first.any(request => request.query == query)
@@ -27,6 +34,8 @@ pub fn Requests.next_deadline(self) -> Duration? {
 
 // Returns the new request's id.
 pub fn Requests.start(edit self, query: Words, deadline: Duration) -> Int {
+  claim result > old @last_id and @query_of(result) == query
+
   // The newest makes way. If the oldest did, a fast typist would never hear from a slow server.
   if @oldest_first.size >= most_in_flight and @oldest_first.pop() is some(newest) {
     @canceled.push(newest.id)
@@ -41,6 +50,8 @@ pub fn Requests.start(edit self, query: Words, deadline: Duration) -> Int {
 pub fn Requests.finish(edit self, id: Int) { @oldest_first.retain(request => request.id != id) }
 
 fn Requests.cancel_where(edit self, is_unwanted: pure fn(Pending) -> Bool) {
+  claim @oldest_first == (old @oldest_first).filter(request => not is_unwanted(request))
+
   for request in @oldest_first {
     if is_unwanted(request) { @canceled.push(request.id) }
   }

@@ -42,10 +42,34 @@ pub type Search {
   held: Held? = none,
   rhythm: Rhythm = Rhythm(),
 }
+  // Each row matches the text that's in the box now, or the server gave it for that very text.
+  claim every row in @rows {
+    @query.finds(row.name()) or (@status.is_answered() and @answers.gave(@query, row))
+  }
+
+  // A list that's called complete has every match, if the server's complete answers did.
+  claim if @status is :complete {
+    every place: Place {
+      if @answers.account_for(place) and @query.finds(place.name()) { @rows.has(place) }
+    }
+  }
+
+  // Answered rows are the top of the text's own answer, with no guesses among them.
+  claim if @status.is_answered() {
+    @answers.look_up(@query) is some(found)
+      and @rows == found.places.first_items(@settings.max_rows)
+      and (found.is_complete or @status is :partial)
+  }
+
+  // Once there's nothing to ask, no reply is awaited, and so none can change the rows.
+  claim if @status is :idle | :complete | :partial { @requests.are_none() and @held is none }
 
 pub fn Search.new(settings: Settings) -> Search { Search { settings } }
 
 pub fn Search.set_text(edit self, text: Str, now: Duration) {
+  claim @text == text and @answers == old @answers
+  claim @query == Words.of(if text.size <= @settings.max_text_bytes { text } else { "" })
+
   change = Edit.between(@text, text)
   @rhythm.record(change, now)
   @text = text
@@ -97,6 +121,26 @@ fn Search.use_answers(edit self) {
 }
 
 pub fn Search.reply(edit self, id: Int, found: Found) {
+  // A reply that isn't awaited changes nothing, and after one that is, no earlier one is awaited.
+  claim if (old @requests).query_of(id) is none {
+    self == old self
+  } else {
+    @requests.all_follow(id)
+  }
+
+  // A reply that doesn't settle the text can only add rows at the bottom.
+  claim @status.is_answered() or @rows.first_items((old @rows).size) == old @rows
+  claim if (old @status).is_answered() { self == old self }
+
+  // It's remembered as complete only if the server said so.
+  claim if (old @requests).query_of(id) is some(asked) {
+    every place: Place {
+      if (old @answers).account_for(place) and found.accounts_for(asked, place) {
+        @answers.account_for(place)
+      }
+    }
+  }
+
   asked = @requests.query_of(id) else return
   @requests.finish(id)
   @requests.cancel_older_than(id)
@@ -108,6 +152,9 @@ pub fn Search.request_failed(edit self, id: Int) { @requests.finish(id) }
 
 // Does what's due by `now`. It has to follow each of the other calls.
 pub fn Search.advance(edit self, now: Duration) -> Request? {
+  // A search is never left hanging with nothing to end it.
+  claim if @status is :provisional { @next_deadline() is not none }
+
   @requests.cancel_overdue(now)
 
   if @held is some(held) {
