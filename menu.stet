@@ -48,6 +48,15 @@ pub fn Menu.rows_of(self, list: Int) -> List<Place>? {
   if list < @oldest { none } else { @recent.get(list - @oldest) }
 }
 
+// Whether each number that `earlier` had given out still means the same rows, or is forgotten.
+pub spec fn Menu.follows(self, earlier: Menu) -> Bool {
+  @oldest >= earlier.oldest
+    and @oldest + @recent.size >= earlier.oldest + earlier.recent.size
+    and every list in @oldest..earlier.oldest + earlier.recent.size {
+      @recent[list - @oldest] == earlier.recent[list - earlier.oldest]
+    }
+}
+
 pub fn Menu.highlighted(self) -> Place? { @view.rows[try @view.highlight] }
 
 // Shows `rows`, unless a row is highlighted.
@@ -58,12 +67,7 @@ pub fn Menu.offer(edit self, rows: [Place], status: Status) {
     @view.rows == rows and @view.status == status and @view.highlight is none
   }
 
-  // A number never comes to mean other rows.
-  claim every list: Int {
-    if (old self).rows_of(list) is some(before) and @rows_of(list) is some(after) {
-      before == after
-    }
-  }
+  claim @follows(old self)
 
   if @view.highlight is not none { return }
   @view.status = status

@@ -10,6 +10,7 @@ import ./answers { Found, Place }
 import ./menu { Direction, Menu, UnknownList, View }
 import ./search { Request, Search, earlier }
 import ./settings { Settings }
+import ./words { Words }
 
 // What Enter turned out to mean.
 pub type Outcome =
@@ -50,13 +51,70 @@ pub type Session {
   drawn: View = View {},
   now: Duration? = none,
 }
+  claim every pub method {
+    if (old self).is_in_step() { @is_in_step() }
+  }
+
+  // A list's number never comes to mean other rows.
+  claim every pub method { @menu.follows(old @menu) }
+
+  // Only a reply adds to the answers, and only an edit changes what's being searched for.
+  claim every pub method except [reply] { @search.answers == old @search.answers }
+  claim every pub method except [set_text] { @search.query == old @search.query }
+
+// True between events: what's drawn is the search's own rows, unless a highlight is holding them.
+// So the claims on Search are also about the screen.
+spec fn Session.is_in_step(self) -> Bool {
+  shows_search = @drawn.rows == @search.rows and @drawn.status == @search.status
+  @drawn == @menu.view
+    and (if @drawn.highlight is none { shows_search } else { @phase is :typing })
+    and (@phase is not :entering(_) or @search.status is :provisional)
+}
+
+// What holds of every Step, where `before` is the session as the event found it.
+spec fn Session.stands_by(self, step: Step, before: Session) -> Bool {
+  tells_each_change = @drawn == (step.redraw else before.drawn)
+  keeps_a_timer = (@search.status is not :provisional or step.wake_at is not none)
+    and (if @phase is :entering(deadline) {
+      step.wake_at is some(at) and at <= deadline
+    } else {
+      true
+    })
+
+  is_rightly_chosen = match step.outcome {
+    some(:selected(place)) => before.menu.highlighted() == place
+    some(:best_match(place)) =>
+      @search.answers.look_up(@search.query) is some(found) and found.places.first() == place
+    some(:as_typed(text)) => text == @search.text
+    none => true
+  }
+
+  tells_each_change and keeps_a_timer and is_rightly_chosen
+}
+
+// Whether a Step leaves the view alone, if that has a highlight.
+spec fn Step.respects_highlight(self, before: Session) -> Bool {
+  not before.is_in_step()
+    or before.drawn.highlight is none
+    or (@redraw is none and @outcome is none)
+}
 
 export fn default_settings() -> Settings { Settings {} }
 
-export fn Session.new(settings: Settings) -> Session { Session { search: Search(settings) } }
+export fn Session.new(settings: Settings) -> Session {
+  claim result.is_in_step()
+
+  Session { search: Search(settings) }
+}
 
 // The box now holds `text`.
 export fn Session.set_text(edit self, text: Str, now: Duration) -> Step {
+  claim @stands_by(result, old self) and @search.text == text
+  claim if text != old @search.text {
+    @drawn.highlight is none
+      and (text.size > @search.settings.max_text_bytes or @search.query == Words.of(text))
+  }
+
   if text != @search.text or @phase is :finished {
     @phase = :typing
     @menu.clear_highlight()
@@ -69,6 +127,17 @@ export fn Session.set_text(edit self, text: Str, now: Duration) -> Step {
 // An arrow key was pressed while the page showed list number `seen`.
 export fn Session.arrow(edit self, direction: Direction, seen: Int, now: Duration) -> Step
     fails UnknownList {
+  claim if succeeds { @stands_by(result, old self) } else { self == old self }
+
+  // A highlight enters the list that the traveler saw, and then stays in it.
+  claim if (old self).is_in_step() and succeeds and @drawn.highlight is not none {
+    if (old @drawn).highlight is none {
+      (old @menu).rows_of(seen) == @drawn.rows
+    } else {
+      @drawn.rows == (old @drawn).rows
+    }
+  }
+
   if @phase is not :finished {
     @menu.move(direction, seen)
     if @menu.view.highlight is not none { @phase = :typing }
@@ -80,6 +149,11 @@ export fn Session.arrow(edit self, direction: Direction, seen: Int, now: Duratio
 // Enter was pressed. Its outcome is in this Step, or a later one if the answer is still to come.
 // An edit or a highlight before then calls it off.
 export fn Session.enter(edit self, now: Duration) -> Step {
+  claim @stands_by(result, old self)
+  claim if (old self).is_in_step() and (old @drawn).highlight is some(row) {
+    result.outcome is some(:selected(place)) and place == (old @drawn).rows[row]
+  }
+
   if @menu.highlighted() is some(place) { return @finish(:selected(place)) }
 
   if @phase is :typing {
@@ -93,18 +167,35 @@ export fn Session.enter(edit self, now: Duration) -> Step {
 
 // The server has answered request `id`.
 export fn Session.reply(edit self, id: Int, found: Found, now: Duration) -> Step {
+  claim @stands_by(result, old self) and result.respects_highlight(old self)
+
+  // Once the text has its answer, no reply redraws it.
+  claim if (old self).is_in_step() and (old @search.status).is_answered() { result.redraw is none }
+
+  // Until then, a reply that doesn't settle the text, or Enter, can only add rows at the bottom.
+  claim if (old self).is_in_step() and not @drawn.status.is_answered() and result.outcome is none {
+    @drawn.rows.first_items((old @drawn).rows.size) == (old @drawn).rows
+  }
+
   @search.reply(id, found)
   @tick(now)
 }
 
 // Request `id` has ended without an answer.
 export fn Session.request_failed(edit self, id: Int, now: Duration) -> Step {
+  claim @stands_by(result, old self) and result.respects_highlight(old self)
+
   @search.request_failed(id)
   @tick(now)
 }
 
 // Time has passed. An extra tick does no harm.
 export fn Session.tick(edit self, now: Duration) -> Step {
+  claim @stands_by(result, old self) and result.respects_highlight(old self)
+
+  // Enter never waits past its deadline.
+  claim if old @phase is :entering(deadline) and now >= deadline { result.outcome is not none }
+
   time = @clock(now)
   send = @search.advance(time)
   if @phase is :entering(deadline) and meaning_of_enter(@search, deadline, time) is some(outcome) {
