@@ -1,0 +1,46 @@
+package typeahead
+
+import (
+	"fmt"
+	"strings"
+	"testing"
+	"time"
+)
+
+func towns(count int) []Place {
+	places := make([]Place, count)
+	for i := range places {
+		places[i] = Place{ID: fmt.Sprint(i), Label: fmt.Sprintf("São Town %d, Brazil", i), Keywords: "Sao Cidade"}
+	}
+	return places
+}
+
+func TestHugeText(t *testing.T) {
+	s := open(t, DefaultSettings())
+	text := strings.Repeat("é ", 3<<20)
+	gives(t, Step{})(s.SetText(text, at(0)))
+	if step, err := s.Enter(at(1)); err != nil || step.Outcome == nil || step.Outcome.Text != text {
+		t.Errorf("the text wasn't submitted as typed: %v", err)
+	}
+}
+
+func TestHugeAnswer(t *testing.T) {
+	s := open(t, DefaultSettings())
+	places := towns(100_000)
+	s.SetText("sa", at(0))
+	gives(t, Step{Redraw: &View{1, places[:8], Partial, NoHighlight}})(s.Reply(1, Found{places, true}, at(1)))
+	gives(t, Step{Redraw: &View{2, places[99_999:], Complete, NoHighlight}})(s.SetText("sao 99999", at(2)))
+}
+
+// A keystroke that narrows a complete answer of 50 places, and redraws.
+func BenchmarkKeystroke(b *testing.B) {
+	s := open(b, DefaultSettings())
+	s.SetText("sa", at(0))
+	s.Reply(1, Found{towns(50), true}, at(1))
+	texts := []string{"sao t 1", "sao t"}
+	for n := 0; b.Loop(); n++ {
+		if step, _ := s.SetText(texts[n%2], time.Now()); step.Redraw == nil {
+			b.Fatal("no redraw")
+		}
+	}
+}
