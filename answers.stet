@@ -90,6 +90,13 @@ pub fn Answers.look_up(self, query: Words) -> Found? {
     }
   }
 
+  // An answer that was cut short stands for no text but its own.
+  claim if result is some(found) and not found.is_complete {
+    any answer in @oldest_first {
+      answer.query == query and found.places == answer.entries.map(entry => entry.place)
+    }
+  }
+
   // Each place matches the text, or else the server gave it for that very text.
   claim if result is some(found) {
     every place in found.places { query.finds(place.name()) or @gave(query, place) }
