@@ -12,3 +12,21 @@
 4. The list stands still while I have a row highlighted.
 5. Enter with no row highlighted never gives me a place that was suggested for some other text, and never leaves me waiting past its time limit.
 6. When I stop typing, I get the suggestions for my text, or I'm told that the search failed.
+
+## Other rules
+- A request goes at once for the first text that's long enough, after a paste, on Enter, and for someone who takes 400 ms or more between keys.
+- Otherwise it waits for a pause, of 50 to 400 ms by the traveler's rhythm. Typing on can't put it off for more than 800 ms.
+- Text that differs only in case, accents or the marks between its words is the same search. The server is sent it as typed.
+- By default, text needs 2 letters or one wide character to be searched for without Enter, and text of over 256 bytes never is. 8 rows are shown, a request has 5 s, and Enter waits 1.5 s.
+- At most 3 requests are in flight. One for the start of the text is kept, since its answer may be complete. A fourth takes the place of the third.
+- While the answer is on its way, the rows that still match stay, and matches from other answers are added below them. These guesses give way to the text's own answer, which may be narrowed from a complete reply for earlier text.
+- A narrowed list keeps the server's order for the earlier text. An exact name isn't moved to the top.
+- A complete answer isn't narrowed if it has a place that our rule wouldn't have matched.
+- A complete answer with more places than there are rows is shown as partial.
+- The last 16 answers are remembered, for as long as the Session lasts.
+- A failed search isn't tried again until the next edit or Enter.
+- The highlight goes round the rows and the text box. Leaving the rows, or editing, lets the list catch up.
+- An arrow key that was aimed at an earlier list brings that list back, as provisional. One that's aimed at an empty list does nothing. One that names none of the last 16 lists is refused.
+- An edit or a highlight calls off an Enter that's waiting. A second Enter doesn't extend the wait.
+- Once Enter has its outcome, the list closes and keys do nothing until the next edit. So a gateway that puts the chosen label in the box shouldn't report that as an edit.
+- Reporting the text that's already in the box changes nothing, except after an outcome, when it starts a new search.
