@@ -47,7 +47,7 @@ On our test machine, a keystroke that narrows 50 places takes about 9 µs from G
 These hold for any events, in any order.
 - **Late replies.** Once the text has its answer, no reply redraws it. Until then, a reply can only settle the text or add rows at the bottom, and one that a later request's reply has overtaken is ignored. Unless a highlight is holding the list, each row matches the text now in the box, or is from the server's answer for that very text.
 - **Cut-short lists.** An answer that was cut short settles no text but its own. Unless a highlight is holding it, a list that's called complete has every match, if the server's complete answers did.
-- **The highlight.** It enters the list that the arrow key names, and no reply, failure or tick then changes the view. Enter selects exactly the place in the highlighted row of the last view that was drawn.
+- **The highlight.** It enters the list that the arrow key names, and no reply, failure or tick then changes the view. Enter selects exactly the place in the highlighted row of the last view that the gateway was told to draw.
 - **Enter with no highlight** gives the top of the text's own answer, or else the text as typed, and never a guess. While it waits a tick is due by its deadline, and that tick ends the wait.
 - No index or sum can go out of range, short of a counter overflowing.
 
