@@ -13,24 +13,25 @@ pub data Place {
   keywords: Text = "",
 }
 
-pub fn Place.name(self) -> Words { Words.of("{@label} {@keywords}") }
+// The words by which a search finds it.
+pub fn Place.words(self) -> Words { Words.of("{@label} {@keywords}") }
 
 // The places for some text. `is_complete` says that there are no others.
 pub data Found { places: List<Place>, is_complete: Bool }
 
 // False if this passes for every match for `query`, though `place` matches and is left out.
 pub spec fn Found.accounts_for(self, query: Words, place: Place) -> Bool {
-  if @is_complete and query.finds(place.name()) { @places.has(place) } else { true }
+  if @is_complete and query.finds(place.words()) { @places.has(place) } else { true }
 }
 
-// A place with its name, which is worked out once and not at each keystroke.
-type Entry { place: Place, name: Words }
-  claim @name == @place.name()
+// A place with its words, which are worked out once and not at each keystroke.
+type Entry { place: Place, words: Words }
+  claim @words == @place.words()
 
 type Answer { query: Words, entries: List<Entry>, is_complete: Bool }
 
 spec fn Answer.accounts_for(self, place: Place) -> Bool {
-  if @is_complete and @query.finds(place.name()) {
+  if @is_complete and @query.finds(place.words()) {
     any entry in @entries { entry.place == place }
   } else {
     true
@@ -40,7 +41,7 @@ spec fn Answer.accounts_for(self, place: Place) -> Bool {
 // If the server gave a place that our rule wouldn't find, it matches in some other way. Narrowing
 // by our rule could then drop a place that it would have kept.
 fn Answer.can_be_narrowed(self) -> Bool {
-  @is_complete and @entries.all(entry => @query.finds(entry.name))
+  @is_complete and @entries.all(entry => @query.finds(entry.words))
 }
 
 fn Answer.settles(self, query: Words) -> Bool {
@@ -49,7 +50,7 @@ fn Answer.settles(self, query: Words) -> Bool {
 
 fn Answer.found_for(self, query: Words) -> Found {
   is_exact = @query == query
-  kept = @entries.filter(entry => is_exact or query.finds(entry.name))
+  kept = @entries.filter(entry => is_exact or query.finds(entry.words))
   Found { places: kept.map(entry => entry.place), is_complete: @is_complete }
 }
 
@@ -77,7 +78,7 @@ pub fn Answers.add(edit self, query: Words, found: Found) {
   }
 
   if @oldest_first.size >= answers_kept { _ = @oldest_first.remove(0) }
-  entries = found.places.map(place => Entry { place, name: place.name() })
+  entries = found.places.map(place => Entry { place, words: place.words() })
   @oldest_first.push(Answer { query, entries, is_complete: found.is_complete })
 }
 
@@ -99,7 +100,7 @@ pub fn Answers.look_up(self, query: Words) -> Found? {
 
   // Each place matches the text, or else the server gave it for that very text.
   claim if result is some(found) {
-    every place in found.places { query.finds(place.name()) or @gave(query, place) }
+    every place in found.places { query.finds(place.words()) or @gave(query, place) }
   }
 
   answer = try @oldest_first.last_where(answer => answer.settles(query))
@@ -110,12 +111,12 @@ pub fn Answers.look_up(self, query: Words) -> Found? {
 // to show while its own answer is on the way.
 pub fn Answers.add_guesses(self, query: Words, edit rows: List<Place>, max_rows: Int) {
   claim rows.size >= (old rows).size and rows[..(old rows).size] == old rows
-  claim every row in rows[(old rows).size..] { query.finds(row.name()) }
+  claim every row in rows[(old rows).size..] { query.finds(row.words()) }
 
   for answer in reverse @oldest_first {
     for entry in answer.entries {
       if rows.size >= max_rows { return }
-      if query.finds(entry.name) and not rows.any(row => row.id == entry.place.id) {
+      if query.finds(entry.words) and not rows.any(row => row.id == entry.place.id) {
         rows.push(entry.place)
       }
     }

@@ -44,13 +44,13 @@ pub type Search {
 }
   // Each row matches the text that's in the box now, or the server gave it for that very text.
   claim every row in @rows {
-    @query.finds(row.name()) or (@status.is_answered() and @answers.gave(@query, row))
+    @query.finds(row.words()) or (@status.is_answered() and @answers.gave(@query, row))
   }
 
   // A list that's called complete has every match, if the server's complete answers did.
   claim if @status is :complete {
     every place: Place {
-      if @answers.account_for(place) and @query.finds(place.name()) { @rows.has(place) }
+      if @answers.account_for(place) and @query.finds(place.words()) { @rows.has(place) }
     }
   }
 
@@ -101,7 +101,7 @@ pub fn Search.stop(edit self) {
 
 fn Search.look_for(edit self, take query: Words, held: Held) {
   @status = :provisional
-  @rows.retain(row => query.finds(row.name()))
+  @rows.retain(row => query.finds(row.words()))
   @held = if @requests.are_asking(query) { none } else { held }
   @requests.cancel_unless_leading_to(query)
   @query = query

@@ -25,9 +25,9 @@ pub fn Words.has_letters(self, count: Int) -> Bool {
   unicode.display_width(@list.join("")) >= count
 }
 
-// Whether a search for these words finds a place called `name`: each has to begin one of its words.
-pub fn Words.finds(self, name: Words) -> Bool {
-  @list.all(typed => name.list.any(word => word.starts_with(typed)))
+// Whether a search for these words finds a place that has `others`: each has to begin one of them.
+pub fn Words.finds(self, others: Words) -> Bool {
+  @list.all(typed => others.list.any(word => word.starts_with(typed)))
 }
 
 // Whether `later` is these words with nothing but more letters or more words after them.
@@ -41,8 +41,8 @@ pub fn Words.leads_to(self, later: Words) -> Bool {
 }
 
 // Typing on can only lose matches, which is why an earlier answer can be narrowed.
-pub proof fn typing_on_finds_nothing_new(earlier: Words, later: Words, name: Words) {
-  require earlier.leads_to(later), later.finds(name)
+pub proof fn typing_on_finds_nothing_new(earlier: Words, later: Words, others: Words) {
+  require earlier.leads_to(later), later.finds(others)
 
-  claim earlier.finds(name)
+  claim earlier.finds(others)
 }
