@@ -1,5 +1,6 @@
 import ./answers { Place }
 import ./places { palma, paris, parma }
+import ./search { Status }
 
 const nothing = Step { cancel: [], send: none, redraw: none, outcome: none, wake_at: none }
 
@@ -144,4 +145,90 @@ test "after an outcome, keys do nothing until the next edit" {
   expect session.enter(1s) == nothing
   expect session.arrow(:down, 1, 1s) == nothing
   expect session.set_text("par", 2s).send == Request { id: 3, text: "par" }
+}
+
+fn place(label: Str) -> Place { Place { id: label, label } }
+
+fn labeled(labels: [Str]) -> List<Place> { labels.map(label => place(label)) }
+
+fn answered(text: Str, found: Found, settings: Settings = Settings {}) -> Session {
+  var session = Session(settings)
+  _ = session.set_text(text, 0s)
+  _ = session.reply(1, found, 100ms)
+  session
+}
+
+fn Session.shows(self, labels: [Str], status: Status) -> Bool {
+  @drawn.rows == labeled(labels) and @drawn.status == status
+}
+
+test "a narrowed list has the exact name first, and Enter takes it, with no request" {
+  var session = answered("yo", complete(labeled(["New York", "York"])))
+  _ = session.set_text("yor", 200ms)
+  expect session.shows(["New York", "York"], :complete)
+
+  narrowed = session.set_text("york", 300ms)
+  expect session.shows(["York", "New York"], :complete)
+  expect narrowed.send is none and narrowed.wake_at is none
+
+  entered = session.enter(400ms)
+  expect entered.outcome == :best_match(place("York")) and entered.send is none
+}
+
+test "a name ends at a comma, and is first only while it's the text" {
+  labels: List<Str> = ["Barcelona, Spain", "Bariloche, Argentina", "Bari, Italy"]
+  var session = answered("ba", complete(labeled(labels)))
+  _ = session.set_text("BARI", 200ms)
+  expect session.shows(["Bari, Italy", "Bariloche, Argentina"], :complete)
+  _ = session.set_text("BAR", 300ms)
+  expect session.shows(labels, :complete)
+}
+
+test "an Enter that's waiting takes the exact name from a reply for earlier text" {
+  var session = Session(Settings {})
+  _ = session.set_text("or", 0s)
+  _ = session.set_text("orleans", 100ms)
+  expect session.enter(200ms).outcome is none
+
+  step = session.reply(1, complete(labeled(["Orlando", "New Orleans", "Orléans"])), 300ms)
+  expect step.outcome == :best_match(place("Orléans"))
+}
+
+test "an exact name is put first before the list is cut to its rows" {
+  found = complete(labeled(["Salzburg", "Salvador", "Salem", "Sal (Cape Verde)"]))
+  var session = answered("sa", found, Settings { max_rows: 2 })
+  _ = session.set_text("sal", 200ms)
+  expect session.shows(["Sal (Cape Verde)", "Salzburg"], :partial)
+}
+
+test "places of the same name keep the server's order" {
+  labels: List<Str> = ["Victoria Falls", "Victoria, Seychelles", "Vienna", "Victoria, Canada"]
+  var session = answered("vi", complete(labeled(labels)))
+  _ = session.set_text("victoria", 200ms)
+  expect session.shows(["Victoria, Seychelles", "Victoria, Canada", "Victoria Falls"], :complete)
+}
+
+test "the server's answer for that very text keeps its order" {
+  var session = answered("york", complete(labeled(["New York", "York"])))
+  _ = session.set_text(each("york", "York "), 200ms)
+  expect session.shows(["New York", "York"], :complete)
+  expect session.enter(300ms).outcome == :best_match(place("New York"))
+}
+
+test "an exact name isn't put first among guesses, and Enter doesn't take it" {
+  var session = answered("yo", cut_short(labeled(["New York", "York"])))
+  _ = session.set_text("york", 200ms)
+  expect session.shows(["New York", "York"], :provisional)
+
+  step = session.enter(250ms)
+  expect step.send == Request { id: 2, text: "york" } and step.outcome is none
+}
+
+test "Down and Enter select the place on screen, though an exact name has since been put first" {
+  var session = answered("yo", complete(labeled(["New York", "York"])))
+  on_page = session.drawn.list
+  _ = session.set_text("yor", 200ms)
+  _ = session.set_text("york", 300ms)
+  _ = session.arrow(:down, on_page, 310ms)
+  expect session.enter(400ms).outcome == :selected(place("New York"))
 }
