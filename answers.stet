@@ -16,12 +16,22 @@ pub data Place {
 // The words by which a search finds it.
 pub fn Place.words(self) -> Words { Words.of("{@label} {@keywords}") }
 
+// Its label up to the first comma or "(", so that "Bari, Italy" is named "bari".
+pub fn Place.name(self) -> Words { Words.of(@label.cut(',').0.cut('(').0) }
+
 // The places for some text. `is_complete` says that there are no others.
 pub data Found { places: List<Place>, is_complete: Bool }
 
 // False if this passes for every match for `query`, though `place` matches and is left out.
 pub spec fn Found.accounts_for(self, query: Words, place: Place) -> Bool {
   if @is_complete and query.finds(place.words()) { @places.has(place) } else { true }
+}
+
+// False if some place is named exactly `query`, and the first one isn't.
+pub spec fn Found.favors_name(self, query: Words) -> Bool {
+  every place in @places {
+    if place.name() == query { @places[0].name() == query }
+  }
 }
 
 // A place with its words, which are worked out once and not at each keystroke.
@@ -72,6 +82,13 @@ pub spec fn Answers.gave(self, query: Words, place: Place) -> Bool {
   }
 }
 
+// Whether these are the places, in order, that the server gave for that very text.
+pub spec fn Answers.listed(self, query: Words, places: [Place]) -> Bool {
+  any answer in @oldest_first {
+    answer.query == query and places == answer.entries.map(entry => entry.place)
+  }
+}
+
 pub fn Answers.add(edit self, query: Words, found: Found) {
   claim every place: Place {
     if (old self).account_for(place) and found.accounts_for(query, place) { @account_for(place) }
@@ -92,11 +109,10 @@ pub fn Answers.look_up(self, query: Words) -> Found? {
   }
 
   // An answer that was cut short stands for no text but its own.
-  claim if result is some(found) and not found.is_complete {
-    any answer in @oldest_first {
-      answer.query == query and found.places == answer.entries.map(entry => entry.place)
-    }
-  }
+  claim if result is some(found) and not found.is_complete { @listed(query, found.places) }
+
+  // Only the server, when it's asked for that very text, can put another place above an exact name.
+  claim if result is some(found) { @listed(query, found.places) or found.favors_name(query) }
 
   // Each place matches the text, or else the server gave it for that very text.
   claim if result is some(found) {

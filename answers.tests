@@ -10,6 +10,15 @@ fn answered(text: Str, found: Found) -> Answers {
   answers
 }
 
+fn name_of(label: Str) -> Words { Place { id: "", label, keywords: "Jorvik" }.name() }
+
+test "a name is the label up to its first comma or bracket" {
+  expect name_of(each("York", "York, UK", "York(UK)", "Yörk (UK), EU", "York, UK (EU)")).list
+    == ["york"]
+  expect name_of("St. John's - East)").list == ["st", "john", "s", "east"]
+  expect name_of(each("", ", York", "(York)")).is_empty()
+}
+
 test "a complete answer is narrowed, in the server's order" {
   answers = answered("pa", complete([paros, palma, paris]))
   expect answers.look_up(Words.of("par")) == complete([paros, paris])

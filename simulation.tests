@@ -8,7 +8,11 @@ import ./settings { Settings }
 import ./typeahead { Session, Step }
 
 // Two letters, so that random typing keeps finding things.
-const labels = ["aab", "ab ba", "aaa", "abb", "ba", "aa b", "aaab", "bab a", "aba", "aaba", "bb"]
+const labels = [
+  "aab", "ab ba", "aaa", "abb", "ba", "aa b", "aaab", "bab a", "abab", "aba", "aaba", "bb",
+  "bab, a",
+]
+
 const max_rows = 3
 const server_limit = 4
 const enter_timeout = 1.5s
@@ -16,6 +20,14 @@ const enter_timeout = 1.5s
 fn matches(text: Str) -> List<Place> {
   found = labels.filter(label => text.words().all(typed => " {label}".contains(" {typed}")))
   found.map(label => Place { id: label, label })
+}
+
+fn same_words(a: Str, b: Str) -> Bool { a.words().list() == b.words().list() }
+
+fn leads_to(earlier: Str, later: Str) -> Bool {
+  before = earlier.words().list()
+  after = later.words().list()
+  before.size <= after.size and every at in 0..before.size { after[at].starts_with(before[at]) }
 }
 
 fn is_worth_asking(text: Str) -> Bool { text.replace(" ", "").size >= 2 and text.size <= 256 }
@@ -53,11 +65,25 @@ type World {
   in_flight: List<(Int, Text)> = [],
   canceled: List<(Int, Text)> = [],
 
+  // The texts whose replies came while they were wanted, oldest first.
+  answered: List<Text> = [],
+
   // The situations that this run has reached.
   reached: Set<Text> = Set(),
 }
 
 fn World.latest_view(self) -> View { @on_the_way.last() else @on_page }
+
+// The text's answer in its right order, which depends on whether it's narrowed from another.
+fn World.ranked(self) -> List<Place> {
+  source = @answered.last_items(16).last_where(
+    asked => same_words(asked, @text)
+      or (leads_to(asked, @text) and matches(asked).size <= server_limit)
+  ) else panic("settled, but never answered")
+  all = matches(@text)
+  if same_words(source, @text) { return all }
+  all.sorted_by(place => not same_words(place.label.cut(',').0, @text))
+}
 
 fn World.act(edit self, action: Action) {
   match action {
@@ -73,7 +99,7 @@ fn World.act(edit self, action: Action) {
     :long_wait => @wait(2s)
     :oldest_reply => if not @in_flight.is_empty() { @reply(@in_flight.remove(0)) }
     :newest_reply => if @in_flight.pop() is some(request) { @reply(request) }
-    :canceled_reply => if @canceled.pop() is some(request) { @reply(request) }
+    :canceled_reply => if @canceled.pop() is some(request) { @reply(request, is_wanted: false) }
     :failure => if @in_flight.pop() is some((id, _)) { @obey(@session.request_failed(id, @now)) }
   }
 
@@ -125,7 +151,7 @@ fn World.wait(edit self, time: Duration) {
   @now = until
 }
 
-fn World.reply(edit self, request: (Int, Text)) {
+fn World.reply(edit self, request: (Int, Text), is_wanted: Bool = true) {
   (id, text) = request
   all = matches(text)
   found = Found {
@@ -133,6 +159,7 @@ fn World.reply(edit self, request: (Int, Text)) {
     is_complete: all.size <= server_limit,
   }
 
+  if is_wanted { @answered.push(text) }
   before = @latest_view()
   step = @session.reply(id, found, @now)
 
@@ -188,7 +215,8 @@ fn World.check_outcome(edit self, step: Step) {
       @reached.add("selected")
     }
     :best_match(place) => {
-      expect place == matches(@text).first()
+      expect place == @ranked().first()
+      if place != matches(@text).first() { @reached.add("exact name") }
       if @now > pressed_at { @reached.add("waited") }
     }
     :as_typed(text) => {
@@ -215,8 +243,8 @@ fn World.check_view(self, view: View) {
     :idle => expect view.rows.is_empty() and (@is_finished or not is_worth_asking(@text))
     :provisional | :failed =>
       expect view.rows.size <= max_rows and view.rows.all(row => all.has(row))
-    :complete => expect view.rows == all
-    :partial => expect view.rows == all.first_items(max_rows) and all.size > max_rows
+    :complete => expect view.rows == @ranked()
+    :partial => expect view.rows == @ranked().first_items(max_rows) and all.size > max_rows
   }
 
   if view.status is :provisional { expect @wake_at is not none }
@@ -247,6 +275,7 @@ test "the rules hold through long runs, which reach the hard cases" {
     reached.add_all(world.reached)
   }
 
-  expect reached
-    == Set.of<Text>(["crossed", "guessed", "narrowed", "selected", "waited", "gave up"])
+  expect reached == Set.of<Text>([
+    "crossed", "guessed", "narrowed", "selected", "waited", "gave up", "exact name",
+  ])
 }

@@ -83,8 +83,9 @@ spec fn Session.stands_by(self, step: Step, before: Session) -> Bool {
 
   is_rightly_chosen = match step.outcome {
     some(:selected(place)) => before.menu.highlighted() == place
-    some(:best_match(place)) =>
-      @search.answers.look_up(@search.query) is some(found) and found.places.first() == place
+    some(:best_match(place)) => @search.answers.look_up(@search.query) is some(found)
+      and found.places.first() == place
+      and (@search.answers.listed(@search.query, found.places) or found.favors_name(@search.query))
     some(:as_typed(text)) => text == @search.text
     none => true
   }
@@ -152,6 +153,13 @@ export fn Session.enter(edit self, now: Duration) -> Step {
   claim @stands_by(result, old self)
   claim if (old self).is_in_step() and (old @drawn).highlight is some(row) {
     result.outcome is some(:selected(place)) and place == (old @drawn).rows[row]
+  }
+
+  // With no highlight, an answer that's on screen gives Enter its best match at once.
+  claim if (old self).is_in_step() and old @phase is :typing and (old @drawn).highlight is none {
+    if (old @drawn).status.is_answered() and (old @drawn).rows.first() is some(top) {
+      result.outcome == :best_match(top)
+    }
   }
 
   if @menu.highlighted() is some(place) { return @finish(:selected(place)) }

@@ -232,3 +232,77 @@ test "Down and Enter select the place on screen, though an exact name has since 
   _ = session.arrow(:down, on_page, 310ms)
   expect session.enter(400ms).outcome == :selected(place("New York"))
 }
+
+// The parts of a label. `plain` is written by hand, so the next test shares no code with the
+// library.
+table Name | spelled: Str | plain: Str {
+  york     | "York"       | "york"
+  accented | " YÖRK."     | "york"
+  longer   | "Yorktown"   | "yorktown"
+  doubled  | "York York"  | "york york"
+  new_york | "New York"   | "new york"
+  hyphened | "new-york"   | "new york"
+  reversed | "York/New"   | "york new"
+}
+
+table Region    | spelled: Str | plain: Str {
+  absent        | ""           | ""
+  comma         | ", New York" | "new york"
+  bracket       | " (York)"    | "york"
+  comma_first   | ",UK (New)"  | "uk new"
+  bracket_first | "(UK), York" | "uk york"
+}
+
+type Listing { name: Name, region: Region, has_keywords: Bool }
+
+fn Listing.matches(self, text: Str) -> Bool {
+  words = " {@name.plain} {@region.plain} {if @has_keywords { "new york" } else { "" }}"
+  text.words().all(typed => words.contains(" {typed}"))
+}
+
+test "whatever the server's order, a narrowed list has exact names first, and Enter takes one" (
+  listings: List<Listing>,
+  typed: Name,
+  is_waiting: Bool,
+) {
+  max_rows = each(1, 3, 1000)
+  earlier_text = typed.plain[..2]
+  var given = List<Place>(), named = List<Place>(), others = List<Place>()
+  for at, listing in listings {
+    if not listing.matches(earlier_text) { continue }
+    listed = Place {
+      id: "{at}",
+      label: "{listing.name.spelled}{listing.region.spelled}",
+      keywords: if listing.has_keywords { "New York" } else { "" },
+    }
+
+    given.push(listed)
+    if listing.name.plain == typed.plain {
+      named.push(listed)
+    } else if listing.matches(typed.plain) {
+      others.push(listed)
+    }
+  }
+
+  ranked = named + others
+  var session = Session(Settings { max_rows })
+  _ = session.set_text(earlier_text, 0s)
+  step = if is_waiting {
+    _ = session.set_text(typed.spelled, 100ms)
+    _ = session.enter(200ms)
+    session.reply(1, complete(given), 300ms)
+  } else {
+    _ = session.reply(1, complete(given), 100ms)
+    expect session.set_text(typed.spelled, 200ms).send is none
+    expect session.drawn.rows == ranked.first_items(max_rows)
+    session.enter(300ms)
+  }
+
+  expected: Outcome = if ranked.first() is some(top) {
+    :best_match(top)
+  } else {
+    :as_typed(typed.spelled)
+  }
+
+  expect step.outcome == expected and step.send is none
+}
