@@ -34,9 +34,9 @@ pub spec fn Found.favors_name(self, query: Words) -> Bool {
   }
 }
 
-// A place with its words, which are worked out once and not at each keystroke.
-type Entry { place: Place, words: Words }
-  claim @words == @place.words()
+// A place with its words and its name, which are worked out once and not at each keystroke.
+type Entry { place: Place, words: Words, name: Words }
+  claim @words == @place.words() and @name == @place.name()
 
 type Answer { query: Words, entries: List<Entry>, is_complete: Bool }
 
@@ -59,9 +59,50 @@ fn Answer.settles(self, query: Words) -> Bool {
 }
 
 fn Answer.found_for(self, query: Words) -> Found {
-  is_exact = @query == query
-  kept = @entries.filter(entry => is_exact or query.finds(entry.words))
-  Found { places: kept.map(entry => entry.place), is_complete: @is_complete }
+  places = if @query == query {
+    @entries.map(entry => entry.place)
+  } else {
+    narrow(@entries, query)
+  }
+
+  Found { places, is_complete: @is_complete }
+}
+
+spec fn matching(entries: [Entry], query: Words) -> [Place] {
+  entries.filter(entry => query.finds(entry.words)).map(entry => entry.place)
+}
+
+// The places that match `query`, from an answer that the server ranked for earlier text.
+fn narrow(entries: [Entry], query: Words) -> List<Place> {
+  spec matches = matching(entries, query)
+
+  // Exact names come first. In all else the order is the server's.
+  claim result
+    == matches.filter(place => place.name() == query)
+      + matches.filter(place => place.name() != query)
+
+  // No match is lost or repeated.
+  claim is_permutation(result, matches) by {
+    permutation_partition(matches, place => place.name() == query, place => place.name() != query)
+  }
+
+  // The same for one place at a time, which is how callers need it.
+  claim every entry in entries {
+    if query.finds(entry.words) { result.has(entry.place) }
+  }
+
+  claim every place in result { query.finds(place.words()) }
+
+  var named = List<Place>(), others = List<Place>()
+  for at, entry in entries {
+    invariant named == matching(entries[..at], query).filter(place => place.name() == query)
+    invariant others == matching(entries[..at], query).filter(place => place.name() != query)
+
+    if not query.finds(entry.words) { continue }
+    if entry.name == query { named.push(entry.place) } else { others.push(entry.place) }
+  }
+
+  named + others
 }
 
 // Enough to backspace through a long name without asking again.
@@ -95,7 +136,7 @@ pub fn Answers.add(edit self, query: Words, found: Found) {
   }
 
   if @oldest_first.size >= answers_kept { _ = @oldest_first.remove(0) }
-  entries = found.places.map(place => Entry { place, words: place.words() })
+  entries = found.places.map(place => Entry { place, words: place.words(), name: place.name() })
   @oldest_first.push(Answer { query, entries, is_complete: found.is_complete })
 }
 
