@@ -32,6 +32,19 @@ func TestHugeAnswer(t *testing.T) {
 	gives(t, Step{Redraw: &View{2, places[99_999:], Complete, NoHighlight}})(s.SetText("sao 99999", at(2)))
 }
 
+func TestExactNameAtTheEndOfAHugeAnswer(t *testing.T) {
+	s := open(t, DefaultSettings())
+	exact := Place{ID: "exact", Label: "São Town (Brazil)"}
+	places := append(towns(100_000), exact)
+	s.SetText("sa", at(0))
+	s.Reply(1, Found{places, true}, at(1))
+
+	rows := append([]Place{exact}, places[:7]...)
+	gives(t, Step{Redraw: &View{2, rows, Partial, NoHighlight}})(s.SetText("sao town", at(2)))
+	gives(t, Step{Redraw: &View{3, nil, Idle, NoHighlight}, Outcome: &Outcome{Kind: BestMatch, Place: exact}})(
+		s.Enter(at(3)))
+}
+
 // A keystroke that narrows a complete answer of 50 places, and redraws.
 func BenchmarkKeystroke(b *testing.B) {
 	s := open(b, DefaultSettings())
