@@ -1,9 +1,7 @@
 # Notes
 
 ## Open questions
-- **How does the server match?** The spec doesn't say, and narrowing depends on it. We take it that a place is found when each typed word begins a word of its label or keywords, ignoring case and accents. A server that does more, such as mending typos, has to report its answers as cut short.
-- **What does Enter mean with no row highlighted?** We take it as "the best match for what I typed", which is the top row of that text's own answer. If there's no match, or no answer in time, the text is submitted as typed.
-- **Which row is "highlighted" while a redraw is still on its way to the page?** Keys count in the order that they were pressed. So Down, Down, Enter selects the second row of the list that the traveler was looking at, even if the page hadn't yet drawn the highlight there.
+None.
 
 ## Rules that always hold
 1. A late reply never replaces the suggestions for what I've typed since.
@@ -12,15 +10,20 @@
 4. The list stands still while I have a row highlighted.
 5. Enter with no row highlighted never gives me a place that was suggested for some other text, and never leaves me waiting past its time limit.
 6. When I stop typing, I get the suggestions for my text, or I'm told that the search failed.
+7. If a narrowed list has a place named exactly what I typed, Enter with no highlight gives me a place of that name.
+8. Putting a place first never loses or repeats a match.
 
 ## Other rules
+- The server finds a place when each typed word begins a word of its label or keywords, ignoring case and accents. A server that does more, such as mending typos, has to report its answers as cut short.
+- Enter with no row highlighted means "the best match for what I typed", which is the top row of that text's own answer. If there's no match, or no answer in time, the text is submitted as typed.
+- Keys count in the order that they were pressed. So Down, Down, Enter selects the second row of the list that the traveler was looking at, even if the page hadn't yet drawn the highlight there.
 - A request goes at once for the first text that's long enough, after a paste, on Enter, and for someone who takes 400 ms or more between keys.
 - Otherwise it waits for a pause, of 50 to 400 ms by the traveler's rhythm. Typing on can't put it off for more than 800 ms.
 - Text that differs only in case, accents or the marks between its words is the same search. The server is sent it as typed.
 - By default, text needs 2 letters or one wide character to be searched for without Enter, and text of over 256 bytes never is. 8 rows are shown, a request has 5 s, and Enter waits 1.5 s.
 - At most 3 requests are in flight. One for the start of the text is kept, since its answer may be complete. A fourth takes the place of the third.
-- While the answer is on its way, the rows that still match stay, and matches from other answers are added below them. These guesses give way to the text's own answer, which may be narrowed from a complete reply for earlier text.
-- A narrowed list keeps the server's order for the earlier text. An exact name isn't moved to the top.
+- While the answer is on its way, the rows that still match stay in the order that they had, and matches from other answers are added below them. These guesses give way to the text's own answer, which may be narrowed from a complete reply for earlier text.
+- If several remembered answers settle the text, the newest is used. So after "york" and then "yo" are both answered in full, "york" is narrowed from "yo", and has its exact name first.
 - A complete answer isn't narrowed if it has a place that our rule wouldn't have matched.
 - A complete answer with more places than there are rows is shown as partial.
 - The last 16 answers are remembered, for as long as the Session lasts.

@@ -41,7 +41,15 @@ Three things are up to you:
 - **Have the page send back `View.List` with each arrow key.** A redraw may cross the key on the wire, and this says which list the traveler was looking at.
 - **Set `Complete` only when a reply has every match.** A place matches if each typed word begins a word of its label or keywords, ignoring case and accents.
 
-On our test machine, a keystroke that narrows 50 places takes about 9 µs from Go. A Session holds about 1 KB for each place in its last 16 answers. [NOTES.md](NOTES.md) has the finer rules, and the open questions.
+On our test machine, a keystroke that narrows 50 places takes about 16 µs from Go. A Session holds about 1 KB for each place in its last 16 answers. [NOTES.md](NOTES.md) has the finer rules.
+
+## The order of a list
+When a complete answer is narrowed, the places whose name is exactly the text come first. If "yo" is answered with New York, York, then "york" shows York, New York, and Enter gives York.
+- A place's name is its label up to the first comma or "(", or the whole label if it has neither. Keywords are no part of it.
+- "Exactly" means the same words in the same order, ignoring case, accents and the marks between words.
+- This is decided before the list is cut to the rows that are shown.
+
+In all else, a narrowed list has the order that the server chose for the earlier text, which may not be how it would rank this one. The server's answer for that very text keeps the server's order, and guesses keep theirs.
 
 ## What's proved
 These hold for any events, in any order.
@@ -49,11 +57,13 @@ These hold for any events, in any order.
 - **Cut-short lists.** An answer that was cut short settles no text but its own. Unless a highlight is holding it, a list that's called complete has every match, if the server's complete answers did.
 - **The highlight.** It enters the list that the arrow key names, and no reply, failure or tick then changes the view. Enter selects exactly the place in the highlighted row of the last view that the gateway was told to draw.
 - **Enter with no highlight** gives the top of the text's own answer, or else the text as typed, and never a guess. While it waits a tick is due by its deadline, and that tick ends the wait.
+- **Exact names.** The function that narrows an answer puts them first, keeps the server's order among them and among the rest, and neither loses nor repeats a match. If a narrowed answer has one, even beyond the last row, Enter's best match has that name. If that answer is on screen, the first Enter with no highlight gives its top row at once.
 - No index or sum can go out of range, short of a counter overflowing.
 
 ## What's only tested
-- Splitting text into words, folding case and accents, and the rule for a match. The proofs take these as given.
+- Splitting text into words, folding case and accents, where a name ends, and the rule for a match. The proofs take these as given.
 - The rhythm, when requests are sent and canceled, the length of each timeout, and that an answer which is in gets used.
+- That the rest of a narrowed list reaches the screen in that function's order, and that guesses, and the server's complete answer for that very text, keep theirs.
 - Which row an arrow key moves to.
 - The Go package, including calls from several goroutines. It checks text for UTF-8 on every call, and the settings once.
 
