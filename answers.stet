@@ -40,6 +40,12 @@ type Entry { place: Place, words: Words, name: Words }
 
 type Answer { query: Words, entries: List<Entry>, is_complete: Bool }
 
+spec fn Answer.is_copy_of(self, query: Words, found: Found) -> Bool {
+  @query == query
+    and @entries.map(entry => entry.place) == found.places
+    and @is_complete == found.is_complete
+}
+
 spec fn Answer.accounts_for(self, place: Place) -> Bool {
   if @is_complete and @query.finds(place.words()) {
     any entry in @entries { entry.place == place }
@@ -109,6 +115,7 @@ fn narrow(entries: [Entry], query: Words) -> List<Place> {
 const answers_kept = 16
 
 pub type Answers { oldest_first: List<Answer> = [] }
+  claim @oldest_first.size <= answers_kept
 
 pub fn Answers.new() -> Answers { Answers {} }
 
@@ -130,7 +137,17 @@ pub spec fn Answers.listed(self, query: Words, places: [Place]) -> Bool {
   }
 }
 
+pub spec fn Answers.are_none(self) -> Bool { @oldest_first.is_empty() }
+
+// Whether these are the last 15 answers of `earlier`, and then `found` just as the server gave it.
+pub spec fn Answers.follow(self, earlier: Answers, query: Words, found: Found) -> Bool {
+  @oldest_first.last() is some(newest)
+    and newest.is_copy_of(query, found)
+    and @oldest_first[..@oldest_first.size - 1] == earlier.oldest_first.last_items(15)
+}
+
 pub fn Answers.add(edit self, query: Words, found: Found) {
+  claim @follow(old self, query, found)
   claim every place: Place {
     if (old self).account_for(place) and found.accounts_for(query, place) { @account_for(place) }
   }

@@ -64,6 +64,20 @@ pub type Search {
   // Once there's nothing to ask, no reply is awaited, and so none can change the rows.
   claim if @status is :idle | :complete | :partial { @requests.are_none() and @held is none }
 
+// Whether the answers are those of `before`, with the reply to request `id` if that was awaited.
+pub spec fn Search.remembers(self, before: Search, id: Int, found: Found) -> Bool {
+  asked = before.requests.query_of(id) else return @answers == before.answers
+
+  // What's remembered has every match wherever it says so, as long as the server's answers do.
+  hides_nothing = every place: Place {
+    if before.answers.account_for(place) and found.accounts_for(asked, place) {
+      @answers.account_for(place)
+    }
+  }
+
+  @answers.follow(before.answers, asked, found) and hides_nothing
+}
+
 pub fn Search.new(settings: Settings) -> Search { Search { settings } }
 
 pub fn Search.set_text(edit self, text: Str, now: Duration) {
@@ -132,14 +146,7 @@ pub fn Search.reply(edit self, id: Int, found: Found) {
   claim @status.is_answered() or @rows.first_items((old @rows).size) == old @rows
   claim if (old @status).is_answered() { self == old self }
 
-  // It's remembered as complete only if the server said so.
-  claim if (old @requests).query_of(id) is some(asked) {
-    every place: Place {
-      if (old @answers).account_for(place) and found.accounts_for(asked, place) {
-        @answers.account_for(place)
-      }
-    }
-  }
+  claim @remembers(old self, id, found)
 
   asked = @requests.query_of(id) else return
   @requests.finish(id)

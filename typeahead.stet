@@ -103,7 +103,7 @@ spec fn Step.respects_highlight(self, before: Session) -> Bool {
 export fn default_settings() -> Settings { Settings {} }
 
 export fn Session.new(settings: Settings) -> Session {
-  claim result.is_in_step()
+  claim result.is_in_step() and result.search.answers.are_none()
 
   Session { search: Search(settings) }
 }
@@ -176,6 +176,9 @@ export fn Session.enter(edit self, now: Duration) -> Step {
 // The server has answered request `id`.
 export fn Session.reply(edit self, id: Int, found: Found, now: Duration) -> Step {
   claim @stands_by(result, old self) and result.respects_highlight(old self)
+
+  // It's remembered as the server gave it, and so as complete only if the server said so.
+  claim @search.remembers(old @search, id, found)
 
   // Once the text has its answer, no reply redraws it.
   claim if (old self).is_in_step() and (old @search.status).is_answered() { result.redraw is none }
