@@ -9,6 +9,9 @@ type Pending { id: Int, query: Words, deadline: Duration }
 // Ids go up, and none is used twice.
 pub type Requests { oldest_first: List<Pending> = [], last_id: Int = 0, canceled: List<Int> = [] }
   claim every request in @oldest_first { request.id <= @last_id }
+  claim every a in @oldest_first {
+    every b in @oldest_first { a.id != b.id or a == b }
+  }
 
 pub fn Requests.new() -> Requests { Requests {} }
 
@@ -18,12 +21,22 @@ pub spec fn Requests.all_follow(self, id: Int) -> Bool {
   every request in @oldest_first { request.id > id }
 }
 
+// Whether each request is one of `earlier`'s, apart from `sent`, whose id has never been used.
+pub spec fn Requests.follow(self, earlier: Requests, sent: Int?) -> Bool {
+  @last_id >= earlier.last_id
+    and (if sent is some(id) { earlier.last_id < id <= @last_id } else { true })
+    and every request in @oldest_first { request.id == sent or earlier.oldest_first.has(request) }
+}
+
 pub fn Requests.are_asking(self, query: Words) -> Bool {
   @oldest_first.any(request => request.query == query)
 }
 
 // What request `id` asked for, if its reply is still wanted.
 pub fn Requests.query_of(self, id: Int) -> Words? {
+  claim (result is none) == every request in @oldest_first { request.id != id }
+  claim every request in @oldest_first { request.id != id or result == request.query }
+
   request = try @oldest_first.first_where(request => request.id == id)
   request.query
 }

@@ -64,6 +64,22 @@ pub type Search {
   // Once there's nothing to ask, no reply is awaited, and so none can change the rows.
   claim if @status is :idle | :complete | :partial { @requests.are_none() and @held is none }
 
+// Whether what's being searched for is the text in the box, unless that's too long.
+pub spec fn Search.is_for_text(self) -> Bool {
+  @query == Words.of(if @text.size <= @settings.max_text_bytes { @text } else { "" })
+}
+
+// Whether each request's id stands for the text that the gateway was told to send with it. If not,
+// a reply would be taken as the answer for some other text.
+pub spec fn Search.keeps_track(self, before: Search, send: Request?) -> Bool {
+  @requests.follow(before.requests, send?.id)
+    and if send is some(request) {
+      request.text == @text and @requests.query_of(request.id) == @query
+    } else {
+      true
+    }
+}
+
 // Whether the answers are those of `before`, with the reply to request `id` if that was awaited.
 pub spec fn Search.remembers(self, before: Search, id: Int, found: Found) -> Bool {
   asked = before.requests.query_of(id) else return @answers == before.answers
@@ -81,8 +97,7 @@ pub spec fn Search.remembers(self, before: Search, id: Int, found: Found) -> Boo
 pub fn Search.new(settings: Settings) -> Search { Search { settings } }
 
 pub fn Search.set_text(edit self, text: Str, now: Duration) {
-  claim @text == text and @answers == old @answers
-  claim @query == Words.of(if text.size <= @settings.max_text_bytes { text } else { "" })
+  claim @text == text and @is_for_text() and @answers == old @answers
 
   change = Edit.between(@text, text)
   @rhythm.record(change, now)
@@ -161,6 +176,7 @@ pub fn Search.request_failed(edit self, id: Int) { @requests.finish(id) }
 pub fn Search.advance(edit self, now: Duration) -> Request? {
   // A search is never left hanging with nothing to end it.
   claim if @status is :provisional { @next_deadline() is not none }
+  claim @keeps_track(old self, result)
 
   @requests.cancel_overdue(now)
 

@@ -60,13 +60,18 @@ pub type Session {
 
   // Only a reply adds to the answers, and only an edit changes what's being searched for.
   claim every pub method except [reply] { @search.answers == old @search.answers }
-  claim every pub method except [set_text] { @search.query == old @search.query }
+  claim every pub method except [set_text] {
+    @search.text == old @search.text and @search.query == old @search.query
+  }
+
+  claim every pub method { @search.settings == old @search.settings }
 
 // True between events: what's drawn is the search's own rows, unless a highlight is holding them.
 // So the claims on Search are also about the screen.
 spec fn Session.is_in_step(self) -> Bool {
   shows_search = @drawn.rows == @search.rows and @drawn.status == @search.status
   @drawn == @menu.view
+    and @search.is_for_text()
     and (if @drawn.highlight is none { shows_search } else { @phase is :typing })
     and (@phase is not :entering(_) or @search.status is :provisional)
 }
@@ -90,7 +95,10 @@ spec fn Session.stands_by(self, step: Step, before: Session) -> Bool {
     none => true
   }
 
-  tells_each_change and keeps_a_timer and is_rightly_chosen
+  tells_each_change
+    and keeps_a_timer
+    and is_rightly_chosen
+    and @search.keeps_track(before.search, step.send)
 }
 
 // Whether a Step leaves the view alone, if that has a highlight.
@@ -103,7 +111,8 @@ spec fn Step.respects_highlight(self, before: Session) -> Bool {
 export fn default_settings() -> Settings { Settings {} }
 
 export fn Session.new(settings: Settings) -> Session {
-  claim result.is_in_step() and result.search.answers.are_none()
+  claim result.is_in_step() and result.search.settings == settings
+  claim result.search.answers.are_none() and result.search.requests.are_none()
 
   Session { search: Search(settings) }
 }
