@@ -34,16 +34,38 @@ pub spec fn Found.favors_name(self, query: Words) -> Bool {
   }
 }
 
+// Whether this, as the server's answer for `asked`, is enough to answer `query`.
+pub spec fn Found.covers(self, asked: Words, query: Words) -> Bool {
+  asked == query
+    or (@is_complete
+      and asked.leads_to(query)
+      and every place in @places { asked.finds(place.words()) })
+}
+
+// What the server's `places` for `asked` come to for `query`, in the order that they're shown.
+pub spec fn ranked(places: [Place], asked: Words, query: Words) -> [Place] {
+  if asked == query { return places }
+  matches = places.filter(place => query.finds(place.words()))
+  matches.filter(place => place.name() == query) + matches.filter(place => place.name() != query)
+}
+
 // A place with its words and its name, which are worked out once and not at each keystroke.
 type Entry { place: Place, words: Words, name: Words }
   claim @words == @place.words() and @name == @place.name()
 
 type Answer { query: Words, entries: List<Entry>, is_complete: Bool }
 
+spec fn Answer.places(self) -> [Place] { @entries.map(entry => entry.place) }
+
 spec fn Answer.is_copy_of(self, query: Words, found: Found) -> Bool {
+  @query == query and @places() == found.places and @is_complete == found.is_complete
+}
+
+spec fn Answer.covers(self, query: Words) -> Bool {
   @query == query
-    and @entries.map(entry => entry.place) == found.places
-    and @is_complete == found.is_complete
+    or (@is_complete
+      and @query.leads_to(query)
+      and every entry in @entries { @query.finds(entry.place.words()) })
 }
 
 spec fn Answer.accounts_for(self, place: Place) -> Bool {
@@ -61,10 +83,21 @@ fn Answer.can_be_narrowed(self) -> Bool {
 }
 
 fn Answer.settles(self, query: Words) -> Bool {
+  claim result == @covers(query)
+
   @query == query or (@query.leads_to(query) and @can_be_narrowed())
 }
 
 fn Answer.found_for(self, query: Words) -> Found {
+  // Narrowing loses no match.
+  claim every place: Place {
+    if @covers(query) and @accounts_for(place) { result.accounts_for(query, place) }
+  }
+
+  claim result.places == ranked(@places(), @query, query) by {
+    matching_goes_by_place(@entries, query)
+  }
+
   places = if @query == query {
     @entries.map(entry => entry.place)
   } else {
@@ -76,6 +109,11 @@ fn Answer.found_for(self, query: Words) -> Found {
 
 spec fn matching(entries: [Entry], query: Words) -> [Place] {
   entries.filter(entry => query.finds(entry.words)).map(entry => entry.place)
+}
+
+proof fn matching_goes_by_place(entries: [Entry], query: Words) {
+  claim matching(entries, query)
+    == entries.map(entry => entry.place).filter(place => query.finds(place.words()))
 }
 
 // The places that match `query`, from an answer that the server ranked for earlier text.
@@ -148,6 +186,14 @@ pub spec fn Answers.follow(self, earlier: Answers, query: Words, found: Found) -
 
 pub fn Answers.add(edit self, query: Words, found: Found) {
   claim @follow(old self, query, found)
+
+  // From now on, it's the answer for any text that it's enough for.
+  claim every later: Words {
+    if found.covers(query, later) {
+      @look_up(later) is some(answer) and answer.places == ranked(found.places, query, later)
+    }
+  }
+
   claim every place: Place {
     if (old self).account_for(place) and found.accounts_for(query, place) { @account_for(place) }
   }
@@ -159,6 +205,15 @@ pub fn Answers.add(edit self, query: Words, found: Found) {
 
 // The answer for `query`, if the server has given it or it follows from one that it gave.
 pub fn Answers.look_up(self, query: Words) -> Found? {
+  // It comes from the newest answer that's enough for the text, whenever there is one.
+  claim if @oldest_first.last_where(answer => answer.covers(query)) is some(source) {
+    result is some(found)
+      and found.places == ranked(source.places(), source.query, query)
+      and found.is_complete == source.is_complete
+  } else {
+    result is none
+  }
+
   // Narrowing loses no match, and never makes a cut-short answer complete.
   claim if result is some(found) {
     every place: Place {

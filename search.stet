@@ -58,7 +58,7 @@ pub type Search {
   claim if @status.is_answered() {
     @answers.look_up(@query) is some(found)
       and @rows == found.places.first_items(@settings.max_rows)
-      and (found.is_complete or @status is :partial)
+      and (@status is :complete) == (found.is_complete and found.places.size <= @settings.max_rows)
   }
 
   // Once there's nothing to ask, no reply is awaited, and so none can change the rows.
@@ -67,6 +67,11 @@ pub type Search {
 // Whether what's being searched for is the text in the box, unless that's too long.
 pub spec fn Search.is_for_text(self) -> Bool {
   @query == Words.of(if @text.size <= @settings.max_text_bytes { @text } else { "" })
+}
+
+// False if the text's answer is in, and the traveler is left with guesses.
+pub spec fn Search.is_up_to_date(self) -> Bool {
+  @status is not :provisional | :failed or @answers.look_up(@query) is none
 }
 
 // Whether each request's id stands for the text that the gateway was told to send with it. If not,
@@ -138,6 +143,8 @@ fn Search.look_for(edit self, take query: Words, held: Held) {
 }
 
 fn Search.use_answers(edit self) {
+  claim @is_up_to_date()
+
   found = @answers.look_up(@query) else {
     @answers.add_guesses(@query, edit @rows, @settings.max_rows)
     return

@@ -6,7 +6,7 @@
 
 must only panic explicitly
 
-import ./answers { Found, Place }
+import ./answers { Found, Place, ranked }
 import ./menu { Direction, Menu, UnknownList, View }
 import ./search { Request, Search, earlier }
 import ./settings { Settings }
@@ -72,6 +72,7 @@ spec fn Session.is_in_step(self) -> Bool {
   shows_search = @drawn.rows == @search.rows and @drawn.status == @search.status
   @drawn == @menu.view
     and @search.is_for_text()
+    and @search.is_up_to_date()
     and (if @drawn.highlight is none { shows_search } else { @phase is :typing })
     and (@phase is not :entering(_) or @search.status is :provisional)
 }
@@ -188,6 +189,14 @@ export fn Session.reply(edit self, id: Int, found: Found, now: Duration) -> Step
 
   // It's remembered as the server gave it, and so as complete only if the server said so.
   claim @search.remembers(old @search, id, found)
+
+  // If it's enough for the text, it gives the suggestions, or else the waiting Enter its outcome.
+  claim if (old @search.requests).query_of(id) is some(asked)
+      and found.covers(asked, @search.query) {
+    @search.answers.look_up(@search.query) is some(answer)
+      and answer.places == ranked(found.places, asked, @search.query)
+      and (@search.status.is_answered() or result.outcome is not none)
+  }
 
   // Once the text has its answer, no reply redraws it.
   claim if (old self).is_in_step() and (old @search.status).is_answered() { result.redraw is none }
