@@ -1,6 +1,6 @@
 // The requests that have been sent, and whose replies are still wanted.
 
-import ./words { Words }
+import ./words { Words, typing_on_never_leads_back }
 
 const most_in_flight = 3
 
@@ -13,12 +13,26 @@ pub type Requests { oldest_first: List<Pending> = [], last_id: Int = 0, canceled
     every b in @oldest_first { a.id != b.id or a == b }
   }
 
+  // A later request is for text that goes on from an earlier one's.
+  claim every a in @oldest_first {
+    every b in @oldest_first { a.id >= b.id or not b.query.leads_to(a.query) }
+  }
+
 pub fn Requests.new() -> Requests { Requests {} }
 
 pub spec fn Requests.are_none(self) -> Bool { @oldest_first.is_empty() }
 
 pub spec fn Requests.all_follow(self, id: Int) -> Bool {
   every request in @oldest_first { request.id > id }
+}
+
+pub spec fn Requests.all_lead_to(self, query: Words) -> Bool {
+  every request in @oldest_first { request.query.leads_to(query) }
+}
+
+// Whether a request for `query` has had all its time by `now`.
+pub spec fn Requests.are_overdue(self, query: Words, now: Duration) -> Bool {
+  any request in @oldest_first { request.query == query and request.deadline <= now }
 }
 
 // Whether each request is one of `earlier`'s, apart from `sent`, whose id has never been used.
@@ -47,7 +61,16 @@ pub fn Requests.next_deadline(self) -> Duration? {
 
 // Returns the new request's id.
 pub fn Requests.start(edit self, query: Words, deadline: Duration) -> Int {
+  proved require @all_lead_to(query) and not @are_asking(query)
+
   claim result > old @last_id and @query_of(result) == query
+  claim @all_lead_to(query) and @are_asking(query) and @follow(old self, result)
+
+  prove every request in @oldest_first { not query.leads_to(request.query) } by {
+    typing_on_never_leads_back(request.query, query)
+  }
+
+  proof typing_on_never_leads_back(query, query)
 
   // The newest makes way. If the oldest did, a fast typist would never hear from a slow server.
   if @oldest_first.size >= most_in_flight and @oldest_first.pop() is some(newest) {

@@ -64,6 +64,10 @@ pub type Search {
   // Once there's nothing to ask, no reply is awaited, and so none can change the rows.
   claim if @status is :idle | :complete | :partial { @requests.are_none() and @held is none }
 
+  // Each request may help with the text, and the text is never asked for twice at once.
+  claim @requests.all_lead_to(@query)
+  claim if @held is not none { @status is :provisional and not @requests.are_asking(@query) }
+
 // Whether what's being searched for is the text in the box, unless that's too long.
 pub spec fn Search.is_for_text(self) -> Bool {
   @query == Words.of(if @text.size <= @settings.max_text_bytes { @text } else { "" })
@@ -72,6 +76,11 @@ pub spec fn Search.is_for_text(self) -> Bool {
 // False if the text's answer is in, and the traveler is left with guesses.
 pub spec fn Search.is_up_to_date(self) -> Bool {
   @status is not :provisional | :failed or @answers.look_up(@query) is none
+}
+
+// False if the traveler is waiting for an answer that isn't being asked for.
+pub spec fn Search.is_attended(self) -> Bool {
+  @status is not :provisional or @held is not none or @requests.are_asking(@query)
 }
 
 // Whether each request's id stands for the text that the gateway was told to send with it. If not,
@@ -134,6 +143,8 @@ pub fn Search.stop(edit self) {
 }
 
 fn Search.look_for(edit self, take query: Words, held: Held) {
+  claim @is_attended() and @status is not :idle | :failed
+
   @status = :provisional
   @rows.retain(row => query.finds(row.words()))
   @held = if @requests.are_asking(query) { none } else { held }
@@ -170,6 +181,9 @@ pub fn Search.reply(edit self, id: Int, found: Found) {
 
   claim @remembers(old self, id, found)
 
+  // A reply for earlier text never cancels the request for this one.
+  claim if (old self).is_attended() { @is_attended() }
+
   asked = @requests.query_of(id) else return
   @requests.finish(id)
   @requests.cancel_older_than(id)
@@ -183,7 +197,13 @@ pub fn Search.request_failed(edit self, id: Int) { @requests.finish(id) }
 pub fn Search.advance(edit self, now: Duration) -> Request? {
   // A search is never left hanging with nothing to end it.
   claim if @status is :provisional { @next_deadline() is not none }
-  claim @keeps_track(old self, result)
+  claim @keeps_track(old self, result) and @is_attended()
+
+  // It doesn't fail while its request still has time.
+  claim @status == old @status or (old @status is :provisional and @status is :failed)
+  claim if (old self).is_attended() and not (old @requests).are_overdue(@query, now) {
+    @status == old @status
+  }
 
   @requests.cancel_overdue(now)
 

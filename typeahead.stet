@@ -73,6 +73,7 @@ spec fn Session.is_in_step(self) -> Bool {
   @drawn == @menu.view
     and @search.is_for_text()
     and @search.is_up_to_date()
+    and @search.is_attended()
     and (if @drawn.highlight is none { shows_search } else { @phase is :typing })
     and (@phase is not :entering(_) or @search.status is :provisional)
 }
@@ -102,6 +103,31 @@ spec fn Session.stands_by(self, step: Step, before: Session) -> Bool {
     and @search.keeps_track(before.search, step.send)
 }
 
+// The time at which an event that's stamped `now` counts as happening.
+spec fn Session.time_of(self, now: Duration) -> Duration { max(@now else now, now) }
+
+// Whether a search that has just failed, or text that's submitted as typed, had good cause.
+// `has_failed` says that the event is the failure of the text's own request.
+spec fn Session.gives_up_for_cause(
+  self,
+  step: Step,
+  before: Session,
+  now: Duration,
+  has_failed: Bool,
+) -> Bool {
+  if not before.is_in_step() { return true }
+  time = before.time_of(now)
+  is_lost = has_failed or before.search.requests.are_overdue(@search.query, time)
+  if step.outcome is not some(:as_typed(_)) {
+    return @search.status is not :failed or before.search.status is :failed or is_lost
+  }
+
+  if @search.query.is_empty() { return true }
+  if @search.answers.look_up(@search.query) is some(found) { return found.places.is_empty() }
+  deadline = if before.phase is :entering(at) { at } else { time + @search.settings.enter_timeout }
+  is_lost or time >= deadline
+}
+
 // Whether a Step leaves the view alone, if that has a highlight.
 spec fn Step.respects_highlight(self, before: Session) -> Bool {
   not before.is_in_step()
@@ -121,6 +147,7 @@ export fn Session.new(settings: Settings) -> Session {
 // The box now holds `text`.
 export fn Session.set_text(edit self, text: Str, now: Duration) -> Step {
   claim @stands_by(result, old self) and @search.text == text
+  claim @gives_up_for_cause(result, old self, now, has_failed: false)
   claim if text != old @search.text {
     @drawn.highlight is none
       and (text.size > @search.settings.max_text_bytes or @search.query == Words.of(text))
@@ -139,6 +166,9 @@ export fn Session.set_text(edit self, text: Str, now: Duration) -> Step {
 export fn Session.arrow(edit self, direction: Direction, seen: Int, now: Duration) -> Step
     fails UnknownList {
   claim if succeeds { @stands_by(result, old self) } else { self == old self }
+  claim if succeeds {
+    @gives_up_for_cause(result, old self, now, has_failed: false)
+  }
 
   // A highlight enters the list that the traveler saw, and then stays in it.
   claim if (old self).is_in_step() and succeeds and @drawn.highlight is not none {
@@ -161,6 +191,7 @@ export fn Session.arrow(edit self, direction: Direction, seen: Int, now: Duratio
 // An edit or a highlight before then calls it off.
 export fn Session.enter(edit self, now: Duration) -> Step {
   claim @stands_by(result, old self)
+  claim @gives_up_for_cause(result, old self, now, has_failed: false)
   claim if (old self).is_in_step() and (old @drawn).highlight is some(row) {
     result.outcome is some(:selected(place)) and place == (old @drawn).rows[row]
   }
@@ -186,6 +217,7 @@ export fn Session.enter(edit self, now: Duration) -> Step {
 // The server has answered request `id`.
 export fn Session.reply(edit self, id: Int, found: Found, now: Duration) -> Step {
   claim @stands_by(result, old self) and result.respects_highlight(old self)
+  claim @gives_up_for_cause(result, old self, now, has_failed: false)
 
   // It's remembered as the server gave it, and so as complete only if the server said so.
   claim @search.remembers(old @search, id, found)
@@ -213,6 +245,12 @@ export fn Session.reply(edit self, id: Int, found: Found, now: Duration) -> Step
 // Request `id` has ended without an answer.
 export fn Session.request_failed(edit self, id: Int, now: Duration) -> Step {
   claim @stands_by(result, old self) and result.respects_highlight(old self)
+  claim @gives_up_for_cause(
+    result,
+    old self,
+    now,
+    has_failed: (old @search.requests).query_of(id) == @search.query,
+  )
 
   @search.request_failed(id)
   @tick(now)
@@ -221,6 +259,7 @@ export fn Session.request_failed(edit self, id: Int, now: Duration) -> Step {
 // Time has passed. An extra tick does no harm.
 export fn Session.tick(edit self, now: Duration) -> Step {
   claim @stands_by(result, old self) and result.respects_highlight(old self)
+  claim @gives_up_for_cause(result, old self, now, has_failed: false)
 
   // Enter never waits past its deadline.
   claim if old @phase is :entering(deadline) and now >= deadline { result.outcome is not none }

@@ -32,6 +32,10 @@ pub fn Words.finds(self, others: Words) -> Bool {
 
 // Whether `later` is these words with nothing but more letters or more words after them.
 pub fn Words.leads_to(self, later: Words) -> Bool {
+  claim result
+    == (@list.size <= later.list.size
+      and every at, word in @list { later.list[at].starts_with(word) })
+
   if @list.size > later.list.size { return false }
   for at, word in @list {
     if not later.list[at].starts_with(word) { return false }
@@ -45,4 +49,8 @@ pub proof fn typing_on_finds_nothing_new(earlier: Words, later: Words, others: W
   require earlier.leads_to(later), later.finds(others)
 
   claim earlier.finds(others)
+}
+
+pub proof fn typing_on_never_leads_back(earlier: Words, later: Words) {
+  claim (earlier.leads_to(later) and later.leads_to(earlier)) == (earlier == later)
 }
