@@ -128,6 +128,13 @@ spec fn Session.gives_up_for_cause(
   is_lost or time >= deadline
 }
 
+// Whether an Enter that's in `phase` has its outcome, or waits on with time left. If none was
+// waiting, there's no outcome.
+spec fn Session.carries_on(self, step: Step, phase: Phase, time: Duration) -> Bool {
+  :entering(deadline) = phase else return step.outcome is none and @phase == phase
+  if step.outcome is none { @phase == phase and time < deadline } else { @phase is :finished }
+}
+
 // Whether a Step leaves the view alone, if that has a highlight.
 spec fn Step.respects_highlight(self, before: Session) -> Bool {
   not before.is_in_step()
@@ -151,6 +158,13 @@ export fn Session.set_text(edit self, text: Str, now: Duration) -> Step {
   claim if text != old @search.text {
     @drawn.highlight is none
       and (text.size > @search.settings.max_text_bytes or @search.query == Words.of(text))
+  }
+
+  // An edit calls off a waiting Enter. The text that's already there disturbs nothing.
+  claim if text != old @search.text or old @phase is :finished {
+    result.outcome is none and @phase is :typing
+  } else {
+    @carries_on(result, old @phase, (old self).time_of(now)) and result.respects_highlight(old self)
   }
 
   if text != @search.text or @phase is :finished {
@@ -179,6 +193,15 @@ export fn Session.arrow(edit self, direction: Direction, seen: Int, now: Duratio
     }
   }
 
+  // Only a highlight calls off a waiting Enter.
+  claim if (old self).is_in_step() and succeeds {
+    if @drawn.highlight is none {
+      @carries_on(result, old @phase, (old self).time_of(now))
+    } else {
+      result.outcome is none
+    }
+  }
+
   if @phase is not :finished {
     @menu.move(direction, seen)
     if @menu.view.highlight is not none { @phase = :typing }
@@ -203,6 +226,16 @@ export fn Session.enter(edit self, now: Duration) -> Step {
     }
   }
 
+  // The first Enter starts the wait, and a second doesn't extend it.
+  spec time = (old self).time_of(now)
+  claim if (old @menu).highlighted() is not none {
+    @phase is :finished
+  } else if old @phase is :typing {
+    @carries_on(result, :entering(time + @search.settings.enter_timeout), time)
+  } else {
+    @carries_on(result, old @phase, time)
+  }
+
   if @menu.highlighted() is some(place) { return @finish(:selected(place)) }
 
   if @phase is :typing {
@@ -218,6 +251,7 @@ export fn Session.enter(edit self, now: Duration) -> Step {
 export fn Session.reply(edit self, id: Int, found: Found, now: Duration) -> Step {
   claim @stands_by(result, old self) and result.respects_highlight(old self)
   claim @gives_up_for_cause(result, old self, now, has_failed: false)
+  claim @carries_on(result, old @phase, (old self).time_of(now))
 
   // It's remembered as the server gave it, and so as complete only if the server said so.
   claim @search.remembers(old @search, id, found)
@@ -251,6 +285,7 @@ export fn Session.request_failed(edit self, id: Int, now: Duration) -> Step {
     now,
     has_failed: (old @search.requests).query_of(id) == @search.query,
   )
+  claim @carries_on(result, old @phase, (old self).time_of(now))
 
   @search.request_failed(id)
   @tick(now)
@@ -260,6 +295,7 @@ export fn Session.request_failed(edit self, id: Int, now: Duration) -> Step {
 export fn Session.tick(edit self, now: Duration) -> Step {
   claim @stands_by(result, old self) and result.respects_highlight(old self)
   claim @gives_up_for_cause(result, old self, now, has_failed: false)
+  claim @carries_on(result, old @phase, (old self).time_of(now))
 
   // Enter never waits past its deadline.
   claim if old @phase is :entering(deadline) and now >= deadline { result.outcome is not none }
