@@ -30,6 +30,17 @@ pub spec fn Requests.all_lead_to(self, query: Words) -> Bool {
   every request in @oldest_first { request.query.leads_to(query) }
 }
 
+pub const long_ago = Duration.from_ms(Int.min_value())
+
+pub spec fn Requests.last_deadline(self) -> Duration {
+  opaque
+
+  claim every request in @oldest_first { request.deadline <= result }
+  claim result == long_ago or any request in @oldest_first { request.deadline == result }
+
+  @oldest_first.map(request => request.deadline).max() else long_ago
+}
+
 // Whether a request for `query` has had all its time by `now`.
 pub spec fn Requests.are_overdue(self, query: Words, now: Duration) -> Bool {
   any request in @oldest_first { request.query == query and request.deadline <= now }

@@ -1,8 +1,8 @@
 // Keeps the best suggestions that are known for the text in the box, and decides when to ask for
 // better ones. It knows nothing of the highlight, or of what's on the screen.
 
-import ./answers { Answers, Found, Place }
-import ./requests { Requests }
+import ./answers { Answers, Found, Place, ranked }
+import ./requests { Requests, long_ago }
 import ./rhythm { Edit, Rhythm }
 import ./settings { Settings }
 import ./words { Words }
@@ -68,19 +68,48 @@ pub type Search {
   claim @requests.all_lead_to(@query)
   claim if @held is not none { @status is :provisional and not @requests.are_asking(@query) }
 
+  claim every pub method {
+    if (old self).is_up_to_date() { @is_up_to_date() }
+  }
+
+  claim every pub method except [advance] { @requests.follow(old @requests, none) }
+
+  // Only a new request can put off the end of the search.
+  claim every pub method except [set_text, hurry, advance] { @over_by() <= (old self).over_by() }
+
 // Whether what's being searched for is the text in the box, unless that's too long.
 pub spec fn Search.is_for_text(self) -> Bool {
   @query == Words.of(if @text.size <= @settings.max_text_bytes { @text } else { "" })
 }
 
+pub spec fn Search.is_too_short(self) -> Bool {
+  @text.is_empty() or not @query.has_letters(@settings.min_letters)
+}
+
 // False if the text's answer is in, and the traveler is left with guesses.
 pub spec fn Search.is_up_to_date(self) -> Bool {
+  opaque
   @status is not :provisional | :failed or @answers.look_up(@query) is none
 }
 
 // False if the traveler is waiting for an answer that isn't being asked for.
 pub spec fn Search.is_attended(self) -> Bool {
+  opaque
   @status is not :provisional or @held is not none or @requests.are_asking(@query)
+}
+
+// When each request will have had all its time, even one that's still held back.
+pub spec fn Search.over_by(self) -> Duration {
+  opaque
+  held = @held else return @requests.last_deadline()
+  max(@requests.last_deadline(), held.send_at + @settings.request_timeout)
+}
+
+// Whether the next thing to do is after `now`. Only at the very end of time does adding a timeout
+// make no difference.
+pub spec fn Search.has_done_all_due(self, now: Duration) -> Bool {
+  at = @next_deadline() else return true
+  at > now or at == now + @settings.request_timeout
 }
 
 // Whether each request's id stands for the text that the gateway was told to send with it. If not,
@@ -96,6 +125,7 @@ pub spec fn Search.keeps_track(self, before: Search, send: Request?) -> Bool {
 
 // Whether the answers are those of `before`, with the reply to request `id` if that was awaited.
 pub spec fn Search.remembers(self, before: Search, id: Int, found: Found) -> Bool {
+  opaque
   asked = before.requests.query_of(id) else return @answers == before.answers
 
   // What's remembered has every match wherever it says so, as long as the server's answers do.
@@ -112,6 +142,9 @@ pub fn Search.new(settings: Settings) -> Search { Search { settings } }
 
 pub fn Search.set_text(edit self, text: Str, now: Duration) {
   claim @text == text and @is_for_text() and @answers == old @answers
+  claim @over_by() <= max((old self).over_by(), now + 400ms + @settings.request_timeout)
+  claim @is_attended() and @status is not :failed
+  claim (@status is :idle) == not @query.has_letters(@settings.min_letters)
 
   change = Edit.between(@text, text)
   @rhythm.record(change, now)
@@ -132,10 +165,19 @@ pub fn Search.set_text(edit self, text: Str, now: Duration) {
 
 // Asks for the text's answer with no more delay, even if it's short or has failed before.
 pub fn Search.hurry(edit self, now: Duration) {
+  claim @over_by() <= max((old self).over_by(), now + @settings.request_timeout)
+  claim if @query.is_empty() {
+    self == old self
+  } else {
+    @is_attended() and @status is not :idle | :failed
+  }
+
   if not @query.is_empty() { @look_for(@query, Held { send_at: now, latest: now }) }
 }
 
 pub fn Search.stop(edit self) {
+  claim @status is :idle and @rows.is_empty() and @over_by() == long_ago
+
   @status = :idle
   @rows = []
   @held = none
@@ -144,6 +186,7 @@ pub fn Search.stop(edit self) {
 
 fn Search.look_for(edit self, take query: Words, held: Held) {
   claim @is_attended() and @status is not :idle | :failed
+  claim @over_by() <= max((old self).over_by(), held.send_at + @settings.request_timeout)
 
   @status = :provisional
   @rows.retain(row => query.finds(row.words()))
@@ -154,7 +197,7 @@ fn Search.look_for(edit self, take query: Words, held: Held) {
 }
 
 fn Search.use_answers(edit self) {
-  claim @is_up_to_date()
+  claim @is_up_to_date() and @over_by() <= (old self).over_by()
 
   found = @answers.look_up(@query) else {
     @answers.add_guesses(@query, edit @rows, @settings.max_rows)
@@ -181,6 +224,15 @@ pub fn Search.reply(edit self, id: Int, found: Found) {
 
   claim @remembers(old self, id, found)
 
+  // If it's enough for the text, it gives the suggestions.
+  claim if (old @requests).query_of(id) is some(asked) and found.covers(asked, @query) {
+    @status.is_answered()
+      and @answers.look_up(@query) is some(answer)
+      and answer.places == ranked(found.places, asked, @query)
+  }
+
+  claim @status.is_answered() or @status == old @status
+
   // A reply for earlier text never cancels the request for this one.
   claim if (old self).is_attended() { @is_attended() }
 
@@ -191,13 +243,22 @@ pub fn Search.reply(edit self, id: Int, found: Found) {
   @use_answers()
 }
 
-pub fn Search.request_failed(edit self, id: Int) { @requests.finish(id) }
+pub fn Search.request_failed(edit self, id: Int) {
+  claim if (old self).is_attended() and (old @requests).query_of(id) != @query { @is_attended() }
+
+  @requests.finish(id)
+}
 
 // Does what's due by `now`. It has to follow each of the other calls.
 pub fn Search.advance(edit self, now: Duration) -> Request? {
   // A search is never left hanging with nothing to end it.
   claim if @status is :provisional { @next_deadline() is not none }
   claim @keeps_track(old self, result) and @is_attended()
+
+  // A call that isn't late puts nothing off, and leaves nothing that's already due.
+  claim if now <= ((old self).next_deadline() else now) { @over_by() <= (old self).over_by() }
+  claim @over_by() <= max((old self).over_by(), now + @settings.request_timeout)
+  claim @has_done_all_due(now)
 
   // It doesn't fail while its request still has time.
   claim @status == old @status or (old @status is :provisional and @status is :failed)
@@ -218,10 +279,16 @@ pub fn Search.advance(edit self, now: Duration) -> Request? {
   none
 }
 
-pub fn Search.take_canceled(edit self) -> List<Int> { @requests.take_canceled() }
+pub fn Search.take_canceled(edit self) -> List<Int> {
+  claim @next_deadline() == (old self).next_deadline() and @over_by() == (old self).over_by()
+
+  @requests.take_canceled()
+}
 
 // When `advance` next has something to do.
 pub fn Search.next_deadline(self) -> Duration? {
+  claim if result is some(at) { at <= @over_by() }
+
   earlier(@held?.send_at, @requests.next_deadline())
 }
 

@@ -6,8 +6,11 @@
 
 must only panic explicitly
 
+part proofs/waiting
+
 import ./answers { Found, Place, ranked }
 import ./menu { Direction, Menu, UnknownList, View }
+import ./requests { long_ago }
 import ./search { Request, Search, earlier }
 import ./settings { Settings }
 import ./words { Words }
@@ -70,24 +73,54 @@ pub type Session {
 // So the claims on Search are also about the screen.
 spec fn Session.is_in_step(self) -> Bool {
   shows_search = @drawn.rows == @search.rows and @drawn.status == @search.status
-  @drawn == @menu.view
+  @can_tick()
+    and @search.is_attended()
+    and @drawn == @menu.view
+    and (@drawn.highlight is not none or shows_search)
+    and (@phase is not :entering(_) or @search.status is :provisional)
+}
+
+// True even partway through an event, when all that's left of it is the tick.
+spec fn Session.can_tick(self) -> Bool {
+  is_searching = match @phase {
+    :typing => @search.status is not :idle or @search.is_too_short()
+    :entering(_) => @search.status is not :idle | :failed or @search.query.is_empty()
+    :finished => true
+  }
+
+  is_searching
     and @search.is_for_text()
     and @search.is_up_to_date()
-    and @search.is_attended()
-    and (if @drawn.highlight is none { shows_search } else { @phase is :typing })
-    and (@phase is not :entering(_) or @search.status is :provisional)
+    and @search.over_by() <= @waits_until()
+    and (@menu.view.highlight is none or @phase is :typing)
+}
+
+// With no more edits, the search is over by this time: the longest pause, and then one request.
+spec fn Session.waits_until(self) -> Duration {
+  (@now else long_ago) + 400ms + @search.settings.request_timeout
+}
+
+// Whether `step` asks for a tick when the search next needs one, or by Enter's deadline.
+spec fn Session.sets_timer(self, step: Step) -> Bool {
+  if @phase is :entering(deadline) { return step.wake_at is some(at) and at <= deadline }
+  step.wake_at == @search.next_deadline()
+    and (@search.status is not :provisional or step.wake_at is not none)
+    and @search.has_done_all_due(@now else long_ago)
+}
+
+// Whether an event that came no later than the tick that was due has left the end of the search
+// no further off.
+spec fn Session.puts_nothing_off(self, before: Session, now: Duration) -> Bool {
+  time = before.time_of(now)
+  is_on_time = time <= (before.search.next_deadline() else time)
+  @now == time
+    and (@search.status is not :idle or before.search.status is :idle or @phase is :finished)
+    and (not is_on_time or @search.over_by() <= before.search.over_by())
 }
 
 // What holds of every Step, where `before` is the session as the event found it.
 spec fn Session.stands_by(self, step: Step, before: Session) -> Bool {
   tells_each_change = @drawn == (step.redraw else before.drawn)
-  keeps_a_timer = (@search.status is not :provisional or step.wake_at is not none)
-    and (if @phase is :entering(deadline) {
-      step.wake_at is some(at) and at <= deadline
-    } else {
-      true
-    })
-
   is_rightly_chosen = match step.outcome {
     some(:selected(place)) => before.menu.highlighted() == place
     some(:best_match(place)) => @search.answers.look_up(@search.query) is some(found)
@@ -98,7 +131,7 @@ spec fn Session.stands_by(self, step: Step, before: Session) -> Bool {
   }
 
   tells_each_change
-    and keeps_a_timer
+    and @sets_timer(step)
     and is_rightly_chosen
     and @search.keeps_track(before.search, step.send)
 }
@@ -115,9 +148,11 @@ spec fn Session.gives_up_for_cause(
   now: Duration,
   has_failed: Bool,
 ) -> Bool {
-  if not before.is_in_step() { return true }
+  if not before.can_tick() { return true }
   time = before.time_of(now)
-  is_lost = has_failed or before.search.requests.are_overdue(@search.query, time)
+  is_lost = has_failed
+    or not before.search.is_attended()
+    or before.search.requests.are_overdue(@search.query, time)
   if step.outcome is not some(:as_typed(_)) {
     return @search.status is not :failed or before.search.status is :failed or is_lost
   }
@@ -183,6 +218,8 @@ export fn Session.arrow(edit self, direction: Direction, seen: Int, now: Duratio
   claim if succeeds {
     @gives_up_for_cause(result, old self, now, has_failed: false)
   }
+
+  claim if succeeds { @puts_nothing_off(old self, now) }
 
   // A highlight enters the list that the traveler saw, and then stays in it.
   claim if (old self).is_in_step() and succeeds and @drawn.highlight is not none {
@@ -252,6 +289,7 @@ export fn Session.reply(edit self, id: Int, found: Found, now: Duration) -> Step
   claim @stands_by(result, old self) and result.respects_highlight(old self)
   claim @gives_up_for_cause(result, old self, now, has_failed: false)
   claim @carries_on(result, old @phase, (old self).time_of(now))
+  claim @puts_nothing_off(old self, now)
 
   // It's remembered as the server gave it, and so as complete only if the server said so.
   claim @search.remembers(old @search, id, found)
@@ -286,6 +324,7 @@ export fn Session.request_failed(edit self, id: Int, now: Duration) -> Step {
     has_failed: (old @search.requests).query_of(id) == @search.query,
   )
   claim @carries_on(result, old @phase, (old self).time_of(now))
+  claim @puts_nothing_off(old self, now)
 
   @search.request_failed(id)
   @tick(now)
@@ -296,9 +335,28 @@ export fn Session.tick(edit self, now: Duration) -> Step {
   claim @stands_by(result, old self) and result.respects_highlight(old self)
   claim @gives_up_for_cause(result, old self, now, has_failed: false)
   claim @carries_on(result, old @phase, (old self).time_of(now))
+  claim @puts_nothing_off(old self, now)
 
   // Enter never waits past its deadline.
   claim if old @phase is :entering(deadline) and now >= deadline { result.outcome is not none }
+
+  // The other events end with a tick, and their proofs need the rest of what it does.
+  claim if (old self).can_tick() { @is_in_step() }
+  claim @drawn == @menu.view and (result.redraw is none) == (@drawn == old @drawn)
+  claim if result.outcome is none {
+    @search.rows == old @search.rows
+      and (@search.status == old @search.status
+        or (old @search.status is :provisional and @search.status is :failed))
+      and (if old @menu.view.highlight is none {
+        @drawn.highlight is none
+      } else {
+        @menu == old @menu
+      })
+  }
+
+  claim if old @phase is :entering(_) and (old @search.status).is_answered() {
+    if (old @search.rows).first() is some(top) { result.outcome == :best_match(top) }
+  }
 
   time = @clock(now)
   send = @search.advance(time)
@@ -318,6 +376,16 @@ fn meaning_of_enter(search: Search, deadline: Duration, now: Duration) -> Outcom
 }
 
 fn Session.finish(edit self, take outcome: Outcome) -> Step {
+  claim result.outcome == outcome and result.send is none and result.wake_at is none
+  claim @phase is :finished and @search.status is :idle and @now == old @now
+  claim @drawn == (result.redraw else old @drawn)
+    and (result.redraw is none) == (@drawn == old @drawn)
+  claim @drawn == @menu.view
+    and @drawn.highlight is none
+    and @drawn.rows == @search.rows
+    and @drawn.status is :idle
+  claim @search.over_by() == long_ago and @search.is_up_to_date()
+
   @phase = :finished
   @search.stop()
   @menu.clear_highlight()
