@@ -19,6 +19,13 @@ pub data View {
 
 pub type Direction = up | down
 
+// Where an arrow key takes the highlight, in a list of `rows` rows.
+pub spec fn Direction.leads(self, from: Size?, to: Size?, rows: Int) -> Bool {
+  (entry, exit, by) = if self is :down { (0, rows - 1, 1) } else { (rows - 1, 0, -1) }
+  if rows == 0 or from == exit { return to is none }
+  to is some(row) and row == if from is some(before) { before + by } else { entry }
+}
+
 // An arrow key named a list that was never drawn, or was replaced too long ago.
 pub data UnknownList { list: Int }
 
@@ -42,6 +49,9 @@ pub type Menu {
   // A view's number always leads back to its rows.
   claim @rows_of(@view.list) == @view.rows
 
+  // A list isn't forgotten until there are 16 newer ones.
+  claim @view.list == @oldest + @recent.size - 1 and (@oldest == 0 or @recent.size >= 16)
+
 pub fn Menu.new() -> Menu { Menu {} }
 
 pub fn Menu.rows_of(self, list: Int) -> List<Place>? {
@@ -55,6 +65,11 @@ pub spec fn Menu.follows(self, earlier: Menu) -> Bool {
     and every list in @oldest..earlier.oldest + earlier.recent.size {
       @recent[list - @oldest] == earlier.recent[list - earlier.oldest]
     }
+}
+
+// The rows that an arrow key moves in, if it was pressed while the page showed list `seen`.
+pub spec fn Menu.aimed_at(self, seen: Int) -> List<Place>? {
+  if @view.highlight is none { @rows_of(seen) } else { @view.rows }
 }
 
 pub fn Menu.highlighted(self) -> Place? { @view.rows[try @view.highlight] }
@@ -87,6 +102,12 @@ pub fn Menu.clear_highlight(edit self) { @view.highlight = none }
 
 // Moves the highlight. If there was none, it enters list `seen`, which is brought back if need be.
 pub fn Menu.move(edit self, direction: Direction, seen: Int) fails UnknownList {
+  claim fails == (old @view.highlight is none and (old self).rows_of(seen) is none)
+  claim if succeeds and (old self).aimed_at(seen) is some(rows) {
+    direction.leads(old @view.highlight, @view.highlight, rows.size)
+      and (@view.highlight is none or @view.rows == rows)
+  }
+
   if @view.highlight is none {
     rows = @rows_of(seen) else fail UnknownList { list: seen }
     if rows.is_empty() { return }

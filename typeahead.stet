@@ -230,6 +230,15 @@ export fn Session.arrow(edit self, direction: Direction, seen: Int, now: Duratio
     }
   }
 
+  // It moves by one row, and only a list that isn't remembered is refused.
+  claim if (old self).is_in_step() and old @phase is not :finished {
+    if (old @menu).aimed_at(seen) is some(rows) {
+      succeeds and direction.leads((old @drawn).highlight, @drawn.highlight, rows.size)
+    } else {
+      fails
+    }
+  }
+
   // Only a highlight calls off a waiting Enter.
   claim if (old self).is_in_step() and succeeds {
     if @drawn.highlight is none {
