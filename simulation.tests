@@ -22,6 +22,21 @@ fn matches(text: Str) -> List<Place> {
   found.map(label => Place { id: label, label })
 }
 
+// A hurried server stops after one place or none. A loose one adds a place that doesn't match.
+type Server = sound | hurried | loose
+
+// Each request is ranked in its own way, so an order that's taken from the wrong answer shows.
+fn Server.search(self, id: Int, text: Str) -> Found {
+  var rng = random.new(id), all = matches(text)
+  if self is :loose { all.push(Place { id: "zz", label: "zz" }) }
+  rng.shuffle(edit all)
+  limit = if self is :hurried { rng.below(2) } else { server_limit }
+  Found {
+    places: copy all.first_items(limit),
+    is_complete: self is not :hurried and all.size <= limit,
+  }
+}
+
 fn same_words(a: Str, b: Str) -> Bool { a.words().list() == b.words().list() }
 
 fn leads_to(earlier: Str, later: Str) -> Bool {
@@ -46,6 +61,8 @@ type Action =
   | long_wait
   | oldest_reply
   | newest_reply
+  | hurried_reply
+  | loose_reply
   | canceled_reply
   | failure
 
@@ -65,8 +82,8 @@ type World {
   in_flight: List<(Int, Text)> = [],
   canceled: List<(Int, Text)> = [],
 
-  // The texts whose replies came while they were wanted, oldest first.
-  answered: List<Text> = [],
+  // The replies that came while they were wanted, with their texts, oldest first.
+  answered: List<(Text, Found)> = [],
 
   // The situations that this run has reached.
   reached: Set<Text> = Set(),
@@ -74,15 +91,20 @@ type World {
 
 fn World.latest_view(self) -> View { @on_the_way.last() else @on_page }
 
-// The text's answer in its right order, which depends on whether it's narrowed from another.
-fn World.ranked(self) -> List<Place> {
-  source = @answered.last_items(16).last_where(
-    asked => same_words(asked, @text)
-      or (leads_to(asked, @text) and matches(asked).size <= server_limit)
-  ) else panic("settled, but never answered")
-  all = matches(@text)
-  if same_words(source, @text) { return all }
-  all.sorted_by(place => not same_words(place.label.cut(',').0, @text))
+// The text's answer in its right order, from the newest reply that's enough for it.
+fn World.answer(self) -> Found? {
+  (asked, found) = try @answered.last_items(16).last_where(
+    ((asked, found)) => same_words(asked, @text)
+      or (leads_to(asked, @text)
+        and found.is_complete
+        and found.places.all(place => matches(asked).has(place)))
+  )
+  if same_words(asked, @text) { return found }
+  places = found.places.filter(place => matches(@text).has(place))
+  Found {
+    places: places.sorted_by(place => not same_words(place.label.cut(',').0, @text)),
+    is_complete: true,
+  }
 }
 
 fn World.act(edit self, action: Action) {
@@ -99,6 +121,8 @@ fn World.act(edit self, action: Action) {
     :long_wait => @wait(2s)
     :oldest_reply => if not @in_flight.is_empty() { @reply(@in_flight.remove(0)) }
     :newest_reply => if @in_flight.pop() is some(request) { @reply(request) }
+    :hurried_reply => if not @in_flight.is_empty() { @reply(@in_flight.remove(0), :hurried) }
+    :loose_reply => if not @in_flight.is_empty() { @reply(@in_flight.remove(0), :loose) }
     :canceled_reply => if @canceled.pop() is some(request) { @reply(request, is_wanted: false) }
     :failure => if @in_flight.pop() is some((id, _)) { @obey(@session.request_failed(id, @now)) }
   }
@@ -151,15 +175,10 @@ fn World.wait(edit self, time: Duration) {
   @now = until
 }
 
-fn World.reply(edit self, request: (Int, Text), is_wanted: Bool = true) {
+fn World.reply(edit self, request: (Int, Text), server: Server = :sound, is_wanted: Bool = true) {
   (id, text) = request
-  all = matches(text)
-  found = Found {
-    places: copy all.first_items(server_limit),
-    is_complete: all.size <= server_limit,
-  }
-
-  if is_wanted { @answered.push(text) }
+  found = server.search(id, text)
+  if is_wanted { @answered.push((text, found)) }
   before = @latest_view()
   step = @session.reply(id, found, @now)
 
@@ -215,8 +234,8 @@ fn World.check_outcome(edit self, step: Step) {
       @reached.add("selected")
     }
     :best_match(place) => {
-      expect place == @ranked().first()
-      if place != matches(@text).first() { @reached.add("exact name") }
+      expect @answer() is some(found) and place == found.places.first()
+      if @passes_over(place) { @reached.add("exact name") }
       if @now > pressed_at { @reached.add("waited") }
     }
     :as_typed(text) => {
@@ -231,6 +250,17 @@ fn World.check_outcome(edit self, step: Step) {
   expect @in_flight.is_empty()
 }
 
+// Whether the newest reply had another match above `place`, though it's complete and for other
+// text.
+fn World.passes_over(self, place: Place) -> Bool {
+  (asked, found) = @answered.last() else return false
+  found.is_complete
+    and leads_to(asked, @text)
+    and not same_words(asked, @text)
+    and found.places.has(place)
+    and found.places.first_where(other => matches(@text).has(other)) != place
+}
+
 fn World.check_view(self, view: View) {
   expect view.highlight == @hand?.row
   if @hand is some(hand) {
@@ -243,8 +273,15 @@ fn World.check_view(self, view: View) {
     :idle => expect view.rows.is_empty() and (@is_finished or not is_worth_asking(@text))
     :provisional | :failed =>
       expect view.rows.size <= max_rows and view.rows.all(row => all.has(row))
-    :complete => expect view.rows == @ranked()
-    :partial => expect view.rows == @ranked().first_items(max_rows) and all.size > max_rows
+    :complete => {
+      expect @answer() == Found { places: view.rows, is_complete: true }
+      expect view.rows.size <= max_rows and all.all(place => view.rows.has(place))
+    }
+    :partial => {
+      found = @answer() else panic("settled, but never answered")
+      expect view.rows == found.places.first_items(max_rows)
+      expect found.places.size > max_rows or not found.is_complete
+    }
   }
 
   if view.status is :provisional { expect @wake_at is not none }
@@ -267,10 +304,12 @@ test "the rules hold after any events" (actions: List<Action>) {
 }
 
 test "the rules hold through long runs, which reach the hard cases" {
+  // With no extra keys, the text is seldom typed on far enough to be a place's name.
+  actions = Action.all[..] + [Action.a, :a, :b, :b, :backspace, :clear, :oldest_reply]
   var reached = Set<Text>()
-  for seed in 0..300 {
+  for seed in 0..600 {
     var rng = random.new(seed), world = World {}
-    for _ in 0..200 { world.act(Action.all[rng.below(Action.all.size)]) }
+    for _ in 0..200 { world.act(actions[rng.below(actions.size)]) }
     world.expect_an_answer()
     reached.add_all(world.reached)
   }
