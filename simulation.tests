@@ -4,8 +4,9 @@
 import random
 import ./answers { Found, Place }
 import ./menu { View }
+import ./search { Status }
 import ./settings { Settings }
-import ./typeahead { Session, Step }
+import ./typeahead { Outcome, Session, Step }
 
 // Two letters, so that random typing keeps finding things.
 const labels = [
@@ -15,7 +16,8 @@ const labels = [
 
 const max_rows = 3
 const server_limit = 4
-const enter_timeout = 1.5s
+const enter_timeout = 1.2s
+const request_timeout = 3.5s
 
 fn matches(text: Str) -> List<Place> {
   found = labels.filter(label => text.words().all(typed => " {label}".contains(" {typed}")))
@@ -53,34 +55,49 @@ type Action =
   | space
   | backspace
   | clear
+  | paste
+  | same_text
   | down
   | up
   | enter
   | page_draws
   | short_wait
   | long_wait
+  | late_timer
   | oldest_reply
   | newest_reply
   | hurried_reply
   | loose_reply
   | canceled_reply
-  | failure
+  | oldest_failure
+  | newest_failure
+  | canceled_failure
 
 // The rows that the traveler's arrow keys are in, and which one they've reached.
 type Hand { rows: List<Place>, row: Int }
 
 type World {
-  session: Session = Session(Settings { max_rows, enter_timeout }),
+  session: Session = Session(Settings { max_rows, enter_timeout, request_timeout }),
   now: Duration = 0s,
   wake_at: Duration? = none,
   text: Text = "",
   hand: Hand? = none,
   enter_pressed_at: Duration? = none,
   is_finished: Bool = false,
+  is_searching: Bool = false,
+  has_failed: Bool = false,
+
+  // When the text's request has to be sent, if it needs one.
+  send_by: Duration = 0s,
+
+  // The rows that should be shown once there's no highlight.
+  suggestions: List<Place> = [],
   on_page: View = View {},
   on_the_way: List<View> = [],
   in_flight: List<(Int, Text)> = [],
   canceled: List<(Int, Text)> = [],
+  sent_at: Map<Int, Duration> = Map(),
+  last_reply: Int = 0,
 
   // The replies that came while they were wanted, with their texts, oldest first.
   answered: List<(Text, Found)> = [],
@@ -107,24 +124,67 @@ fn World.answer(self) -> Found? {
   }
 }
 
+fn World.status(self) -> Status {
+  if not @is_searching { return :idle }
+  found = @answer() else return if @has_failed { :failed } else { :provisional }
+  if found.is_complete and found.places.size <= max_rows { :complete } else { :partial }
+}
+
+fn World.due_outcome(self) -> Outcome? {
+  pressed_at = try @enter_pressed_at
+  if @hand is some(hand) { return :selected(hand.rows[hand.row]) }
+  if @is_searching and @answer()?.places.first() is some(top) { return :best_match(top) }
+  if @status() is :provisional and @now < pressed_at + enter_timeout { return none }
+  :as_typed(@text)
+}
+
+fn World.due_suggestions(self) -> List<Place> {
+  if not @is_searching { return [] }
+  if @answer() is some(found) { return copy found.places.first_items(max_rows) }
+
+  all = matches(@text)
+  var rows = List<Place>()
+  known = @answered.last_items(16).reversed().flat_map(((_, found)) => found.places)
+  for place in @suggestions + known {
+    if all.has(place) { rows.push_unique(place) }
+  }
+
+  copy rows.first_items(max_rows)
+}
+
+fn World.is_overdue(self, id: Int) -> Bool { @now >= @sent_at[id] + request_timeout }
+
+fn World.is_asking(self) -> Bool { @in_flight.any(((_, asked)) => same_words(asked, @text)) }
+
 fn World.act(edit self, action: Action) {
   match action {
     :a | :b => @set_text(@text + action.name)
     :space => @set_text(@text + " ")
     :backspace => if not @text.is_empty() { @set_text(@text[..@text.size - 1]) }
     :clear => if not @text.is_empty() { @set_text("") }
+    :paste => @set_text(if @text == "aba" { "bab" } else { "aba" })
+    :same_text => if @is_finished {
+      @set_text(copy @text)
+    } else {
+      @obey(@session.set_text(@text, @now))
+    }
     :down => @arrow(1)
     :up => @arrow(-1)
     :enter => @enter()
     :page_draws => if not @on_the_way.is_empty() { @on_page = @on_the_way.remove(0) }
     :short_wait => @wait(120ms)
     :long_wait => @wait(2s)
+    :late_timer => @now += 2s
     :oldest_reply => if not @in_flight.is_empty() { @reply(@in_flight.remove(0)) }
     :newest_reply => if @in_flight.pop() is some(request) { @reply(request) }
     :hurried_reply => if not @in_flight.is_empty() { @reply(@in_flight.remove(0), :hurried) }
     :loose_reply => if not @in_flight.is_empty() { @reply(@in_flight.remove(0), :loose) }
     :canceled_reply => if @canceled.pop() is some(request) { @reply(request, is_wanted: false) }
-    :failure => if @in_flight.pop() is some((id, _)) { @obey(@session.request_failed(id, @now)) }
+    :oldest_failure => if not @in_flight.is_empty() { @fail_request(@in_flight.remove(0)) }
+    :newest_failure => if @in_flight.pop() is some(request) { @fail_request(request) }
+    :canceled_failure => if @canceled.pop() is some((id, _)) {
+      @obey(@session.request_failed(id, @now))
+    }
   }
 
   // A page that's further behind than this would be refused, which menu.tests covers.
@@ -136,6 +196,9 @@ fn World.set_text(edit self, take text: Text) {
   @hand = none
   @enter_pressed_at = none
   @is_finished = false
+  @is_searching = is_worth_asking(@text)
+  @has_failed = false
+  @send_by = @now + 400ms
   @obey(@session.set_text(@text, @now))
 }
 
@@ -159,16 +222,20 @@ fn World.arrow(edit self, by: Int) {
 }
 
 fn World.enter(edit self) {
-  if not @is_finished { @enter_pressed_at = @enter_pressed_at else @now }
-  step = @session.enter(@now)
-  if @hand is some(hand) { expect step.outcome == :selected(hand.rows[hand.row]) }
-  @obey(step)
+  if not @is_finished and @enter_pressed_at is none {
+    @enter_pressed_at = @now
+    @is_searching = not @text.is_blank() and @text.size <= 256
+    @has_failed = false
+    @send_by = @now
+  }
+
+  @obey(@session.enter(@now))
 }
 
 fn World.wait(edit self, time: Duration) {
   until = @now + time
   while @wake_at is some(at) and at <= until {
-    @now = at
+    @now = max(@now, at)
     @obey(@session.tick(@now))
   }
 
@@ -178,7 +245,11 @@ fn World.wait(edit self, time: Duration) {
 fn World.reply(edit self, request: (Int, Text), server: Server = :sound, is_wanted: Bool = true) {
   (id, text) = request
   found = server.search(id, text)
-  if is_wanted { @answered.push((text, found)) }
+  if is_wanted {
+    @answered.push((text, found))
+    @last_reply = id
+  }
+
   before = @latest_view()
   step = @session.reply(id, found, @now)
 
@@ -195,17 +266,20 @@ fn World.reply(edit self, request: (Int, Text), server: Server = :sound, is_want
   @obey(step)
 }
 
+fn World.fail_request(edit self, request: (Int, Text)) {
+  if same_words(request.1, @text) { @has_failed = true }
+  @obey(@session.request_failed(request.0, @now))
+}
+
 fn World.obey(edit self, step: Step) {
-  for id in step.cancel {
-    at = @in_flight.find_where(request => request.0 == id) else panic("canceled, but not in flight")
-    @canceled.push(@in_flight.remove(at))
+  if @in_flight.any(((id, asked)) => same_words(asked, @text) and @is_overdue(id)) {
+    @has_failed = true
+    @reached.add("timed out")
   }
 
-  if step.send is some(request) {
-    expect request.text == @text and not @in_flight.any(other => other.1 == @text)
-    @in_flight.push((request.id, request.text))
-    expect @in_flight.size <= 3
-  }
+  @check_outcome(step)
+  @check_requests(step)
+  @suggestions = @due_suggestions()
 
   if step.redraw is some(view) {
     expect view != @latest_view()
@@ -214,40 +288,63 @@ fn World.obey(edit self, step: Step) {
 
   @wake_at = step.wake_at
   if @wake_at is some(at) { expect at > @now }
-  @check_outcome(step)
   @check_view(@latest_view())
 }
 
-fn World.check_outcome(edit self, step: Step) {
-  outcome = step.outcome else {
-    if @enter_pressed_at is some(pressed_at) {
-      expect step.wake_at is some(at) and at <= pressed_at + enter_timeout
-    }
+fn World.check_requests(edit self, step: Step) {
+  var wanted = @in_flight.filter(
+    ((id, asked)) => @status() is :provisional | :failed
+      and leads_to(asked, @text)
+      and id > @last_reply
+      and not @is_overdue(id)
+  )
+  if step.send is not none and wanted.size == 3 {
+    _ = wanted.pop()
+    @reached.add("made way")
+  }
 
+  unwanted = @in_flight.filter(request => not wanted.has(request))
+  expect step.cancel.sorted() == unwanted.map(request => request.0)
+  @canceled += unwanted
+  @in_flight = wanted
+
+  if step.send is some(request) {
+    expect request.text == @text and @status() is :provisional
+    expect not @is_asking() and not @sent_at.has(request.id)
+    @in_flight.push((request.id, request.text))
+    @sent_at[request.id] = @now
+  }
+
+  for (id, _) in @in_flight {
+    expect step.wake_at is some(at) and at <= @sent_at[id] + request_timeout
+  }
+
+  if @status() is :provisional and not @is_asking() {
+    expect step.wake_at is some(at) and at <= @send_by
+  }
+}
+
+fn World.check_outcome(edit self, step: Step) {
+  expect step.outcome == @due_outcome()
+  pressed_at = @enter_pressed_at else return
+  outcome = step.outcome else {
+    expect step.wake_at is some(at) and at <= pressed_at + enter_timeout
     return
   }
 
-  pressed_at = @enter_pressed_at else panic("an outcome with no Enter")
   match outcome {
-    :selected(_) => {
-      expect @hand is not none
-      @reached.add("selected")
-    }
+    :selected(_) => @reached.add("selected")
     :best_match(place) => {
-      expect @answer() is some(found) and place == found.places.first()
       if @passes_over(place) { @reached.add("exact name") }
       if @now > pressed_at { @reached.add("waited") }
     }
-    :as_typed(text) => {
-      expect text == @text
-      if @now == pressed_at + enter_timeout { @reached.add("gave up") }
-    }
+    :as_typed(_) => if @now == pressed_at + enter_timeout { @reached.add("gave up") }
   }
 
   @hand = none
   @enter_pressed_at = none
   @is_finished = true
-  expect @in_flight.is_empty()
+  @is_searching = false
 }
 
 // Whether the newest reply had another match above `place`, though it's complete and for other
@@ -268,22 +365,8 @@ fn World.check_view(self, view: View) {
     return
   }
 
-  all = matches(@text)
-  match view.status {
-    :idle => expect view.rows.is_empty() and (@is_finished or not is_worth_asking(@text))
-    :provisional | :failed =>
-      expect view.rows.size <= max_rows and view.rows.all(row => all.has(row))
-    :complete => {
-      expect @answer() == Found { places: view.rows, is_complete: true }
-      expect view.rows.size <= max_rows and all.all(place => view.rows.has(place))
-    }
-    :partial => {
-      found = @answer() else panic("settled, but never answered")
-      expect view.rows == found.places.first_items(max_rows)
-      expect found.places.size > max_rows or not found.is_complete
-    }
-  }
-
+  expect view.status == @status() and view.rows == @suggestions
+  if view.status is :complete { expect matches(@text).all(place => view.rows.has(place)) }
   if view.status is :provisional { expect @wake_at is not none }
 }
 
@@ -315,6 +398,7 @@ test "the rules hold through long runs, which reach the hard cases" {
   }
 
   expect reached == Set.of<Text>([
-    "crossed", "guessed", "narrowed", "selected", "waited", "gave up", "exact name",
+    "crossed", "guessed", "narrowed", "selected", "waited", "gave up", "exact name", "timed out",
+    "made way",
   ])
 }
