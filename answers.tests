@@ -19,6 +19,16 @@ test "a name is the label up to its first comma or bracket" {
   expect name_of(each("", ", York", "(York)")).is_empty()
 }
 
+// If it didn't, narrowing would drop the very place that was typed.
+test "a place is found by its name, its label and its keywords" (
+  start: Text,
+  rest: Text,
+  keywords: Text,
+) {
+  place = Place { id: "", label: "{start}{each("", ",", "(")}{rest}", keywords }
+  expect each(place.name(), Words.of(place.label), Words.of(keywords)).finds(place.words())
+}
+
 test "a complete answer is narrowed, in the server's order" {
   answers = answered("pa", complete([paros, palma, paris]))
   expect answers.look_up(Words.of("par")) == complete([paros, paris])
@@ -52,7 +62,7 @@ test "guesses go below the rows that are there, newest answer first, with no rep
 
 test "the oldest answer is forgotten" {
   var answers = Answers()
-  for n in 0..=answers_kept { answers.add(Words.of("{n}"), cut_short([])) }
+  for n in 0..=16 { answers.add(Words.of("{n}"), cut_short([])) }
   expect answers.look_up(Words.of("0")) is none
   expect answers.look_up(Words.of("1")) is not none
 }

@@ -29,7 +29,12 @@ test "there's no wait after a paste, or for a very slow typist" {
   expect Rhythm().pause_after(:pasted) == 0s
   slow = after_edits(:typed, [700ms])
   expect slow.pause_after(:typed) == 0s
-  expect slow.pause_after(:deleted) == longest_pause
+  expect slow.pause_after(:deleted) == 400ms
+}
+
+test "a typist is slow from about 400 ms between keys" {
+  expect after_edits(:typed, [390ms, 390ms]).pause_after(:typed) >= 390ms
+  expect after_edits(:typed, [401ms, 401ms]).pause_after(:typed) == 0s
 }
 
 test "one hesitation doesn't undo a quick rhythm" {
@@ -45,5 +50,5 @@ test "thinking, deleting and pasting teach nothing" {
 }
 
 test "keys that arrive in a bunch leave a short pause" {
-  expect after_edits(:typed, [0s]).pause_after(:typed) == shortest_pause
+  expect after_edits(:typed, [0s]).pause_after(:typed) == 50ms
 }

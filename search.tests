@@ -26,6 +26,12 @@ test "text that's too short or too long isn't searched for" {
   expect search.take_canceled() == [1, 2]
 }
 
+test "text of just the longest length is searched for" {
+  var search = Search(Settings {})
+  expect search.type_at("é".repeat(128), 0s) == 1
+  expect search.type_at("é".repeat(128) + "e", 1s) is none and search.status is :idle
+}
+
 test "a burst of keys gets one request at its start, and one after the pause" {
   var search = Search(Settings {})
   expect search.type_at("pa", 0s) == 1
