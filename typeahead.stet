@@ -311,6 +311,13 @@ export fn Session.reply(edit self, id: Int, found: Found, now: Duration) -> Step
       and (@search.status.is_answered() or result.outcome is not none)
   }
 
+  // A reply that isn't awaited changes no row, and after one that is, no earlier one is awaited.
+  claim if (old @search.requests).query_of(id) is none {
+    @search.rows == old @search.rows or result.outcome is not none
+  } else {
+    @search.requests.all_follow(id)
+  }
+
   // Once the text has its answer, no reply redraws it.
   claim if (old self).is_in_step() and (old @search.status).is_answered() { result.redraw is none }
 
