@@ -1,6 +1,6 @@
 // The requests that have been sent, and whose replies are still wanted.
 
-import ./words { Words, typing_on_never_leads_back }
+import ./words { Words }
 
 const most_in_flight = 3
 
@@ -76,12 +76,6 @@ pub fn Requests.start(edit self, query: Words, deadline: Duration) -> Int {
 
   claim result > old @last_id and @query_of(result) == query
   claim @all_lead_to(query) and @are_asking(query) and @follow(old self, result)
-
-  prove every request in @oldest_first { not query.leads_to(request.query) } by {
-    typing_on_never_leads_back(request.query, query)
-  }
-
-  proof typing_on_never_leads_back(query, query)
 
   // The newest makes way. If the oldest did, a fast typist would never hear from a slow server.
   if @oldest_first.size >= most_in_flight and @oldest_first.pop() is some(newest) {

@@ -50,7 +50,3 @@ pub proof fn typing_on_finds_nothing_new(earlier: Words, later: Words, others: W
 
   claim earlier.finds(others)
 }
-
-pub proof fn typing_on_never_leads_back(earlier: Words, later: Words) {
-  claim (earlier.leads_to(later) and later.leads_to(earlier)) == (earlier == later)
-}
