@@ -85,7 +85,7 @@ spec fn Session.can_tick(self) -> Bool {
   is_searching = match @phase {
     :typing => @search.status is not :idle or @search.is_too_short()
     :entering(_) => @search.status is not :idle | :failed or @search.query.is_empty()
-    :finished => true
+    :finished => @search.status is :idle and @search.rows.is_empty()
   }
 
   is_searching
@@ -150,6 +150,8 @@ spec fn Session.gives_up_for_cause(
 ) -> Bool {
   if not before.can_tick() { return true }
   time = before.time_of(now)
+
+  // A search is only unattended partway through an event, when its request has just failed.
   is_lost = has_failed
     or not before.search.is_attended()
     or before.search.requests.are_overdue(@search.query, time)
@@ -393,7 +395,10 @@ fn meaning_of_enter(search: Search, deadline: Duration, now: Duration) -> Outcom
 
 fn Session.finish(edit self, take outcome: Outcome) -> Step {
   claim result.outcome == outcome and result.send is none and result.wake_at is none
-  claim @phase is :finished and @search.status is :idle and @now == old @now
+  claim @phase is :finished
+    and @search.status is :idle
+    and @search.rows.is_empty()
+    and @now == old @now
   claim @drawn == (result.redraw else old @drawn)
     and (result.redraw is none) == (@drawn == old @drawn)
   claim @drawn == @menu.view
