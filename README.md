@@ -52,19 +52,23 @@ When a complete answer is narrowed, the places whose name is exactly the text co
 In all else, a narrowed list has the order that the server chose for the earlier text, which may not be how it would rank this one. The server's answer for that very text keeps the server's order, and guesses keep theirs.
 
 ## What's proved
-These hold for any events, in any order.
+These hold of the library's calls for any events, in any order. They stop at the Steps that it returns, so they rely on the gateway to carry those out.
+- **Answers.** Each request has a new id and the text that's in the box. A reply that's awaited is remembered for that text, just as the server gave it, and nothing else is ever remembered. If a remembered answer is enough for the text, the suggestions are the top rows of the newest such answer.
 - **Late replies.** Once the text has its answer, no reply redraws it. Until then, a reply can only settle the text or add rows at the bottom, and one that a later request's reply has overtaken is ignored. Unless a highlight is holding the list, each row matches the text now in the box, or is from the server's answer for that very text.
 - **Cut-short lists.** An answer that was cut short settles no text but its own. Unless a highlight is holding it, a list that's called complete has every match, if the server's complete answers did.
-- **The highlight.** It enters the list that the arrow key names, and no reply, failure or tick then changes the view. Enter selects exactly the place in the highlighted row of the last view that the gateway was told to draw.
-- **Enter with no highlight** gives the top of the text's own answer, or else the text as typed, and never a guess. While it waits a tick is due by its deadline, and that tick ends the wait.
-- **Exact names.** The function that narrows an answer puts them first, keeps the server's order among them and among the rest, and neither loses nor repeats a match. If a narrowed answer has one, even beyond the last row, Enter's best match has that name. If that answer is on screen, the first Enter with no highlight gives its top row at once.
+- **The highlight.** It enters the list that the arrow key names, and moves by one row. No reply, failure, tick or report of the same text then changes the view. Enter selects exactly the place in the highlighted row of the last view that the gateway was told to draw.
+- **Enter with no highlight** gives the top of the text's own answer, and never a guess. It gives the text as typed only if there are no words to search for, the answer has no places, the text's own request fails or times out, or Enter's time is up with no answer.
+- **Enter's wait.** A tick is due within the time limit of the first Enter, and any event from then on ends the wait. It ends in one outcome, unless an edit or a highlight calls it off. There's no outcome without an Enter, and after one the list stays closed until the next edit.
+- **When typing stops,** the search has its suggestions or has failed within 400 ms plus the request timeout, whatever replies, failures and arrow keys come, unless the text is too short or too long to search for. It fails only if the text's own request fails or times out. The time limit is for a gateway that ticks when it's asked to, and a traveler who doesn't press Enter. A highlight holds the result back until it's gone. [waiting.stet](proofs/waiting.stet) has this proof.
+- **Exact names.** A narrowed list has them first, keeps the server's order among them and among the rest, and neither loses nor repeats a match before it's cut to its rows. So if it has one, Enter's best match has that name. The server's answer for that very text keeps its order. If an answer with a place is on screen, the first Enter with no highlight gives its top row at once.
 - No index or sum can go out of range, short of a counter overflowing.
 
 ## What's only tested
-- Splitting text into words, folding case and accents, where a name ends, and the rule for a match. The proofs take these as given.
-- The rhythm, when requests are sent and canceled, the length of each timeout, and that an answer which is in gets used.
-- That the rest of a narrowed list reaches the screen in that function's order, and that guesses, and the server's complete answer for that very text, keep theirs.
-- Which row an arrow key moves to.
+- Splitting text into words, folding case and accents, counting letters, where a name ends, and the rule for a match. The proofs take these as given.
+- The rhythm, and just when a request is sent.
+- Which ids a Step says to cancel, that at most 3 requests are in flight, and that a request is given all of its timeout.
+- That a failure is shown as soon as it's reported, and that the next edit or Enter tries again.
+- Which guesses are shown, and that they keep their order through an edit.
 - The Go package, including calls from several goroutines. It checks text for UTF-8 on every call, and the settings once.
 
-[simulation.tests](simulation.tests) plays random travelers, with a lagging page and an unreliable server, against a separate model of the rules.
+[simulation.tests](simulation.tests) plays random travelers, with a lagging page, late timers and an unreliable server that ranks each request differently. After each event, a separate model says exactly what the view, the outcome and the cancels have to be.
