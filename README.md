@@ -53,7 +53,7 @@ In all else, a narrowed list has the order that the server chose for the earlier
 
 ## What's proved
 These hold of the library's calls for any events, in any order. They stop at the Steps that it returns, so they rely on the gateway to carry those out.
-- **Answers.** Each request has a new id and the text that's in the box. A reply that's awaited is remembered for that text, just as the server gave it, and nothing else is ever remembered. If a remembered answer is enough for the text, the suggestions are the top rows of the newest such answer.
+- **Answers.** Each request has a new id and the text that's in the box. A reply that's awaited is remembered for that text, just as the server gave it, and nothing else is ever remembered. If the text is being searched for and a remembered answer is enough for it, the suggestions are the top rows that the newest such answer gives.
 - **Late replies.** Once the text has its answer, no reply redraws it. Until then, a reply can only settle the text or add rows at the bottom, and one that a later request's reply has overtaken is ignored. Unless a highlight is holding the list, each row matches the text now in the box, or is from the server's answer for that very text.
 - **Cut-short lists.** An answer that was cut short settles no text but its own. Unless a highlight is holding it, a list that's called complete has every match, if the server's complete answers did.
 - **The highlight.** It enters the list that the arrow key names, and moves by one row. No reply, failure, tick or report of the same text then changes the view. Enter selects exactly the place in the highlighted row of the last view that the gateway was told to draw.
