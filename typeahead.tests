@@ -306,3 +306,24 @@ test "whatever the server's order, a narrowed list has exact names first, and En
 
   expect step.outcome == expected and step.send is none
 }
+
+// A phone's keyboard puts U+FE0F, which can't be seen, after emoji such as these.
+test "an emoji after the text doesn't hide its matches" {
+  var session = answered("pa", complete([parma, paris]))
+  _ = session.set_text(each("paris ✈\u{fe0f}", "paris❤\u{fe0f}"), 200ms)
+  expect session.drawn.rows == [paris]
+  expect session.enter(300ms).outcome == :best_match(paris)
+}
+
+test "an emoji in a label is no part of its name" {
+  var session = answered("yo", complete(labeled(["✈\u{fe0f} New York", "✈\u{fe0f} York"])))
+  _ = session.set_text("york", 200ms)
+  expect session.enter(300ms).outcome == :best_match(place("✈\u{fe0f} York"))
+}
+
+// U+E0100 only picks one way of drawing the character before it.
+test "a place is found however its characters are drawn" {
+  var session = answered("葛", complete(labeled(["葛西", "葛\u{e0100}飾区"])))
+  _ = session.set_text("葛飾", 200ms)
+  expect session.shows(["葛\u{e0100}飾区"], :complete)
+}
