@@ -20,6 +20,7 @@ None.
 - A request goes at once for the first text that's long enough, after a paste, on Enter, and for someone who takes 400 ms or more between keys.
 - Otherwise it waits for a pause, of 50 to 400 ms by the traveler's rhythm. Typing on can't put it off for more than 800 ms.
 - Text that differs only in case, accents or the marks between its words is the same search. The server is sent it as typed.
+- A word is a run of letters and digits. Characters that can't be seen are ignored, except that a zero-width space or non-joiner ends a word.
 - By default, text needs 2 letters or one wide character to be searched for without Enter, and text of over 256 bytes never is. 8 rows are shown, a request has 5 s, and Enter waits 1.5 s.
 - At most 3 requests are in flight. One for the start of the text is kept, since its answer may be complete. A fourth takes the place of the third.
 - While the answer is on its way, the rows that still match stay in the order that they had, and matches from other answers are added below them. These guesses give way to the text's own answer, which may be narrowed from a complete reply for earlier text.

@@ -6,9 +6,16 @@ import unicode
 pub type Words { pub readonly list: List<Text> = [] }
 
 pub fn Words.of(text: Str) -> Words {
-  folded = text_search.fold(unicode.nfc(text))
+  visible = unicode.split_where(text, is_ignored).join("")
+  folded = text_search.fold(unicode.nfc(visible))
   parts = unicode.split_where(folded, c => not is_in_word(c))
   Words { list: parts.filter(part => not part.is_empty()).map(part => Text(part)) }
+}
+
+// What can't be seen doesn't count, such as the selector that a keyboard puts after an emoji. The
+// zero-width space and non-joiner do, since they come between words in Thai and Persian.
+fn is_ignored(c: Char) -> Bool {
+  unicode.is_default_ignorable(c) and c is not '\u{200b}' | '\u{200c}'
 }
 
 // Marks count, since in scripts such as Hindi and Thai they're the vowels.
