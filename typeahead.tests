@@ -327,3 +327,24 @@ test "a place is found however its characters are drawn" {
   _ = session.set_text("葛飾", 200ms)
   expect session.shows(["葛\u{e0100}飾区"], :complete)
 }
+
+test "a request that timed out before Enter is tried again, even if its tick is late" {
+  var session = Session(Settings {})
+  _ = session.set_text("paris", 0s)
+  if each(true, false) { _ = session.tick(5s) }
+
+  step = session.enter(5001ms)
+  expect step.send == Request { id: 2, text: "paris" } and step.outcome is none
+  expect session.reply(2, complete([paris]), 5.2s).outcome == :best_match(paris)
+}
+
+test "an edit back to text whose request has timed out tries again, even if its tick is late" {
+  var session = Session(Settings {})
+  _ = session.set_text("pa", 0s)
+  _ = session.set_text("paris", 4s)
+  if each(true, false) { _ = session.tick(5s) }
+
+  _ = session.set_text("pa", 5001ms)
+  expect session.drawn.status is :provisional
+  expect session.tick(5.5s).send == Request { id: 3, text: "pa" }
+}
