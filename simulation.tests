@@ -197,9 +197,8 @@ fn World.set_text(edit self, take text: Text) {
   @enter_pressed_at = none
   @is_finished = false
   @is_searching = is_worth_asking(@text)
-  @has_failed = false
   @send_by = @now + 400ms
-  @obey(@session.set_text(@text, @now))
+  @obey(@session.set_text(@text, @now), tries_again: true)
 }
 
 fn World.arrow(edit self, by: Int) {
@@ -222,14 +221,14 @@ fn World.arrow(edit self, by: Int) {
 }
 
 fn World.enter(edit self) {
-  if not @is_finished and @enter_pressed_at is none {
+  is_first = not @is_finished and @enter_pressed_at is none
+  if is_first {
     @enter_pressed_at = @now
     @is_searching = not @text.is_blank() and @text.size <= 256
-    @has_failed = false
     @send_by = @now
   }
 
-  @obey(@session.enter(@now))
+  @obey(@session.enter(@now), tries_again: is_first)
 }
 
 fn World.wait(edit self, time: Duration) {
@@ -271,11 +270,13 @@ fn World.fail_request(edit self, request: (Int, Text)) {
   @obey(@session.request_failed(request.0, @now))
 }
 
-fn World.obey(edit self, step: Step) {
+fn World.obey(edit self, step: Step, tries_again: Bool = false) {
   if @in_flight.any(((id, asked)) => same_words(asked, @text) and @is_overdue(id)) {
     @has_failed = true
-    @reached.add("timed out")
+    @reached.add(if tries_again { "tried again before the tick" } else { "timed out" })
   }
+
+  if tries_again { @has_failed = false }
 
   @check_outcome(step)
   @check_requests(step)
@@ -398,7 +399,15 @@ test "the rules hold through long runs, which reach the hard cases" {
   }
 
   expect reached == Set.of<Text>([
-    "crossed", "guessed", "narrowed", "selected", "waited", "gave up", "exact name", "timed out",
+    "crossed",
+    "guessed",
+    "narrowed",
+    "selected",
+    "waited",
+    "gave up",
+    "exact name",
+    "timed out",
     "made way",
+    "tried again before the tick",
   ])
 }

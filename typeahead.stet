@@ -204,6 +204,11 @@ export fn Session.set_text(edit self, text: Str, now: Duration) -> Step {
     @carries_on(result, old @phase, (old self).time_of(now)) and result.respects_highlight(old self)
   }
 
+  // Whatever became of earlier requests, an edit is never met with a failure.
+  claim if (old self).is_in_step() and (text != old @search.text or old @phase is :finished) {
+    @drawn.status is not :failed
+  }
+
   if text != @search.text or @phase is :finished {
     @phase = :typing
     @menu.clear_highlight()
@@ -282,6 +287,13 @@ export fn Session.enter(edit self, now: Duration) -> Step {
     @carries_on(result, :entering(time + @search.settings.enter_timeout), time)
   } else {
     @carries_on(result, old @phase, time)
+  }
+
+  // Whatever became of earlier requests, it waits for the answer if there's one to be had.
+  claim if (old self).is_in_step() and old @phase is :typing and time < far_future {
+    result.outcome is not some(:as_typed(_))
+      or @search.query.is_empty()
+      or @search.answers.look_up(@search.query) is not none
   }
 
   if @menu.highlighted() is some(place) { return @finish(:selected(place)) }
