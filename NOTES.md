@@ -28,7 +28,7 @@ None.
 - A complete answer isn't narrowed if it has a place that our rule wouldn't have matched.
 - A complete answer with more places than there are rows is shown as partial.
 - The last 16 answers are remembered, for as long as the Session lasts.
-- A failed search isn't tried again until the next edit or Enter. If a request's time has run out and its tick is late, an Enter or an edit to the same words only finds that it has failed.
+- A failed search isn't tried again until the next edit or Enter. A request whose time has run out counts as failed by then, even if its tick is late.
 - The highlight goes round the rows and the text box. Leaving the rows, or editing, lets the list catch up.
 - An arrow key that was aimed at an earlier list brings that list back, as provisional. One that's aimed at an empty list does nothing. One that names none of the last 16 lists is refused.
 - An edit or a highlight calls off an Enter that's waiting. A second Enter doesn't extend the wait.

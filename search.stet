@@ -143,7 +143,7 @@ pub fn Search.new(settings: Settings) -> Search { Search { settings } }
 pub fn Search.set_text(edit self, text: Str, now: Duration) {
   claim @text == text and @is_for_text() and @answers == old @answers
   claim @over_by() <= max((old self).over_by(), now + 400ms + @settings.request_timeout)
-  claim @is_attended() and @status is not :failed
+  claim @is_attended() and @status is not :failed and not @requests.are_overdue(@query, now)
   claim (@status is :idle) == not @query.has_letters(@settings.min_letters)
 
   change = Edit.between(@text, text)
@@ -160,7 +160,7 @@ pub fn Search.set_text(edit self, text: Str, now: Duration) {
   // The first request goes at once, since there's nothing to show until it's answered.
   pause = if @status is :idle { 0s } else { @rhythm.pause_after(change) }
   latest = @held?.latest else (now + longest_wait)
-  @look_for(query, Held { send_at: min(now + pause, latest), latest })
+  @look_for(query, Held { send_at: min(now + pause, latest), latest }, now)
 }
 
 // Asks for the text's answer with no more delay, even if it's short or has failed before.
@@ -169,10 +169,10 @@ pub fn Search.hurry(edit self, now: Duration) {
   claim if @query.is_empty() {
     self == old self
   } else {
-    @is_attended() and @status is not :idle | :failed
+    @is_attended() and @status is not :idle | :failed and not @requests.are_overdue(@query, now)
   }
 
-  if not @query.is_empty() { @look_for(@query, Held { send_at: now, latest: now }) }
+  if not @query.is_empty() { @look_for(@query, Held { send_at: now, latest: now }, now) }
 }
 
 pub fn Search.stop(edit self) {
@@ -184,12 +184,15 @@ pub fn Search.stop(edit self) {
   @requests.cancel_all()
 }
 
-fn Search.look_for(edit self, take query: Words, held: Held) {
-  claim @is_attended() and @status is not :idle | :failed
+fn Search.look_for(edit self, take query: Words, held: Held, now: Duration) {
+  claim @is_attended() and @status is not :idle | :failed and not @requests.are_overdue(@query, now)
   claim @over_by() <= max((old self).over_by(), held.send_at + @settings.request_timeout)
 
   @status = :provisional
   @rows.retain(row => query.finds(row.words()))
+
+  // If a tick is late, a request that has had all its time would pass for one that's on its way.
+  @requests.cancel_overdue(now)
   @held = if @requests.are_asking(query) { none } else { held }
   @requests.cancel_unless_leading_to(query)
   @query = query
