@@ -57,6 +57,12 @@ test "a paste is sent at once, and cancels what can't help" {
   expect search.take_canceled() == [2]
 }
 
+test "a paste over the old text is sent at once" {
+  var search = Search(Settings {})
+  _ = search.type_at("Barcelona", 0s)
+  expect search.type_at(each("Rome", "Copenhagen"), 1s) == 2
+}
+
 test "text that's already been asked for isn't asked for again" {
   var search = with_two_in_flight()
   expect search.type_at(each("PAR ", "pa"), 1s) is none
