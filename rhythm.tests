@@ -16,6 +16,28 @@ test "an edit's kind comes from its characters, and not its bytes" {
   expect Edit.between("p", "paris") is :pasted
 }
 
+// The new characters are unlike the others, or the same two texts could come from a smaller edit.
+test "an edit's kind goes by what's put in, wherever that is and whatever it replaces" (
+  start: Text,
+  selected: Text,
+  end: Text,
+) {
+  before = "{start}{selected}{end}"
+  fresh = each("q", "é", "è", "東")
+  if before.contains(fresh) { return }
+
+  count = each(0, 1, 2, 3, 40)
+  expected: Edit = if count > 2 {
+    :pasted
+  } else if count < selected.char_count() {
+    :deleted
+  } else {
+    :typed
+  }
+
+  expect Edit.between(before, "{start}{fresh.repeat(count)}{end}") == expected
+}
+
 test "the pause settles just above a steady typist's gap" {
   gap = each(70ms, 150ms, 300ms)
   expect gap < after_edits(:typed, [gap]).pause_after(:typed) < gap + 10ms
