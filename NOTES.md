@@ -19,6 +19,7 @@ None.
 - Keys count in the order that they were pressed. So Down, Down, Enter selects the second row of the list that the traveler was looking at, even if the page hadn't yet drawn the highlight there.
 - A request goes at once for the first text that's long enough, after a paste, on Enter, and for someone who takes 400 ms or more between keys.
 - Otherwise it waits for a pause, of 50 to 400 ms by the traveler's rhythm. Typing on can't put it off for more than 800 ms.
+- A paste is any edit that puts in three or more new characters at once, whatever they replace.
 - Text that differs only in case, accents or the marks between its words is the same search. The server is sent it as typed.
 - A word is a run of letters and digits. Characters that can't be seen are ignored, except that a zero-width space or non-joiner ends a word.
 - By default, text needs 2 letters or one wide character to be searched for without Enter, and text of over 256 bytes never is. 8 rows are shown, a request has 5 s, and Enter waits 1.5 s.

@@ -14,8 +14,15 @@ pub type Edit = typed | deleted | pasted
 
 // Two characters at once still count as typed, as from a dead key or two keys reported together.
 pub fn Edit.between(before: Str, after: Str) -> Edit {
-  growth = after.char_count() - before.char_count()
-  if growth < 0 { :deleted } else if growth <= 2 { :typed } else { :pasted }
+  if inserted(before, after).char_count() > 2 { return :pasted }
+  if after.char_count() < before.char_count() { :deleted } else { :typed }
+}
+
+// What's left of `after` without the start and the end that it shares with `before`.
+fn inserted(before: Str, after: Str) -> Str {
+  start = after.common_prefix(before)
+  rest = after.trim_prefix(start)
+  rest.trim_suffix(rest.common_suffix(before.trim_prefix(start)))
 }
 
 // `gap` and `spread` are moving averages, of the time between keys and of how far it strays.
