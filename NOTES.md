@@ -1,7 +1,12 @@
 # Notes
 
 ## Open questions
-None.
+1. **Should the server's own answer for a text win over a newer one that can be narrowed?** "san" is answered with San Francisco, Santiago. I backspace, and "sa" is answered in full with Santiago first. When I type "san" again, Enter gives Santiago, since the newest answer is used. The alternative is to use the text's own answer for as long as it's remembered, so that the same text gives the same place.
+2. **Is an answer that's cut short and empty a failure?** If a server runs out of time on "paris" and gives no places, the guesses are cleared and Enter submits the text as typed. It isn't asked again while that answer is remembered. The alternative is to count it as failed and try again, but a server that matches loosely reports a true "no match" in the same way. For now a gateway can report such a reply with `RequestFailed`.
+3. **What should Enter do after an arrow key that was refused?** If the page is 16 or more lists behind, Up and Enter give the best match for the text, and not the row that the traveler aimed at. The alternative is to ignore that Enter too.
+4. **Does an apostrophe end a word?** It does here, so when "xi" is narrowed to "xian", Xi'an is dropped and the list is called complete. A server that finds it has to give "Xian" as a keyword. The alternative is to match both spellings.
+5. **Do other scripts' commas and brackets end a name?** Only "," and "(" do, so "东京，日本" isn't named "东京", and isn't put first. The alternative is to add "，", "、", "،" and "（".
+6. **Should a slow typist be noticed sooner?** At 500 ms between keys it takes 6 keys, and until then each request waits up to 400 ms. Gaps of over 1.5 s never count, so the slowest typists always wait 260 ms. The alternative is to send at once after any long gap, at the cost of more requests.
 
 ## Rules that always hold
 1. A late reply never replaces the suggestions for what I've typed since.
@@ -17,11 +22,11 @@ None.
 - The server finds a place when each typed word begins a word of its label or keywords, ignoring case and accents. A server that does more, such as mending typos, has to report its answers as cut short.
 - Enter with no row highlighted means "the best match for what I typed", which is the top row of that text's own answer. If there's no match, or no answer in time, the text is submitted as typed.
 - Keys count in the order that they were pressed. So Down, Down, Enter selects the second row of the list that the traveler was looking at, even if the page hadn't yet drawn the highlight there.
-- A request goes at once for the first text that's long enough, after a paste, on Enter, and for someone who takes 400 ms or more between keys.
+- A request goes at once for the first text that's long enough, after a paste, on Enter, and once the traveler's usual gap between keys has reached 400 ms. That's a moving average, which starts at 180 ms and leaves out gaps of over 1.5 s.
 - Otherwise it waits for a pause, of 50 to 400 ms by the traveler's rhythm. Typing on can't put it off for more than 800 ms.
 - A paste is any edit that puts in three or more new characters at once, whatever they replace.
 - Text that differs only in case, accents or the marks between its words is the same search. The server is sent it as typed.
-- A word is a run of letters and digits. Characters that can't be seen are ignored, except that a zero-width space or non-joiner ends a word.
+- A word is a run of letters and digits. Characters that can't be seen are ignored, except that a zero-width space or non-joiner ends a word. Case isn't ignored in Cherokee, Coptic or historical alphabets, or for a few rare Latin capitals such as Ɫ.
 - By default, text needs 2 letters or one wide character to be searched for without Enter, and text of over 256 bytes never is. 8 rows are shown, a request has 5 s, and Enter waits 1.5 s.
 - At most 3 requests are in flight. One for the start of the text is kept, since its answer may be complete. A fourth takes the place of the third.
 - While the answer is on its way, the rows that still match stay in the order that they had, and matches from other answers are added below them. These guesses give way to the text's own answer, which may be narrowed from a complete reply for earlier text.
@@ -31,7 +36,8 @@ None.
 - The last 16 answers are remembered, for as long as the Session lasts.
 - A failed search isn't tried again until the next edit or Enter. A request whose time has run out counts as failed by then, even if its tick is late.
 - The highlight goes round the rows and the text box. Leaving the rows, or editing, lets the list catch up.
-- An arrow key that was aimed at an earlier list brings that list back, as provisional. One that's aimed at an empty list does nothing. One that names none of the last 16 lists is refused.
+- An arrow key that was aimed at an earlier list brings that list back, as provisional. One that's aimed at an empty list does nothing. One that names none of the last 16 lists is refused, unless a row is already highlighted.
 - An edit or a highlight calls off an Enter that's waiting. A second Enter doesn't extend the wait.
 - Once Enter has its outcome, the list closes and keys do nothing until the next edit. So a gateway that puts the chosen label in the box shouldn't report that as an edit.
+- Time never goes back. If the gateway's clock is set back, timers wait until it has caught up. Go's `time.Now()` is safe from that, unless it's converted, as by `UTC()`.
 - Reporting the text that's already in the box changes nothing, except after an outcome, when it starts a new search.
