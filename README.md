@@ -39,7 +39,7 @@ fmt.Println(step.Outcome.Kind, step.Outcome.Place.ID) // selected PMI
 Three things are up to you:
 - **Carry out every Step, in order.** Any event's Step can cancel, send, redraw or give Enter's outcome. Call `Tick` at its `WakeAt`.
 - **Have the page send back `View.List` with each arrow key.** A redraw may cross the key on the wire, and this says which list the traveler was looking at.
-- **Set `Complete` only when a reply has every match.** A place matches if each typed word begins a word of its label or keywords, ignoring case and accents.
+- **Set `Complete` only when a reply has every match.** A place matches if each typed word begins a word of its label or keywords, ignoring case and accents. Any punctuation ends a word, so "Xi'an" is two.
 
 On our test machine, a keystroke that narrows 50 places takes about 16 µs from Go. A Session holds about 1 KB for each place in its last 16 answers. [NOTES.md](NOTES.md) has the finer rules.
 
@@ -49,25 +49,27 @@ When a complete answer is narrowed, the places whose name is exactly the text co
 - "Exactly" means the same words in the same order, ignoring case, accents and the marks between words.
 - This is decided before the list is cut to the rows that are shown.
 
-In all else, a narrowed list has the order that the server chose for the earlier text, which may not be how it would rank this one. The server's answer for that very text keeps the server's order, and guesses keep theirs.
+In all else, a narrowed list has the order that the server chose for the earlier text, which may not be how it would rank this one. The server's answer for that very text keeps the server's order, and guesses keep theirs. If several remembered answers are enough for the text, the newest is used, even in place of the server's answer for that very text.
 
 ## What's proved
 These hold of the library's calls for any events, in any order. They stop at the Steps that it returns, so they rely on the gateway to carry those out.
 - **Answers.** Each request has a new id and the text that's in the box. A reply that's awaited is remembered for that text, just as the server gave it, and nothing else is ever remembered. If the text is being searched for and a remembered answer is enough for it, the suggestions are the top rows that the newest such answer gives.
 - **Late replies.** Once the text has its answer, no reply redraws it. Until then, a reply can only settle the text or add rows at the bottom, and one that a later request's reply has overtaken is ignored. Unless a highlight is holding the list, each row matches the text now in the box, or is from the server's answer for that very text.
 - **Cut-short lists.** An answer that was cut short settles no text but its own. Unless a highlight is holding it, a list that's called complete has every match, if the server's complete answers did.
-- **The highlight.** It enters the list that the arrow key names, and moves by one row. No reply, failure, tick or report of the same text then changes the view. Enter selects exactly the place in the highlighted row of the last view that the gateway was told to draw.
+- **The highlight.** It enters the list that the arrow key names, if that's one of the last 16, and moves by one row. No reply, failure, tick or report of the same text then changes the view. Enter selects exactly the place in the highlighted row of the last view that the gateway was told to draw.
 - **Enter with no highlight** gives the top of the text's own answer, and never a guess. It gives the text as typed only if there are no words to search for, the answer has no places, the text's own request fails or times out, or Enter's time is up with no answer.
-- **Enter's wait.** A tick is due within the time limit of the first Enter, and any event from then on ends the wait. It ends in one outcome, unless an edit or a highlight calls it off. There's no outcome without an Enter, and after one the list stays closed until the next edit.
+- **Enter's wait.** A tick is due within the time limit of the first Enter, and any event from then on ends the wait, except an arrow key that's refused. It ends in one outcome, unless an edit or a highlight calls it off. There's no outcome without an Enter, and after one the list stays closed until the next edit.
+- **Trying again.** A request that has already failed or run out of time is never held against the next edit or Enter, even if its tick is late. The edit isn't shown as failed, and Enter waits for an answer.
 - **When typing stops,** the search has its suggestions or has failed within 400 ms plus the request timeout, whatever replies, failures and arrow keys come, unless the text is too short or too long to search for. It fails only if the text's own request fails or times out. The time limit is for a gateway that ticks when it's asked to, and a traveler who doesn't press Enter. A highlight holds the result back until it's gone. [waiting.stet](proofs/waiting.stet) has this proof.
-- **Exact names.** A narrowed list has them first, keeps the server's order among them and among the rest, and neither loses nor repeats a match before it's cut to its rows. So if it has one, Enter's best match has that name. The server's answer for that very text keeps its order. If an answer with a place is on screen, the first Enter with no highlight gives its top row at once.
+- **Exact names.** A narrowed list has them first, keeps the server's order among them and among the rest, and neither loses nor repeats a match before it's cut to its rows. So if it has one, Enter's best match has that name. When the server's answer for that very text is the one that's used, it keeps its order. If an answer with a place is on screen, the first Enter with no highlight gives its top row at once.
 - No index or sum can go out of range, short of a counter overflowing.
 
 ## What's only tested
 - Splitting text into words, folding case and accents, counting letters, where a name ends, and the rule for a match. The proofs take these as given.
-- The rhythm, and just when a request is sent.
+- The rhythm, what counts as a paste, and just when a request is sent.
 - Which ids a Step says to cancel, that at most 3 requests are in flight, and that a request is given all of its timeout.
-- That a failure is shown as soon as it's reported, and that the next edit or Enter tries again.
+- That a failure is shown as soon as it's reported.
+- That a list which an arrow key brings back is called provisional.
 - Which guesses are shown, and that they keep their order through an edit.
 - The Go package, including calls from several goroutines. It checks text for UTF-8 on every call, and the settings once.
 
