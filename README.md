@@ -59,7 +59,7 @@ These hold of the library's calls for any events, in any order. They stop at the
 - **The highlight.** It enters the list that the arrow key names, if that's one of the last 16, and moves by one row. No reply, failure, tick or report of the same text then changes the view. Enter selects exactly the place in the highlighted row of the last view that the gateway was told to draw.
 - **Enter with no highlight** gives the top of the text's own answer, and never a guess. It gives the text as typed only if there are no words to search for, the answer has no places, the text's own request fails or times out, or Enter's time is up with no answer.
 - **Enter's wait.** A tick is due within the time limit of the first Enter, and any event from then on ends the wait, except an arrow key that's refused. It ends in one outcome, unless an edit or a highlight calls it off. There's no outcome without an Enter, and after one the list stays closed until the next edit.
-- **Trying again.** A request that has already failed or run out of time is never held against the next edit or Enter, even if its tick is late. The edit isn't shown as failed, and Enter waits for an answer.
+- **Trying again.** A request that has already failed or run out of time is never held against the next edit or Enter, even if its tick is late. The edit isn't shown as failed, and Enter waits for the answer if it needs one.
 - **When typing stops,** the search has its suggestions or has failed within 400 ms plus the request timeout, whatever replies, failures and arrow keys come, unless the text is too short or too long to search for. It fails only if the text's own request fails or times out. The time limit is for a gateway that ticks when it's asked to, and a traveler who doesn't press Enter. A highlight holds the result back until it's gone. [waiting.stet](proofs/waiting.stet) has this proof.
 - **Exact names.** A narrowed list has them first, keeps the server's order among them and among the rest, and neither loses nor repeats a match before it's cut to its rows. So if it has one, Enter's best match has that name. When the server's answer for that very text is the one that's used, it keeps its order. If an answer with a place is on screen, the first Enter with no highlight gives its top row at once.
 - No index or sum can go out of range, short of a counter overflowing.
