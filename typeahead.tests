@@ -348,3 +348,53 @@ test "an edit back to text whose request has timed out tries again, even if its 
   expect session.drawn.status is :provisional
   expect session.tick(5.5s).send == Request { id: 3, text: "pa" }
 }
+
+// Types `text` a key at a time, from the start of it that's in the box, and expects no request.
+fn Session.type_on(edit self, text: Str) {
+  for c in text[@search.text.size..].chars {
+    step = @set_text("{@search.text}{c}", 200ms)
+    expect step.send is none and step.wake_at is none
+  }
+}
+
+test "a place is found and named without its apostrophe" {
+  xian = "Xi{each("'", "‘", "’", "ʻ", "ʼ")}an"
+  var session = answered("xi", complete(labeled(["Xiamen", "Xiangyang", xian])))
+  session.type_on("xia")
+  expect session.shows(["Xiamen", "Xiangyang", xian], :complete)
+  session.type_on("xian")
+  expect session.shows([xian, "Xiangyang"], :complete)
+  expect session.enter(300ms).outcome == :best_match(place(xian))
+}
+
+test "a name is exact with or without its apostrophe" {
+  var session = answered("st", complete(labeled(["St. Johnsbury", "St. John’s, Canada"])))
+  session.type_on(each("st johns", "st john's"))
+  expect session.shows(["St. John’s, Canada", "St. Johnsbury"], :complete)
+}
+
+test "a hyphen joins no words, and a typed apostrophe still ends one" {
+  var session = answered("xi", complete(labeled(["Xian", "Xi-an", "Xi'an"])))
+  session.type_on("xian")
+  expect session.shows(["Xian", "Xi'an"], :complete)
+  _ = session.set_text("xi'an", 300ms)
+  expect session.shows(["Xi-an", "Xi'an"], :complete)
+}
+
+test "only a whole run is joined, in a label or its keywords" {
+  lihue = Place { id: "LIH", label: "Lihue", keywords: "Kauaʻi" }
+  var session = answered("ka", complete([place("Ka'a'awa"), lihue]))
+  session.type_on("kaaawa")
+  expect session.shows(["Ka'a'awa"], :complete)
+  _ = session.set_text("kauai", 300ms)
+  expect session.drawn.rows == [lihue] and session.drawn.status is :complete
+  _ = session.set_text("ka aawa", 400ms)
+  expect session.shows([], :complete)
+}
+
+test "an answer is narrowed though a place only matches without its apostrophe" {
+  var session = answered("la", complete(labeled(["Lagos", "L'Aquila"])))
+  session.type_on("laq")
+  expect session.shows(["L'Aquila"], :complete)
+  expect session.tick(1h) == nothing
+}
