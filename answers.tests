@@ -1,3 +1,4 @@
+import unicode
 import ./places { palma, paris, parma, paros, rome }
 
 fn complete(take places: List<Place>) -> Found { Found { places, is_complete: true } }
@@ -27,6 +28,23 @@ test "a place is found by its name, its label and its keywords" (
 ) {
   place = Place { id: "", label: "{start}{each("", ",", "(")}{rest}", keywords }
   expect each(place.name(), Words.of(place.label), Words.of(keywords)).finds(place.words())
+}
+
+// Every character that ends a word, apart from those that Unicode hasn't defined.
+fn marks() -> List<Char> {
+  var found = List<Char>()
+  for code in 0..=0x10ffff {
+    c = Char.of(u32(code)) else continue
+    if unicode.category(c) is :other_letter | :unassigned | :private_use { continue }
+    if Words.of("x{c}y").list == ["x", "y"] { found.push(c) }
+  }
+
+  found
+}
+
+test "of all the marks, only the five apostrophes join words" {
+  joining = marks().filter(c => Words.of("xy").finds(Place { id: "", label: "x{c}y" }.words()))
+  expect joining == ['\u{27}', '\u{2bb}', '\u{2bc}', '\u{2018}', '\u{2019}']
 }
 
 test "a complete answer is narrowed, in the server's order" {

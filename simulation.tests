@@ -11,7 +11,7 @@ import ./typeahead { Outcome, Session, Step }
 // Two letters, so that random typing keeps finding things.
 const labels = [
   "aab", "ab ba", "aaa", "abb", "ba", "aa b", "aaab", "bab a", "abab", "aba", "aaba", "bb",
-  "bab, a",
+  "bab, a", "a'ab", "b'a'b",
 ]
 
 const max_rows = 3
@@ -20,8 +20,18 @@ const enter_timeout = 1.2s
 const request_timeout = 3.5s
 
 fn matches(text: Str) -> List<Place> {
-  found = labels.filter(label => text.words().all(typed => " {label}".contains(" {typed}")))
+  found = labels.filter(label => {
+    words = " {spellings(label).join(" ")}"
+    text.words().all(typed => words.contains(" {typed}"))
+  })
+
   found.map(label => Place { id: label, label })
+}
+
+fn spellings(label: Str) -> List<Text> { [label.replace("'", " "), label.replace("'", "")] }
+
+fn is_named(place: Place, text: Str) -> Bool {
+  spellings(place.label.cut(',').0).any(name => same_words(name, text))
 }
 
 // A hurried server stops after one place or none. A loose one adds a place that doesn't match.
@@ -118,10 +128,7 @@ fn World.answer(self) -> Found? {
   )
   if same_words(asked, @text) { return found }
   places = found.places.filter(place => matches(@text).has(place))
-  Found {
-    places: places.sorted_by(place => not same_words(place.label.cut(',').0, @text)),
-    is_complete: true,
-  }
+  Found { places: places.sorted_by(place => not is_named(place, @text)), is_complete: true }
 }
 
 fn World.status(self) -> Status {
