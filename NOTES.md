@@ -4,9 +4,8 @@
 1. **Should the server's own answer for a text win over a newer one that can be narrowed?** "san" is answered with San Francisco, Santiago. I backspace, and "sa" is answered in full with Santiago first. When I type "san" again, Enter gives Santiago, since the newest answer is used. The alternative is to use the text's own answer for as long as it's remembered, so that the same text gives the same place.
 2. **Is an answer that's cut short and empty a failure?** If a server runs out of time on "paris" and gives no places, the guesses are cleared and Enter submits the text as typed. It isn't asked again while that answer is remembered. The alternative is to count it as failed and try again, but a server that matches loosely reports a true "no match" in the same way. For now a gateway can report such a reply with `RequestFailed`.
 3. **What should Enter do after an arrow key that was refused?** If the page is 16 or more lists behind, Up and Enter give the best match for the text, and not the row that the traveler aimed at. The alternative is to ignore that Enter too.
-4. **Does an apostrophe end a word?** It does here, so when "xi" is narrowed to "xian", Xi'an is dropped and the list is called complete. A server that finds it has to give "Xian" as a keyword. The alternative is to match both spellings.
-5. **Do other scripts' commas and brackets end a name?** Only "," and "(" do, so "东京，日本" isn't named "东京", and isn't put first. The alternative is to add "，", "、", "،" and "（".
-6. **Should a slow typist be noticed sooner?** At 500 ms between keys it takes 6 keys, and until then each request waits up to 400 ms. Gaps of over 1.5 s never count, so the slowest typists always wait 260 ms. The alternative is to send at once after any long gap, at the cost of more requests.
+4. **Do other scripts' commas and brackets end a name?** Only "," and "(" do, so "东京，日本" isn't named "东京", and isn't put first. The alternative is to add "，", "、", "،" and "（".
+5. **Should a slow typist be noticed sooner?** At 500 ms between keys it takes 6 keys, and until then each request waits up to 400 ms. Gaps of over 1.5 s never count, so the slowest typists always wait 260 ms. The alternative is to send at once after any long gap, at the cost of more requests.
 
 ## Rules that always hold
 1. A late reply never replaces the suggestions for what I've typed since.
@@ -15,8 +14,9 @@
 4. The list stands still while I have a row highlighted.
 5. Enter with no row highlighted never gives me a place that was suggested for some other text, and never leaves me waiting past its time limit.
 6. When I stop typing, I get the suggestions for my text, or I'm told that the search failed.
-7. If a narrowed list has a place named exactly what I typed, Enter with no highlight gives me a place of that name.
+7. If a narrowed list has a place named exactly what I typed, with its apostrophes or without, Enter with no highlight gives me a place of that name.
 8. Putting a place first never loses or repeats a match.
+9. Narrowing never hides a place because I left out its apostrophes, and a place is still found by each of the words that they part.
 
 ## Other rules
 - The server finds a place when each typed word begins a word of its label or keywords, ignoring case and accents. A server that does more, such as mending typos, has to report its answers as cut short.
@@ -25,8 +25,9 @@
 - A request goes at once for the first text that's long enough, after a paste, on Enter, and once the traveler's usual gap between keys has reached 400 ms. That's a moving average, which starts at 180 ms and leaves out gaps of over 1.5 s.
 - Otherwise it waits for a pause, of 50 to 400 ms by the traveler's rhythm. Typing on can't put it off for more than 800 ms.
 - A paste is any edit that puts in three or more new characters at once, whatever they replace.
-- Text that differs only in case, accents or the marks between its words is the same search. The server is sent it as typed.
+- Text that differs only in case, accents or the marks between its words is the same search. The server is sent it as typed. "xi'an" and "xian" have different words, so they're different searches.
 - A word is a run of letters and digits. Characters that can't be seen are ignored, except that a zero-width space or non-joiner ends a word. Case isn't ignored in Cherokee, Coptic or historical alphabets, or for a few rare Latin capitals such as Ɫ.
+- An apostrophe still joins two words if it has an accent, or a character that's ignored, beside it. Marks that only look like one, such as ＇ and ′, don't join words.
 - By default, text needs 2 letters or one wide character to be searched for without Enter, and text of over 256 bytes never is. 8 rows are shown, a request has 5 s, and Enter waits 1.5 s.
 - At most 3 requests are in flight. One for the start of the text is kept, since its answer may be complete. A fourth takes the place of the third.
 - While the answer is on its way, the rows that still match stay in the order that they had, and matches from other answers are added below them. These guesses give way to the text's own answer, which may be narrowed from a complete reply for earlier text.

@@ -39,14 +39,14 @@ fmt.Println(step.Outcome.Kind, step.Outcome.Place.ID) // selected PMI
 Three things are up to you:
 - **Carry out every Step, in order.** Any event's Step can cancel, send, redraw or give Enter's outcome. Call `Tick` at its `WakeAt`.
 - **Have the page send back `View.List` with each arrow key.** A redraw may cross the key on the wire, and this says which list the traveler was looking at.
-- **Set `Complete` only when a reply has every match.** A place matches if each typed word begins a word of its label or keywords, ignoring case and accents. Any punctuation ends a word, so "Xi'an" is two.
+- **Set `Complete` only when a reply has every match.** A place matches if each typed word begins a word of its label or keywords, ignoring case and accents. Any punctuation ends a word. But where words have just one apostrophe between them, the whole run is a word too, so Xi'an has xi, an and xian, and Ka'a'awa has ka, a, awa and kaaawa. The apostrophes are ' ‘ ’ ʻ and ʼ (U+0027, U+2018, U+2019, U+02BB and U+02BC), and no other mark joins words. A typed apostrophe still ends a word, so "xi'an" doesn't find a place that is only spelled Xian.
 
 On our test machine, a keystroke that narrows 50 places takes about 16 µs from Go. A Session holds about 1 KB for each place in its last 16 answers. [NOTES.md](NOTES.md) has the finer rules.
 
 ## The order of a list
 When a complete answer is narrowed, the places whose name is exactly the text come first. If "yo" is answered with New York, York, then "york" shows York, New York, and Enter gives York.
 - A place's name is its label up to the first comma or "(", or the whole label if it has neither. Keywords are no part of it.
-- "Exactly" means the same words in the same order, ignoring case, accents and the marks between words.
+- "Exactly" means the same words in the same order, ignoring case, accents and the marks between words. A name is also exactly the text if it would be with all its apostrophes' runs joined, so Xi'an is both "xi an" and "xian".
 - This is decided before the list is cut to the rows that are shown.
 
 In all else, a narrowed list has the order that the server chose for the earlier text, which may not be how it would rank this one. The server's answer for that very text keeps the server's order, and guesses keep theirs. If several remembered answers are enough for the text, the newest is used, even in place of the server's answer for that very text.

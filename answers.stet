@@ -14,10 +14,22 @@ pub data Place {
 }
 
 // The words by which a search finds it.
-pub fn Place.words(self) -> Words { Words.of("{@label} {@keywords}") }
+pub fn Place.words(self) -> Words { Words.either_way("{@label} {@keywords}") }
+
+// A place's name in both spellings, such as "xi an" and "xian".
+type Name { apart: Words, joined: Words? }
+
+fn Name.is_exactly(self, query: Words) -> Bool { @apart == query or @joined == query }
 
 // Its label up to the first comma or "(", so that "Bari, Italy" is named "bari".
-pub fn Place.name(self) -> Words { Words.of(@label.cut(',').0.cut('(').0) }
+fn Place.name(self) -> Name {
+  name = @label.cut(',').0.cut('(').0
+  Name { apart: Words.of(name), joined: Words.joined(name) }
+}
+
+spec fn Place.is_named(self, query: Words) -> Bool {
+  @name().apart == query or @name().joined == query
+}
 
 // The places for some text. `is_complete` says that there are no others.
 pub data Found { places: List<Place>, is_complete: Bool }
@@ -30,7 +42,7 @@ pub spec fn Found.accounts_for(self, query: Words, place: Place) -> Bool {
 // False if some place is named exactly `query`, and the first one isn't.
 pub spec fn Found.favors_name(self, query: Words) -> Bool {
   every place in @places {
-    if place.name() == query { @places[0].name() == query }
+    if place.is_named(query) { @places[0].is_named(query) }
   }
 }
 
@@ -46,11 +58,12 @@ pub spec fn Found.covers(self, asked: Words, query: Words) -> Bool {
 pub spec fn ranked(places: [Place], asked: Words, query: Words) -> [Place] {
   if asked == query { return places }
   matches = places.filter(place => query.finds(place.words()))
-  matches.filter(place => place.name() == query) + matches.filter(place => place.name() != query)
+  matches.filter(place => place.is_named(query))
+    + matches.filter(place => not place.is_named(query))
 }
 
 // A place with its words and its name, which are worked out once and not at each keystroke.
-type Entry { place: Place, words: Words, name: Words }
+type Entry { place: Place, words: Words, name: Name }
   claim @words == @place.words() and @name == @place.name()
 
 type Answer { query: Words, entries: List<Entry>, is_complete: Bool }
@@ -122,12 +135,16 @@ fn narrow(entries: [Entry], query: Words) -> List<Place> {
 
   // Exact names come first. In all else the order is the server's.
   claim result
-    == matches.filter(place => place.name() == query)
-      + matches.filter(place => place.name() != query)
+    == matches.filter(place => place.is_named(query))
+      + matches.filter(place => not place.is_named(query))
 
   // No match is lost or repeated.
   claim is_permutation(result, matches) by {
-    permutation_partition(matches, place => place.name() == query, place => place.name() != query)
+    permutation_partition(
+      matches,
+      place => place.is_named(query),
+      place => not place.is_named(query),
+    )
   }
 
   // The same for one place at a time, which is how callers need it.
@@ -139,11 +156,11 @@ fn narrow(entries: [Entry], query: Words) -> List<Place> {
 
   var named = List<Place>(), others = List<Place>()
   for at, entry in entries {
-    invariant named == matching(entries[..at], query).filter(place => place.name() == query)
-    invariant others == matching(entries[..at], query).filter(place => place.name() != query)
+    invariant named == matching(entries[..at], query).filter(place => place.is_named(query))
+    invariant others == matching(entries[..at], query).filter(place => not place.is_named(query))
 
     if not query.finds(entry.words) { continue }
-    if entry.name == query { named.push(entry.place) } else { others.push(entry.place) }
+    if entry.name.is_exactly(query) { named.push(entry.place) } else { others.push(entry.place) }
   }
 
   named + others

@@ -11,7 +11,7 @@ fn answered(text: Str, found: Found) -> Answers {
   answers
 }
 
-fn name_of(label: Str) -> Words { Place { id: "", label, keywords: "Jorvik" }.name() }
+fn name_of(label: Str) -> Words { Place { id: "", label, keywords: "Jorvik" }.name().apart }
 
 test "a name is the label up to its first comma or bracket" {
   expect name_of(each("York", "York, UK", "York(UK)", "Yörk (UK), EU", "York, UK (EU)")).list
@@ -26,8 +26,10 @@ test "a place is found by its name, its label and its keywords" (
   rest: Text,
   keywords: Text,
 ) {
-  place = Place { id: "", label: "{start}{each("", ",", "(")}{rest}", keywords }
-  expect each(place.name(), Words.of(place.label), Words.of(keywords)).finds(place.words())
+  place = Place { id: "", label: "{start}{each("", ",", "(", "'")}{rest}", keywords }
+  name = place.name()
+  expect each(name.apart, Words.of(place.label), Words.of(keywords)).finds(place.words())
+  if name.joined is some(joined) { expect joined.finds(place.words()) }
 }
 
 // Every character that ends a word, apart from those that Unicode hasn't defined.

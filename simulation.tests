@@ -15,7 +15,7 @@ const labels = [
 ]
 
 const max_rows = 3
-const server_limit = 4
+const server_limit = 5
 const enter_timeout = 1.2s
 const request_timeout = 3.5s
 

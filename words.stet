@@ -12,6 +12,32 @@ pub fn Words.of(text: Str) -> Words {
   Words { list: parts.filter(part => not part.is_empty()).map(part => Text(part)) }
 }
 
+// The words of `text` with each run such as "Ka'a'awa" as one, or none if it has no apostrophe.
+pub fn Words.joined(text: Str) -> Words? {
+  if not text.chars.any(is_apostrophe) { return none }
+
+  // A part with no words stays a gap, so two apostrophes in a row join nothing.
+  parts = unicode.split_where(text, is_apostrophe)
+  Words.of(parts.map(part => if Words.of(part).is_empty() { " " } else { part }).join(""))
+}
+
+// This is for text as it's written. Folding turns other marks into "'" too, such as the prime.
+fn is_apostrophe(c: Char) -> Bool { c is '\'' | '\u{2018}' | '\u{2019}' | '\u{2bb}' | '\u{2bc}' }
+
+// The words of `text` in both spellings, so "Xi'an" has xi, an and xian.
+pub fn Words.either_way(text: Str) -> Words {
+  // Whatever finds one of the spellings finds these.
+  claim every typed: Words {
+    if typed.finds(Words.of(text)) or (Words.joined(text) is some(joined) and typed.finds(joined)) {
+      typed.finds(result)
+    }
+  }
+
+  var words = Words.of(text)
+  if Words.joined(text) is some(joined) { words.list.append(joined.list) }
+  words
+}
+
 // What can't be seen doesn't count, such as the selector that a keyboard puts after an emoji. The
 // zero-width space and non-joiner do, since they come between words in Thai and Persian.
 fn is_ignored(c: Char) -> Bool {
