@@ -398,3 +398,11 @@ test "an answer is narrowed though a place only matches without its apostrophe" 
   expect session.shows(["L'Aquila"], :complete)
   expect session.tick(1h) == nothing
 }
+
+test "a name ends at another script's comma or bracket" {
+  kyoto = each("京都（日本）", "京都，日本", "京都、日本", "京都،日本")
+  var session = answered("京", complete(labeled(["京都府", kyoto])))
+  session.type_on("京都")
+  expect session.shows([kyoto, "京都府"], :complete)
+  expect session.enter(300ms).outcome == :best_match(place(kyoto))
+}
