@@ -49,6 +49,22 @@ test "of all the marks, only the five apostrophes join words" {
   expect joining == ['\u{27}', '\u{2bb}', '\u{2bc}', '\u{2018}', '\u{2019}']
 }
 
+const name_ends = ['(', ',', '\u{60c}', '\u{3001}', '\u{ff08}', '\u{ff0c}']
+
+test "of all the marks, only the four commas and two brackets end a name" {
+  expect marks().filter(c => name_of("x{c}y").list == ["x"]) == name_ends
+}
+
+test "a name is what comes before the first mark that ends one, whatever follows" (
+  start: Text,
+  rest: Text,
+) {
+  if start.chars.any(c => name_ends.has(c)) { return }
+  label = "{start}{each(name_ends)}{rest}x'y{each(name_ends)}z"
+  expect Place { id: "", label }.name()
+    == Name { apart: Words.of(start), joined: Words.joined(start) }
+}
+
 test "a complete answer is narrowed, in the server's order" {
   answers = answered("pa", complete([paros, palma, paris]))
   expect answers.look_up(Words.of("par")) == complete([paros, paris])

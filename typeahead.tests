@@ -245,12 +245,16 @@ table Name | spelled: Str | plain: Str {
   reversed | "York/New"   | "york new"
 }
 
-table Region    | spelled: Str | plain: Str {
-  absent        | ""           | ""
-  comma         | ", New York" | "new york"
-  bracket       | " (York)"    | "york"
-  comma_first   | ",UK (New)"  | "uk new"
-  bracket_first | "(UK), York" | "uk york"
+table Region    | spelled: Str   | plain: Str {
+  absent        | ""             | ""
+  comma         | ", New York"   | "new york"
+  bracket       | " (York)"      | "york"
+  comma_first   | ",UK (New)"    | "uk new"
+  bracket_first | "(UK), York"   | "uk york"
+  wide_comma    | "，York (UK)"  | "york uk"
+  wide_bracket  | "（UK, York）" | "uk york"
+  ideographic   | "、New York"   | "new york"
+  arabic        | "، UK"         | "uk"
 }
 
 type Listing { name: Name, region: Region, has_keywords: Bool }
