@@ -4,8 +4,7 @@
 1. **Should the server's own answer for a text win over a newer one that can be narrowed?** "san" is answered with San Francisco, Santiago. I backspace, and "sa" is answered in full with Santiago first. When I type "san" again, Enter gives Santiago, since the newest answer is used. The alternative is to use the text's own answer for as long as it's remembered, so that the same text gives the same place.
 2. **Is an answer that's cut short and empty a failure?** If a server runs out of time on "paris" and gives no places, the guesses are cleared and Enter submits the text as typed. It isn't asked again while that answer is remembered. The alternative is to count it as failed and try again, but a server that matches loosely reports a true "no match" in the same way. For now a gateway can report such a reply with `RequestFailed`.
 3. **What should Enter do after an arrow key that was refused?** If the page is 16 or more lists behind, Up and Enter give the best match for the text, and not the row that the traveler aimed at. The alternative is to ignore that Enter too.
-4. **Do other scripts' commas and brackets end a name?** Only "," and "(" do, so "东京，日本" isn't named "东京", and isn't put first. The alternative is to add "，", "、", "،" and "（".
-5. **Should a slow typist be noticed sooner?** At 500 ms between keys it takes 6 keys, and until then each request waits up to 400 ms. Gaps of over 1.5 s never count, so the slowest typists always wait 260 ms. The alternative is to send at once after any long gap, at the cost of more requests.
+4. **Should a slow typist be noticed sooner?** At 500 ms between keys it takes 6 keys, and until then each request waits up to 400 ms. Gaps of over 1.5 s never count, so the slowest typists always wait 260 ms. The alternative is to send at once after any long gap, at the cost of more requests.
 
 ## Rules that always hold
 1. A late reply never replaces the suggestions for what I've typed since.

@@ -45,7 +45,7 @@ On our test machine, a keystroke that narrows 50 places takes about 16 µs from 
 
 ## The order of a list
 When a complete answer is narrowed, the places whose name is exactly the text come first. If "yo" is answered with New York, York, then "york" shows York, New York, and Enter gives York.
-- A place's name is its label up to the first comma or "(", or the whole label if it has neither. Keywords are no part of it.
+- A place's name is its label up to the first of "," "(" "，" "、" "،" and "（" (the last four are U+FF0C, U+3001, U+060C and U+FF08), or the whole label if it has none. Keywords are no part of it.
 - "Exactly" means the same words in the same order, ignoring case, accents and the marks between words. A name is also exactly the text if it would be with all its apostrophes' runs joined, so Xi'an is both "xi an" and "xian".
 - This is decided before the list is cut to the rows that are shown.
 

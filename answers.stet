@@ -21,9 +21,13 @@ type Name { apart: Words, joined: Words? }
 
 fn Name.is_exactly(self, query: Words) -> Bool { @apart == query or @joined == query }
 
-// Its label up to the first comma or "(", so that "Bari, Italy" is named "bari".
+// The last four are the full-width, ideographic and Arabic commas, and the full-width bracket.
+const commas_and_brackets = [",", "(", "\u{ff0c}", "\u{3001}", "\u{60c}", "\u{ff08}"]
+
+// Its label up to the first comma or bracket, so that "Bari, Italy" is named "bari".
 fn Place.name(self) -> Name {
-  name = @label.cut(',').0.cut('(').0
+  var name: Str = @label
+  for mark in commas_and_brackets { name = name.cut_text(mark).0 }
   Name { apart: Words.of(name), joined: Words.joined(name) }
 }
 

@@ -26,7 +26,7 @@ test "a place is found by its name, its label and its keywords" (
   rest: Text,
   keywords: Text,
 ) {
-  place = Place { id: "", label: "{start}{each("", ",", "(", "'")}{rest}", keywords }
+  place = Place { id: "", label: "{start}{each("", ",", "(", "（", "'")}{rest}", keywords }
   name = place.name()
   expect each(name.apart, Words.of(place.label), Words.of(keywords)).finds(place.words())
   if name.joined is some(joined) { expect joined.finds(place.words()) }

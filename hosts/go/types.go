@@ -14,7 +14,7 @@ type Settings struct {
 // A Place is a destination, as the server gives it.
 type Place struct {
 	ID       string
-	Label    string // What the traveler sees. Up to its first comma or "(", it's the place's name.
+	Label    string // What the traveler sees. Up to its first comma or bracket (see README.md), it's the place's name.
 	Keywords string // Any other words by which the server finds it, such as "München MUC".
 }
 
