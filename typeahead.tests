@@ -410,3 +410,26 @@ test "a name ends at another script's comma or bracket" {
   expect session.shows([kyoto, "京都府"], :complete)
   expect session.enter(300ms).outcome == :best_match(place(kyoto))
 }
+
+// "san" is answered with `first`. Then "sa" is answered in full, and the text is "san" again.
+fn retyped(first: Found) -> Session {
+  var session = answered("san", first)
+  _ = session.set_text("sa", 200ms)
+  expect session.tick(1s).send == Request { id: 2, text: "sa" }
+  _ = session.reply(2, complete(labeled(["Santiago", "Salzburg", "San Francisco"])), 1s)
+  session.type_on("san")
+  session
+}
+
+test "backspacing and retyping doesn't change where Enter goes" {
+  var session = retyped(complete(labeled(["San Francisco", "Santiago"])))
+  expect session.shows(["San Francisco", "Santiago"], :complete)
+  expect session.enter(2s).outcome == :best_match(place("San Francisco"))
+}
+
+test "the text's own answer is used even if it was cut short, but not for longer text" {
+  var session = retyped(cut_short(labeled(["San Francisco"])))
+  expect session.shows(["San Francisco"], :partial)
+  session.type_on("sant")
+  expect session.shows(["Santiago"], :complete)
+}
