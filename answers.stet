@@ -235,6 +235,11 @@ pub fn Answers.look_up(self, query: Words) -> Found? {
     result is none
   }
 
+  // While the server's answer for that very text is remembered, no other takes its place.
+  claim if @oldest_first.any(answer => answer.query == query) {
+    result is some(found) and any answer in @oldest_first { answer.is_copy_of(query, found) }
+  }
+
   // Narrowing loses no match, and never makes a cut-short answer complete.
   claim if result is some(found) {
     every place: Place {

@@ -118,15 +118,21 @@ type World {
 
 fn World.latest_view(self) -> View { @on_the_way.last() else @on_page }
 
-// The text's answer in its right order, from the newest reply that's enough for it.
-fn World.answer(self) -> Found? {
-  (asked, found) = try @answered.last_items(16).last_where(
-    ((asked, found)) => same_words(asked, @text)
-      or (leads_to(asked, @text)
-        and found.is_complete
-        and found.places.all(place => matches(asked).has(place)))
+// The text's answer in its right order. It's the server's own, or else a narrowed one.
+fn World.answer(self) -> Found? { @own_answer() else @narrowed_answer() }
+
+fn World.own_answer(self) -> Found? {
+  (_, found) = try @answered.last_items(16).last_where(((asked, _)) => same_words(asked, @text))
+  found
+}
+
+// From the newest complete reply for the start of the text.
+fn World.narrowed_answer(self) -> Found? {
+  (_, found) = try @answered.last_items(16).last_where(
+    ((asked, found)) => leads_to(asked, @text)
+      and found.is_complete
+      and found.places.all(place => matches(asked).has(place))
   )
-  if same_words(asked, @text) { return found }
   places = found.places.filter(place => matches(@text).has(place))
   Found { places: places.sorted_by(place => not is_named(place, @text)), is_complete: true }
 }
@@ -344,6 +350,10 @@ fn World.check_outcome(edit self, step: Step) {
     :selected(_) => @reached.add("selected")
     :best_match(place) => {
       if @passes_over(place) { @reached.add("exact name") }
+      if @narrowed_answer()?.places.first() is some(top) and top != place {
+        @reached.add("own answer")
+      }
+
       if @now > pressed_at { @reached.add("waited") }
     }
     :as_typed(_) => if @now == pressed_at + enter_timeout { @reached.add("gave up") }
@@ -413,6 +423,7 @@ test "the rules hold through long runs, which reach the hard cases" {
     "waited",
     "gave up",
     "exact name",
+    "own answer",
     "timed out",
     "made way",
     "tried again before the tick",
