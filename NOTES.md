@@ -1,10 +1,9 @@
 # Notes
 
 ## Open questions
-1. **Should the server's own answer for a text win over a newer one that can be narrowed?** "san" is answered with San Francisco, Santiago. I backspace, and "sa" is answered in full with Santiago first. When I type "san" again, Enter gives Santiago, since the newest answer is used. The alternative is to use the text's own answer for as long as it's remembered, so that the same text gives the same place.
-2. **Is an answer that's cut short and empty a failure?** If a server runs out of time on "paris" and gives no places, the guesses are cleared and Enter submits the text as typed. It isn't asked again while that answer is remembered. The alternative is to count it as failed and try again, but a server that matches loosely reports a true "no match" in the same way. For now a gateway can report such a reply with `RequestFailed`.
-3. **What should Enter do after an arrow key that was refused?** If the page is 16 or more lists behind, Up and Enter give the best match for the text, and not the row that the traveler aimed at. The alternative is to ignore that Enter too.
-4. **Should a slow typist be noticed sooner?** At 500 ms between keys it takes 6 keys, and until then each request waits up to 400 ms. Gaps of over 1.5 s never count, so the slowest typists always wait 260 ms. The alternative is to send at once after any long gap, at the cost of more requests.
+1. **Is an answer that's cut short and empty a failure?** If a server runs out of time on "paris" and gives no places, the guesses are cleared and Enter submits the text as typed. It isn't asked again while that answer is remembered. The alternative is to count it as failed and try again, but a server that matches loosely reports a true "no match" in the same way. For now a gateway can report such a reply with `RequestFailed`.
+2. **What should Enter do after an arrow key that was refused?** If the page is 16 or more lists behind, Up and Enter give the best match for the text, and not the row that the traveler aimed at. The alternative is to ignore that Enter too.
+3. **Should a slow typist be noticed sooner?** At 500 ms between keys it takes 6 keys, and until then each request waits up to 400 ms. Gaps of over 1.5 s never count, so the slowest typists always wait 260 ms. The alternative is to send at once after any long gap, at the cost of more requests.
 
 ## Rules that always hold
 1. A late reply never replaces the suggestions for what I've typed since.
@@ -16,6 +15,7 @@
 7. If a narrowed list has a place named exactly what I typed, with its apostrophes or without, Enter with no highlight gives me a place of that name.
 8. Putting a place first never loses or repeats a match.
 9. Narrowing never hides a place because I left out its apostrophes, and a place is still found by each of the words that they part.
+10. While the server's answer for my very text is remembered, no answer for other text takes its place.
 
 ## Other rules
 - The server finds a place when each typed word begins a word of its label or keywords, ignoring case and accents. A server that does more, such as mending typos, has to report its answers as cut short.
@@ -30,7 +30,6 @@
 - By default, text needs 2 letters or one wide character to be searched for without Enter, and text of over 256 bytes never is. 8 rows are shown, a request has 5 s, and Enter waits 1.5 s.
 - At most 3 requests are in flight. One for the start of the text is kept, since its answer may be complete. A fourth takes the place of the third.
 - While the answer is on its way, the rows that still match stay in the order that they had, and matches from other answers are added below them. These guesses give way to the text's own answer, which may be narrowed from a complete reply for earlier text.
-- If several remembered answers settle the text, the newest is used. So after "york" and then "yo" are both answered in full, "york" is narrowed from "yo", and has its exact name first.
 - A complete answer isn't narrowed if it has a place that our rule wouldn't have matched.
 - A complete answer with more places than there are rows is shown as partial.
 - The last 16 answers are remembered, for as long as the Session lasts.

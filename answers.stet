@@ -196,6 +196,11 @@ pub spec fn Answers.listed(self, query: Words, places: [Place]) -> Bool {
   }
 }
 
+// Whether the server's answer for that very text is remembered.
+pub spec fn Answers.have_own(self, query: Words) -> Bool {
+  any answer in @oldest_first { answer.query == query }
+}
+
 pub spec fn Answers.are_none(self) -> Bool { @oldest_first.is_empty() }
 
 // Whether these are the last 15 answers of `earlier`, and then `found` just as the server gave it.
@@ -208,10 +213,12 @@ pub spec fn Answers.follow(self, earlier: Answers, query: Words, found: Found) -
 pub fn Answers.add(edit self, query: Words, found: Found) {
   claim @follow(old self, query, found)
 
-  // From now on, it's the answer for any text that it's enough for.
+  // From now on, it's the answer for any text that it's enough for, unless that has its own.
   claim every later: Words {
     if found.covers(query, later) {
-      @look_up(later) is some(answer) and answer.places == ranked(found.places, query, later)
+      @look_up(later) is some(answer)
+        and (answer.places == ranked(found.places, query, later)
+          or (later != query and (old self).have_own(later)))
     }
   }
 
@@ -226,8 +233,9 @@ pub fn Answers.add(edit self, query: Words, found: Found) {
 
 // The answer for `query`, if the server has given it or it follows from one that it gave.
 pub fn Answers.look_up(self, query: Words) -> Found? {
-  // It comes from the newest answer that's enough for the text, whenever there is one.
-  claim if @oldest_first.last_where(answer => answer.covers(query)) is some(source) {
+  // It comes from the text's own answer, or else the newest that's enough, whenever there is one.
+  spec own = @oldest_first.last_where(answer => answer.query == query)
+  claim if (own else @oldest_first.last_where(answer => answer.covers(query))) is some(source) {
     result is some(found)
       and found.places == ranked(source.places(), source.query, query)
       and found.is_complete == source.is_complete
@@ -236,7 +244,7 @@ pub fn Answers.look_up(self, query: Words) -> Found? {
   }
 
   // While the server's answer for that very text is remembered, no other takes its place.
-  claim if @oldest_first.any(answer => answer.query == query) {
+  claim if @have_own(query) {
     result is some(found) and any answer in @oldest_first { answer.is_copy_of(query, found) }
   }
 
@@ -256,6 +264,10 @@ pub fn Answers.look_up(self, query: Words) -> Found? {
   // Each place matches the text, or else the server gave it for that very text.
   claim if result is some(found) {
     every place in found.places { query.finds(place.words()) or @gave(query, place) }
+  }
+
+  if @oldest_first.last_where(answer => answer.query == query) is some(answer) {
+    return answer.found_for(query)
   }
 
   answer = try @oldest_first.last_where(answer => answer.settles(query))

@@ -85,6 +85,17 @@ test "an answer with a place that our rule wouldn't find is kept whole, and isn'
   expect answers.look_up(Words.of("roma")) is none
 }
 
+test "the text's own answer is used until it's forgotten, and then the newest that's enough" {
+  var answers = answered("par", cut_short([parma]))
+  answers.add(Words.of("pa"), complete([paris, palma, parma]))
+  answers.add(Words.of("p"), complete([parma, paris, palma]))
+  for n in 0..13 { answers.add(Words.of("{n}"), cut_short([])) }
+  expect answers.look_up(Words.of("PAR ")) == cut_short([parma])
+
+  answers.add(Words.of("rome"), complete([rome]))
+  expect answers.look_up(Words.of("par")) == complete([parma, paris])
+}
+
 test "guesses go below the rows that are there, newest answer first, with no repeats" {
   var answers = answered("pa", cut_short([palma, paris, parma]))
   answers.add(Words.of("paro"), complete([paros]))

@@ -231,7 +231,7 @@ pub fn Search.reply(edit self, id: Int, found: Found) {
   claim if (old @requests).query_of(id) is some(asked) and found.covers(asked, @query) {
     @status.is_answered()
       and @answers.look_up(@query) is some(answer)
-      and answer.places == ranked(found.places, asked, @query)
+      and if (old self).is_up_to_date() { answer.places == ranked(found.places, asked, @query) }
   }
 
   claim @status.is_answered() or @status == old @status

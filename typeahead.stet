@@ -321,8 +321,8 @@ export fn Session.reply(edit self, id: Int, found: Found, now: Duration) -> Step
   claim if (old @search.requests).query_of(id) is some(asked)
       and found.covers(asked, @search.query) {
     @search.answers.look_up(@search.query) is some(answer)
-      and answer.places == ranked(found.places, asked, @search.query)
       and (@search.status.is_answered() or result.outcome is not none)
+      and if (old self).is_in_step() { answer.places == ranked(found.places, asked, @search.query) }
   }
 
   // A reply that isn't awaited changes no row, and after one that is, no earlier one is awaited.
