@@ -1,9 +1,7 @@
 # Notes
 
 ## Open questions
-1. **Is an answer that's cut short and empty a failure?** If a server runs out of time on "paris" and gives no places, the guesses are cleared and Enter submits the text as typed. It isn't asked again while that answer is remembered. The alternative is to count it as failed and try again, but a server that matches loosely reports a true "no match" in the same way. For now a gateway can report such a reply with `RequestFailed`.
-2. **What should Enter do after an arrow key that was refused?** If the page is 16 or more lists behind, Up and Enter give the best match for the text, and not the row that the traveler aimed at. The alternative is to ignore that Enter too.
-3. **Should a slow typist be noticed sooner?** At 500 ms between keys it takes 6 keys, and until then each request waits up to 400 ms. Gaps of over 1.5 s never count, so the slowest typists always wait 260 ms. The alternative is to send at once after any long gap, at the cost of more requests.
+None.
 
 ## Rules that always hold
 1. A late reply never replaces the suggestions for what I've typed since.
@@ -21,8 +19,9 @@
 - The server finds a place when each typed word begins a word of its label or keywords, ignoring case and accents. A server that does more, such as mending typos, has to report its answers as cut short.
 - Enter with no row highlighted means "the best match for what I typed", which is the top row of that text's own answer. If there's no match, or no answer in time, the text is submitted as typed.
 - Keys count in the order that they were pressed. So Down, Down, Enter selects the second row of the list that the traveler was looking at, even if the page hadn't yet drawn the highlight there.
-- A request goes at once for the first text that's long enough, after a paste, on Enter, and once the traveler's usual gap between keys has reached 400 ms. That's a moving average, which starts at 180 ms and leaves out gaps of over 1.5 s.
+- A request goes at once for the first text that's long enough, after a paste, on Enter, and once the traveler's usual gap between keys has reached 400 ms.
 - Otherwise it waits for a pause, of 50 to 400 ms by the traveler's rhythm. Typing on can't put it off for more than 800 ms.
+- The rhythm is learned over several keys, as a moving average that starts at 180 ms. At 500 ms between keys it takes 6 to be noticed as slow. Gaps of over 1.5 s don't count, so the slowest typists always wait 260 ms.
 - A paste is any edit that puts in three or more new characters at once, whatever they replace.
 - Text that differs only in case, accents or the marks between its words is the same search. The server is sent it as typed. "xi'an" and "xian" have different words, so they're different searches.
 - A word is a run of letters and digits. Characters that can't be seen are ignored, except that a zero-width space or non-joiner ends a word. Case isn't ignored in Cherokee, Coptic or historical alphabets, or for a few rare Latin capitals such as Ɫ.
@@ -32,10 +31,12 @@
 - While the answer is on its way, the rows that still match stay in the order that they had, and matches from other answers are added below them. These guesses give way to the text's own answer, which may be narrowed from a complete reply for earlier text.
 - A complete answer isn't narrowed if it has a place that our rule wouldn't have matched.
 - A complete answer with more places than there are rows is shown as partial.
+- An empty answer that's cut short is an answer, and not a failure. It clears the guesses, Enter submits the text as typed, and the text isn't asked for again while that answer is remembered.
 - The last 16 answers are remembered, for as long as the Session lasts.
 - A failed search isn't tried again until the next edit or Enter. A request whose time has run out counts as failed by then, even if its tick is late.
 - The highlight goes round the rows and the text box. Leaving the rows, or editing, lets the list catch up.
 - An arrow key that was aimed at an earlier list brings that list back, as provisional. One that's aimed at an empty list does nothing. One that names none of the last 16 lists is refused, unless a row is already highlighted.
+- A refused arrow key changes nothing, so an Enter after it is an Enter with no highlight.
 - An edit or a highlight calls off an Enter that's waiting. A second Enter doesn't extend the wait.
 - Once Enter has its outcome, the list closes and keys do nothing until the next edit. So a gateway that puts the chosen label in the box shouldn't report that as an edit.
 - Time never goes back. If the gateway's clock is set back, timers wait until it has caught up. Go's `time.Now()` is safe from that, unless it's converted, as by `UTC()`.

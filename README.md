@@ -36,10 +36,11 @@ step, _ = session.Enter(time.Now())
 fmt.Println(step.Outcome.Kind, step.Outcome.Place.ID) // selected PMI
 ```
 
-Three things are up to you:
+Four things are up to you:
 - **Carry out every Step, in order.** Any event's Step can cancel, send, redraw or give Enter's outcome. Call `Tick` at its `WakeAt`.
-- **Have the page send back `View.List` with each arrow key.** A redraw may cross the key on the wire, and this says which list the traveler was looking at.
+- **Have the page send back `View.List` with each arrow key.** A redraw may cross the key on the wire, and this says which list the traveler was looking at. If that's 16 or more lists ago and no row is highlighted, `Arrow` refuses the key with `ErrUnknownList`, and nothing changes. Beware that an Enter after it is an Enter with no highlight, so it gives the best match, and not the row that the traveler aimed at.
 - **Set `Complete` only when a reply has every match.** A place matches if each typed word begins a word of its label or keywords, ignoring case and accents. Any punctuation ends a word. But where words have just one apostrophe between them, the whole run is a word too, so Xi'an has xi, an and xian, and Ka'a'awa has ka, a, awa and kaaawa. The apostrophes are ' ‘ ’ ʻ and ʼ (U+0027, U+2018, U+2019, U+02BB and U+02BC), and no other mark joins words. A typed apostrophe still ends a word, so "xi'an" doesn't find a place that is only spelled Xian.
+- **Call `RequestFailed` when your server gave up with nothing.** An empty reply that's cut short is an answer, and not a failure. Enter then submits the text as typed, and the text isn't asked for again while that answer is remembered.
 
 On our test machine, a keystroke that narrows 50 places takes about 16 µs from Go. A Session holds about 1 KB for each place in its last 16 answers. [NOTES.md](NOTES.md) has the finer rules.
 

@@ -433,3 +433,22 @@ test "the text's own answer is used even if it was cut short, but not for longer
   session.type_on("sant")
   expect session.shows(["Santiago"], :complete)
 }
+
+test "an empty answer that's cut short is an answer, and isn't asked for again" {
+  var session = guessing()
+  expect session.reply(2, cut_short([]), 2s).redraw == View { list: 2, status: :partial }
+
+  step = session.enter(3s)
+  expect step.outcome == :as_typed("par") and step.send is none
+}
+
+test "an Enter after a refused arrow key gives the best match" {
+  var session = answered("pa", complete([paris, palma, parma]))
+  on_page = session.drawn.list
+  for n in 0..16 {
+    _ = session.set_text(if n % 2 == 0 { "pal" } else { "par" }, 200ms)
+  }
+
+  expect session.arrow(:up, on_page, 300ms) fails UnknownList { .. }
+  expect session.enter(400ms).outcome == :best_match(paris)
+}
