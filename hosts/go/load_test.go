@@ -45,6 +45,21 @@ func TestExactNameAtTheEndOfAHugeAnswer(t *testing.T) {
 		s.Enter(at(3)))
 }
 
+func TestHugeAnswerFullOfApostrophes(t *testing.T) {
+	s := open(t, DefaultSettings())
+	places := towns(100_000)
+	for i := range places {
+		places[i].Label = fmt.Sprintf("Sa’Town'%d（Brazil）", i)
+	}
+	long := Place{ID: "long", Label: "Sa" + strings.Repeat("ʻa", 500_000)}
+	s.SetText("sa", at(0))
+	s.Reply(1, Found{append(places, long), true}, at(1))
+
+	rows := append([]Place{places[9999]}, places[99_990:99_997]...)
+	gives(t, Step{Redraw: &View{2, rows, Partial, NoHighlight}})(s.SetText("satown9999", at(2)))
+	gives(t, Step{Redraw: &View{3, []Place{long}, Complete, NoHighlight}})(s.SetText("saaaa", at(3)))
+}
+
 // A keystroke that narrows a complete answer of 50 places, and redraws.
 func BenchmarkKeystroke(b *testing.B) {
 	s := open(b, DefaultSettings())
