@@ -50,7 +50,7 @@ When a complete answer is narrowed, the places whose name is exactly the text co
 - "Exactly" means the same words in the same order, ignoring case, accents and the marks between words. A name is also exactly the text if it would be with all its apostrophes' runs joined, so Xi'an is both "xi an" and "xian".
 - This is decided before the list is cut to the rows that are shown.
 
-In all else, a narrowed list has the order that the server chose for the earlier text, which may not be how it would rank this one. The server's answer for that very text keeps the server's order, and guesses keep theirs. While the server's answer for that very text is remembered, it's the one that's used, even if it was cut short. Otherwise the newest answer that's enough for the text is used.
+In all else, a narrowed list has the order that the server chose for the earlier text, which may not be how it would rank this one. Guesses keep the order that they had. While the server's answer for that very text is remembered, it's the one that's used, in the server's order, even if it was cut short. Otherwise the newest answer that's enough for the text is used.
 
 ## What's proved
 These hold of the library's calls for any events, in any order. They stop at the Steps that it returns, so they rely on the gateway to carry those out.
@@ -62,11 +62,11 @@ These hold of the library's calls for any events, in any order. They stop at the
 - **Enter's wait.** A tick is due within the time limit of the first Enter, and any event from then on ends the wait, except an arrow key that's refused. It ends in one outcome, unless an edit or a highlight calls it off. There's no outcome without an Enter, and after one the list stays closed until the next edit.
 - **Trying again.** A request that has already failed or run out of time is never held against the next edit or Enter, even if its tick is late. The edit isn't shown as failed, and Enter waits for the answer if it needs one.
 - **When typing stops,** the search has its suggestions or has failed within 400 ms plus the request timeout, whatever replies, failures and arrow keys come, unless the text is too short or too long to search for. It fails only if the text's own request fails or times out. The time limit is for a gateway that ticks when it's asked to, and a traveler who doesn't press Enter. A highlight holds the result back until it's gone. [waiting.stet](proofs/waiting.stet) has this proof.
-- **Exact names.** A narrowed list has them first, keeps the server's order among them and among the rest, and neither loses nor repeats a match before it's cut to its rows. So if it has one, Enter's best match has that name. The server's answer for that very text keeps its order. If an answer with a place is on screen, the first Enter with no highlight gives its top row at once.
+- **Exact names.** A narrowed list has them first, in either spelling, keeps the server's order among them and among the rest, and neither loses nor repeats a match before it's cut to its rows. So if it has one, Enter's best match has that name. The server's answer for that very text keeps its order. If an answer with a place is on screen, the first Enter with no highlight gives its top row at once.
 - No index or sum can go out of range, short of a counter overflowing.
 
 ## What's only tested
-- Splitting text into words, folding case and accents, counting letters, where a name ends, and the rule for a match. The proofs take these as given.
+- Splitting text into words, folding case and accents, counting letters, joining words at apostrophes, where a name ends, and the rule for a match. The proofs take these as given. So it's only tested that a place is found without its apostrophes, and that a name typed in full matches its place. [spellings.tests](spellings.tests) types drawn labels in both spellings.
 - The rhythm, what counts as a paste, and just when a request is sent.
 - Which ids a Step says to cancel, that at most 3 requests are in flight, and that a request is given all of its timeout.
 - That a failure is shown as soon as it's reported.
