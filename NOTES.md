@@ -1,23 +1,26 @@
 # Notes
 
 ## Open questions
-None.
+- After an outcome, does a report of the same text count as "the next edit" for taps, hovers, Escape and leaving the box? It's taken to, since it has always started a new search, and that list would otherwise be deaf to them. So a page that gives the box focus between the two clicks of a double click, and reports it, could get two outcomes. README.md tells pages not to.
 
 ## Rules that always hold
 1. A late reply never replaces the suggestions for what I've typed since.
 2. A list that the server cut short is never treated as complete, so typing on never hides a place from me.
 3. Enter on a highlighted row gives me exactly the place that was shown there, whatever has arrived since.
-4. The list stands still while I have a row highlighted.
+4. The list stands still while I have a row highlighted, unless I tap a row or dismiss it.
 5. Enter with no row highlighted never gives me a place that was suggested for some other text, and never leaves me waiting past its time limit.
-6. When I stop typing, I get the suggestions for my text, or I'm told that the search failed.
-7. If a narrowed list has a place named exactly what I typed, with its apostrophes or without, Enter with no highlight gives me a place of that name.
+6. When I stop typing, I get the suggestions for my text, or I'm told that the search failed, unless I tap a row or dismiss the list. A hover only puts that off until its second is up.
+7. If a narrowed list has a place named exactly what I typed, with its apostrophes or without, Enter with no highlight gives me a place of that name, unless I've dismissed the list.
 8. Putting a place first never loses or repeats a match.
 9. Narrowing never hides a place because I left out its apostrophes, and a place is still found by each of the words that they part.
 10. While the server's answer for my very text is remembered, no answer for other text takes its place.
+11. A tap gives me exactly the place that was shown in that row, or is refused. It never gives another place, or a second outcome.
+12. The list stands still for a second after I hover, unless I act or Enter has its outcome, and a resting pointer never changes where Enter takes me.
+13. A list that I've dismissed never comes back by itself.
 
 ## Other rules
 - The server finds a place when each typed word begins a word of its label or keywords, ignoring case and accents. A server that does more, such as mending typos, has to report its answers as cut short.
-- Enter with no row highlighted means "the best match for what I typed", which is the top row of that text's own answer. If there's no match, or no answer in time, the text is submitted as typed.
+- Enter with no row highlighted means "the best match for what I typed", which is the top row of that text's own answer. If there's no match, no answer in time, or the list is dismissed, the text is submitted as typed.
 - Keys count in the order that they were pressed. So Down, Down, Enter selects the second row of the list that the traveler was looking at, even if the page hadn't yet drawn the highlight there.
 - A request goes at once for the first text that's long enough, after a paste, on Enter, and once the traveler's usual gap between keys has reached 400 ms.
 - Otherwise it waits for a pause, of 50 to 400 ms by the traveler's rhythm. Typing on can't put it off for more than 800 ms.
@@ -36,9 +39,16 @@ None.
 - The last 16 answers are remembered, for as long as the Session lasts.
 - A failed search isn't tried again until the next edit or Enter. A request whose time has run out counts as failed by then, even if its tick is late.
 - The highlight goes round the rows and the text box. Leaving the rows, or editing, lets the list catch up.
-- An arrow key that was aimed at an earlier list brings that list back, as provisional. One that's aimed at an empty list does nothing. One that names none of the last 16 lists is refused, unless a row is already highlighted.
+- An arrow key that was aimed at an earlier list brings that list back, as provisional. One that's aimed at an empty list does nothing. One that names none of the last 16 lists is refused, unless a row is already highlighted or the list is dismissed.
 - A refused arrow key changes nothing, so an Enter after it is an Enter with no highlight.
-- An edit or a highlight calls off an Enter that's waiting. A second Enter doesn't extend the wait.
-- Once Enter has its outcome, the list closes and keys do nothing until the next edit. So a gateway that puts the chosen label in the box shouldn't report that as an edit.
+- An edit, a highlight, a tap or Escape calls off an Enter that's waiting, even if its time is up and its tick is late. A second Enter doesn't extend the wait.
+- A tap selects at once from the list that it names, whatever has arrived, been typed or been highlighted since, and even if the list is dismissed. It's refused, and changes nothing, if that isn't one of the last 16 lists or had no such row. Empty lists count among the 16.
+- A hover holds the view's rows and status for 1 s from the latest hover, unless the list is empty. Searching goes on meanwhile. A tick is due when the second is up, and the list then catches up, unless a row is highlighted.
+- An edit, Enter, an arrow key that isn't refused, a dismissal or an outcome ends the hold at once. If the hold's tick is late, the next event lets the list catch up, unless it's another hover or is refused.
+- Escape dismisses the list: the view is empty and idle, requests are canceled, and answers stay remembered. Nothing is then sent or drawn, and no tick is due.
+- An edit, a report of the same text or an arrow key reopens a dismissed list, and starts a new search. That arrow key highlights nothing, whatever list it names.
+- Leaving the box is the same as Escape, except that it does nothing while an Enter is waiting.
+- A hover or a leaving that does nothing still counts as a tick, so it does whatever is already due.
+- Once Enter or a tap has its outcome, the list closes. Keys, taps, hovers and leaving the box do nothing, and none is refused, until the next edit. So a gateway that puts the chosen label in the box shouldn't report that as an edit.
 - Time never goes back. If the gateway's clock is set back, timers wait until it has caught up. Go's `time.Now()` is safe from that, unless it's converted, as by `UTC()`.
-- Reporting the text that's already in the box changes nothing, except after an outcome, when it starts a new search.
+- Reporting the text that's already in the box changes nothing, except after an outcome or a dismissal, when it starts a new search.
