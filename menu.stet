@@ -1,7 +1,7 @@
 // The list on the traveler's screen, and its highlight.
 //
-// A redraw takes time to reach the page, so an arrow key may be aimed at a list that has since been
-// replaced. Each list has a number, which the page sends back with the key.
+// A redraw takes time to reach the page, so an arrow key or a tap may be aimed at a list that has
+// since been replaced. Each list has a number, which the page sends back with the key or the tap.
 
 import ./answers { Place }
 import ./search { Status }
@@ -26,13 +26,20 @@ pub spec fn Direction.leads(self, from: Size?, to: Size?, rows: Int) -> Bool {
   to is some(row) and row == if from is some(before) { before + by } else { entry }
 }
 
-// An arrow key named a list that was never drawn, or was replaced too long ago.
+// An arrow key or a tap named a list that was never drawn, or was replaced too long ago.
 pub data UnknownList { list: Int }
 
 UnknownList is Shown {
   fn text(self) -> Text {
     "list {@list} isn't one of the last {lists_kept} that were drawn"
   }
+}
+
+// A tap named a row that its list didn't have.
+pub data UnknownRow { list: Int, row: Int }
+
+UnknownRow is Shown {
+  fn text(self) -> Text { "list {@list} had no row {@row}" }
 }
 
 const lists_kept = 16
@@ -73,6 +80,12 @@ pub spec fn Menu.aimed_at(self, seen: Int) -> List<Place>? {
 }
 
 pub fn Menu.highlighted(self) -> Place? { @view.rows[try @view.highlight] }
+
+// The place that was shown in `row` of list number `list`.
+pub fn Menu.place_at(self, list: Int, row: Int) -> Place fails UnknownList | UnknownRow {
+  rows = @rows_of(list) else fail UnknownList { list }
+  rows.get(row) else fail UnknownRow { list, row }
+}
 
 // Shows `rows`, unless a row is highlighted.
 pub fn Menu.offer(edit self, rows: [Place], status: Status) {

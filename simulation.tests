@@ -3,7 +3,7 @@
 
 import random
 import ./answers { Found, Place }
-import ./menu { View }
+import ./menu { UnknownList, UnknownRow, View }
 import ./search { Status }
 import ./settings { Settings }
 import ./typeahead { Outcome, Session, Step }
@@ -82,6 +82,11 @@ type Action =
   | oldest_failure
   | newest_failure
   | canceled_failure
+  | tap_top
+  | tap_bottom
+  | tap_below
+  | tap_oldest
+  | tap_forgotten
 
 // The rows that the traveler's arrow keys are in, and which one they've reached.
 type Hand { rows: List<Place>, row: Int }
@@ -93,6 +98,7 @@ type World {
   text: Text = "",
   hand: Hand? = none,
   enter_pressed_at: Duration? = none,
+  tapped: Place? = none,
   is_finished: Bool = false,
   is_searching: Bool = false,
   has_failed: Bool = false,
@@ -104,6 +110,9 @@ type World {
   suggestions: List<Place> = [],
   on_page: View = View {},
   on_the_way: List<View> = [],
+
+  // The rows of each list that has been drawn, by its number.
+  lists: List<List<Place>> = [[]],
   in_flight: List<(Int, Text)> = [],
   canceled: List<(Int, Text)> = [],
   sent_at: Map<Int, Duration> = Map(),
@@ -144,6 +153,7 @@ fn World.status(self) -> Status {
 }
 
 fn World.due_outcome(self) -> Outcome? {
+  if @tapped is some(place) { return :selected(place) }
   pressed_at = try @enter_pressed_at
   if @hand is some(hand) { return :selected(hand.rows[hand.row]) }
   if @is_searching and @answer()?.places.first() is some(top) { return :best_match(top) }
@@ -198,6 +208,11 @@ fn World.act(edit self, action: Action) {
     :canceled_failure => if @canceled.pop() is some((id, _)) {
       @obey(@session.request_failed(id, @now))
     }
+    :tap_top => @tap(@on_page.list, 0)
+    :tap_bottom => @tap(@on_page.list, @on_page.rows.size - 1)
+    :tap_below => @tap(@on_page.list, @on_page.rows.size)
+    :tap_oldest => @tap(@lists.size - 16, 0)
+    :tap_forgotten => @tap(@lists.size - 17, 0)
   }
 
   // A page that's further behind than this would be refused, which menu.tests covers.
@@ -242,6 +257,26 @@ fn World.enter(edit self) {
   }
 
   @obey(@session.enter(@now), tries_again: is_first)
+}
+
+fn World.tap(edit self, list: Int, row: Int) {
+  if not @is_finished {
+    before = copy @session
+    if list < max(@lists.size - 16, 0) {
+      expect @session.tap(list, row, @now) fails UnknownList { .. }
+    } else if @lists[list].get(row) is some(place) {
+      @tapped = place
+    } else {
+      expect @session.tap(list, row, @now) fails UnknownRow { .. }
+    }
+
+    expect @session == before
+    if @tapped is none { return }
+    if @lists[list] != @latest_view().rows { @reached.add("tapped an earlier list") }
+    if @enter_pressed_at is not none { @reached.add("tapped while Enter waited") }
+  }
+
+  @obey(@session.tap(list, row, @now))
 }
 
 fn World.wait(edit self, time: Duration) {
@@ -297,6 +332,8 @@ fn World.obey(edit self, step: Step, tries_again: Bool = false) {
 
   if step.redraw is some(view) {
     expect view != @latest_view()
+    if view.list == @lists.size { @lists.push(view.rows) }
+    expect view.list == @lists.size - 1 and view.rows == @lists[view.list]
     @on_the_way.push(view)
   }
 
@@ -340,6 +377,11 @@ fn World.check_requests(edit self, step: Step) {
 
 fn World.check_outcome(edit self, step: Step) {
   expect step.outcome == @due_outcome()
+  if @tapped.take() is not none {
+    @finish()
+    return
+  }
+
   pressed_at = @enter_pressed_at else return
   outcome = step.outcome else {
     expect step.wake_at is some(at) and at <= pressed_at + enter_timeout
@@ -359,6 +401,10 @@ fn World.check_outcome(edit self, step: Step) {
     :as_typed(_) => if @now == pressed_at + enter_timeout { @reached.add("gave up") }
   }
 
+  @finish()
+}
+
+fn World.finish(edit self) {
   @hand = none
   @enter_pressed_at = none
   @is_finished = true
@@ -404,9 +450,10 @@ test "the rules hold after any events" (actions: List<Action>) {
   world.expect_an_answer()
 }
 
-test "the rules hold through long runs, which reach the hard cases" {
+// Plays long runs of `kinds` of action, and returns the situations that they reach.
+fn reached_by(kinds: [Action]) -> Set<Text> {
   // With no extra keys, the text is seldom typed on far enough to be a place's name.
-  actions = Action.all[..] + [Action.a, :a, :b, :b, :backspace, :clear, :oldest_reply]
+  actions = kinds + [Action.a, :a, :b, :b, :backspace, :clear, :oldest_reply]
   var reached = Set<Text>()
   for seed in 0..600 {
     var rng = random.new(seed), world = World {}
@@ -415,7 +462,12 @@ test "the rules hold through long runs, which reach the hard cases" {
     reached.add_all(world.reached)
   }
 
-  expect reached == Set.of<Text>([
+  reached
+}
+
+// These runs have only keys, since the actions from `tap_top` on cut many searches short.
+test "the rules hold through long runs, which reach the hard cases" {
+  expect reached_by(Action.all[..Int(Action.tap_top)]) == Set.of<Text>([
     "crossed",
     "guessed",
     "narrowed",
@@ -428,4 +480,9 @@ test "the rules hold through long runs, which reach the hard cases" {
     "made way",
     "tried again before the tick",
   ])
+}
+
+test "the rules hold through long runs with a pointer too" {
+  expect reached_by(Action.all)
+    .has_all(Set.of<Text>(["tapped an earlier list", "tapped while Enter waited"]))
 }

@@ -9,15 +9,15 @@ must only panic explicitly
 part proofs/waiting
 
 import ./answers { Found, Place, ranked }
-import ./menu { Direction, Menu, UnknownList, View }
+import ./menu { Direction, Menu, UnknownList, UnknownRow, View }
 import ./requests { long_ago }
 import ./search { Request, Search, earlier }
 import ./settings { Settings }
 import ./words { Words }
 
-// What Enter turned out to mean.
+// What Enter or a tap turned out to mean.
 pub type Outcome =
-  // The highlighted row.
+  // The row that was highlighted or tapped.
   | selected(Place)
   // No row was highlighted, and this is the top row of the text's own answer.
   | best_match(Place)
@@ -40,8 +40,8 @@ type Phase =
   | typing
   // Enter was pressed, and waits until this time for the text's answer.
   | entering(Duration)
-  // Enter has had its outcome. Until the next edit keys are ignored, or a second Enter, with the
-  // highlight gone, would choose a different place.
+  // There has been an outcome. Until the next edit keys and taps are ignored, or a second Enter,
+  // with the highlight gone, would choose a different place.
   | finished
 
 // One traveler's search box.
@@ -305,6 +305,16 @@ export fn Session.enter(edit self, now: Duration) -> Step {
   }
 
   @tick(now)
+}
+
+// The traveler tapped or clicked `row`, counting from 0, of list number `list`.
+export fn Session.tap(edit self, list: Int, row: Int, now: Duration) -> Step
+    fails UnknownList | UnknownRow {
+  if @phase is :finished { return @tick(now) }
+
+  place = @menu.place_at(list, row)
+  _ = @clock(now)
+  @finish(:selected(place))
 }
 
 // The server has answered request `id`.
