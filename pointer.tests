@@ -84,3 +84,80 @@ test "time doesn't go back after a tap" {
   _ = session.tap(2, 0, 1s)
   expect session.set_text("rome", 0s).wake_at == 6s
 }
+
+test "Escape calls off a waiting Enter, and the next Enter submits the text as typed" {
+  var session = guessing()
+  _ = session.enter(700ms)
+  expect session.escape(800ms) == Step { ..closes(3), cancel: [2] }
+  expect session.answer_par(900ms) == nothing
+  expect session.tick(2200ms) == nothing
+  expect session.enter(2300ms) == Step { ..nothing, outcome: :as_typed("par") }
+}
+
+// The answer was list 3, and has been dismissed.
+fn dismissed() -> Session {
+  var session = guessing()
+  _ = session.answer_par(700ms)
+  if each(false, true) { _ = session.arrow(:up, 3, 750ms) }
+  expect each(session.escape(800ms), session.leave(800ms)) == closes(4)
+  session
+}
+
+test "an arrow key or a report of the same text reopens the list, with no highlight" {
+  var session = dismissed()
+  reopened = each(
+    session.arrow(:down, 3, 900ms),
+    session.arrow(:down, 99, 900ms),
+    session.set_text("par", 900ms),
+  )
+  expect reopened == draws_answer(5)
+  expect session.enter(1s).outcome == :best_match(parma)
+}
+
+test "an edit reopens the list" {
+  var session = dismissed()
+  expect session.set_text("pari", 900ms).redraw
+    == View { list: 5, rows: [paris], status: :complete }
+}
+
+test "Enter on a dismissed list takes neither the best match nor the row that was highlighted" {
+  var session = dismissed()
+  expect session.enter(900ms) == Step { ..nothing, outcome: :as_typed("par") }
+  expect session.enter(950ms) == nothing
+}
+
+test "a request that was held back isn't sent once the list is dismissed" {
+  var session = guessing()
+  expect session.set_text("pari", 600ms).send is none
+  expect session.escape(610ms).cancel == [2]
+  expect each(session.tick(1h), session.escape(1h), session.leave(1h)) == nothing
+}
+
+test "after I leave the box, a tap still selects, and a report of the text searches again" {
+  var session = guessing()
+  expect session.leave(700ms) == Step { ..closes(3), cancel: [2] }
+
+  var tapped = copy session
+  expect tapped.tap(2, 1, 710ms) == Step { ..nothing, outcome: :selected(parma) }
+  expect session.set_text("par", 710ms) == Step {
+    ..nothing,
+    send: Request { id: 3, text: "par" },
+    redraw: View { list: 4, rows: [paris, parma], status: :provisional },
+    wake_at: 5710ms,
+  }
+}
+
+test "leaving the box does nothing while an Enter is waiting" {
+  var session = guessing()
+  _ = session.enter(700ms)
+  expect session.leave(750ms) == Step { ..nothing, wake_at: 2200ms }
+  expect session.answer_par(900ms) == Step { ..closes(3), outcome: :best_match(parma) }
+}
+
+test "a dismissal after an outcome doesn't let a second outcome in" {
+  var session = guessing()
+  _ = session.tap(2, 0, 700ms)
+  expect each(session.escape(800ms), session.leave(800ms)) == nothing
+  expect each(session.enter(900ms), session.tap(2, 1, 900ms), session.arrow(:up, 2, 900ms))
+    == nothing
+}

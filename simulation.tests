@@ -87,6 +87,8 @@ type Action =
   | tap_below
   | tap_oldest
   | tap_forgotten
+  | escape
+  | leave
 
 // The rows that the traveler's arrow keys are in, and which one they've reached.
 type Hand { rows: List<Place>, row: Int }
@@ -100,6 +102,7 @@ type World {
   enter_pressed_at: Duration? = none,
   tapped: Place? = none,
   is_finished: Bool = false,
+  is_dismissed: Bool = false,
   is_searching: Bool = false,
   has_failed: Bool = false,
 
@@ -186,7 +189,7 @@ fn World.act(edit self, action: Action) {
     :backspace => if not @text.is_empty() { @set_text(@text[..@text.size - 1]) }
     :clear => if not @text.is_empty() { @set_text("") }
     :paste => @set_text(if @text == "aba" { "bab" } else { "aba" })
-    :same_text => if @is_finished {
+    :same_text => if @is_finished or @is_dismissed {
       @set_text(copy @text)
     } else {
       @obey(@session.set_text(@text, @now))
@@ -213,6 +216,15 @@ fn World.act(edit self, action: Action) {
     :tap_below => @tap(@on_page.list, @on_page.rows.size)
     :tap_oldest => @tap(@lists.size - 16, 0)
     :tap_forgotten => @tap(@lists.size - 17, 0)
+    :escape => {
+      if @enter_pressed_at is not none { @reached.add("escaped while Enter waited") }
+      @dismiss()
+      @obey(@session.escape(@now))
+    }
+    :leave => {
+      if @enter_pressed_at is none { @dismiss() } else { @reached.add("left while Enter waited") }
+      @obey(@session.leave(@now))
+    }
   }
 
   // A page that's further behind than this would be refused, which menu.tests covers.
@@ -221,16 +233,33 @@ fn World.act(edit self, action: Action) {
 
 fn World.set_text(edit self, take text: Text) {
   @text = text
-  @hand = none
-  @enter_pressed_at = none
-  @is_finished = false
-  @is_searching = is_worth_asking(@text)
-  @send_by = @now + 400ms
+  @start_search()
   @obey(@session.set_text(@text, @now), tries_again: true)
 }
 
+fn World.start_search(edit self) {
+  @hand = none
+  @enter_pressed_at = none
+  @is_finished = false
+  @is_dismissed = false
+  @is_searching = is_worth_asking(@text)
+  @send_by = @now + 400ms
+}
+
+fn World.dismiss(edit self) {
+  if @is_finished { return }
+  @hand = none
+  @enter_pressed_at = none
+  @is_dismissed = true
+  @is_searching = false
+}
+
 fn World.arrow(edit self, by: Int) {
-  if not @is_finished {
+  reopens = @is_dismissed
+  if reopens {
+    @start_search()
+    if not @on_page.rows.is_empty() { @reached.add("reopened by a key that was aimed at rows") }
+  } else if not @is_finished {
     hand = @hand
       else Hand { rows: @on_page.rows, row: if by > 0 { -1 } else { @on_page.rows.size } }
     @hand = if 0 <= hand.row + by < hand.rows.size {
@@ -245,14 +274,14 @@ fn World.arrow(edit self, by: Int) {
     }
   }
 
-  @obey(@session.arrow(if by > 0 { :down } else { :up }, @on_page.list, @now))
+  @obey(@session.arrow(if by > 0 { :down } else { :up }, @on_page.list, @now), tries_again: reopens)
 }
 
 fn World.enter(edit self) {
   is_first = not @is_finished and @enter_pressed_at is none
   if is_first {
     @enter_pressed_at = @now
-    @is_searching = not @text.is_blank() and @text.size <= 256
+    @is_searching = not @is_dismissed and not @text.is_blank() and @text.size <= 256
     @send_by = @now
   }
 
@@ -274,6 +303,7 @@ fn World.tap(edit self, list: Int, row: Int) {
     if @tapped is none { return }
     if @lists[list] != @latest_view().rows { @reached.add("tapped an earlier list") }
     if @enter_pressed_at is not none { @reached.add("tapped while Enter waited") }
+    if @is_dismissed { @reached.add("tapped a dismissed list") }
   }
 
   @obey(@session.tap(list, row, @now))
@@ -339,6 +369,7 @@ fn World.obey(edit self, step: Step, tries_again: Bool = false) {
 
   @wake_at = step.wake_at
   if @wake_at is some(at) { expect at > @now }
+  if @is_dismissed or @is_finished { expect @wake_at is none }
   @check_view(@latest_view())
 }
 
@@ -408,6 +439,7 @@ fn World.finish(edit self) {
   @hand = none
   @enter_pressed_at = none
   @is_finished = true
+  @is_dismissed = false
   @is_searching = false
 }
 
@@ -483,6 +515,12 @@ test "the rules hold through long runs, which reach the hard cases" {
 }
 
 test "the rules hold through long runs with a pointer too" {
-  expect reached_by(Action.all)
-    .has_all(Set.of<Text>(["tapped an earlier list", "tapped while Enter waited"]))
+  expect reached_by(Action.all).has_all(Set.of<Text>([
+    "tapped an earlier list",
+    "tapped while Enter waited",
+    "tapped a dismissed list",
+    "escaped while Enter waited",
+    "left while Enter waited",
+    "reopened by a key that was aimed at rows",
+  ]))
 }

@@ -43,6 +43,10 @@ type Phase =
   // There has been an outcome. Until the next edit keys and taps are ignored, or a second Enter,
   // with the highlight gone, would choose a different place.
   | finished
+  // The traveler has put the list away. Nothing is searched for until they reopen it.
+  | dismissed
+
+fn Phase.is_closed(self) -> Bool { self is :finished | :dismissed }
 
 // One traveler's search box.
 pub type Session {
@@ -85,7 +89,7 @@ spec fn Session.can_tick(self) -> Bool {
   is_searching = match @phase {
     :typing => @search.status is not :idle or @search.is_too_short()
     :entering(_) => @search.status is not :idle | :failed or @search.query.is_empty()
-    :finished => @search.status is :idle and @search.rows.is_empty()
+    :finished | :dismissed => @search.status is :idle and @search.rows.is_empty()
   }
 
   is_searching
@@ -188,7 +192,7 @@ export fn Session.new(settings: Settings) -> Session {
   Session { search: Search(settings) }
 }
 
-// The box now holds `text`.
+// The box now holds `text`. Even if it did before, this reopens a list that's closed.
 export fn Session.set_text(edit self, text: Str, now: Duration) -> Step {
   claim @stands_by(result, old self) and @search.text == text
   claim @gives_up_for_cause(result, old self, now, has_failed: false)
@@ -209,7 +213,7 @@ export fn Session.set_text(edit self, text: Str, now: Duration) -> Step {
     @drawn.status is not :failed
   }
 
-  if text != @search.text or @phase is :finished {
+  if text != @search.text or @phase.is_closed() {
     @phase = :typing
     @menu.clear_highlight()
     @search.set_text(text, @clock(now))
@@ -218,7 +222,8 @@ export fn Session.set_text(edit self, text: Str, now: Duration) -> Step {
   @tick(now)
 }
 
-// An arrow key was pressed while the page showed list number `seen`.
+// An arrow key was pressed while the page showed list number `seen`. If the list is dismissed,
+// this only reopens it.
 export fn Session.arrow(edit self, direction: Direction, seen: Int, now: Duration) -> Step
     fails UnknownList {
   claim if succeeds { @stands_by(result, old self) } else { self == old self }
@@ -255,6 +260,8 @@ export fn Session.arrow(edit self, direction: Direction, seen: Int, now: Duratio
     }
   }
 
+  if @phase is :dismissed { return @set_text(@search.text, now) }
+
   if @phase is not :finished {
     @menu.move(direction, seen)
     if @menu.view.highlight is not none { @phase = :typing }
@@ -264,7 +271,7 @@ export fn Session.arrow(edit self, direction: Direction, seen: Int, now: Duratio
 }
 
 // Enter was pressed. Its outcome is in this Step, or a later one if the answer is still to come.
-// An edit or a highlight before then calls it off.
+// An edit, a highlight, a tap or Escape before then calls it off.
 export fn Session.enter(edit self, now: Duration) -> Step {
   claim @stands_by(result, old self)
   claim @gives_up_for_cause(result, old self, now, has_failed: false)
@@ -298,6 +305,11 @@ export fn Session.enter(edit self, now: Duration) -> Step {
 
   if @menu.highlighted() is some(place) { return @finish(:selected(place)) }
 
+  if @phase is :dismissed {
+    _ = @clock(now)
+    return @finish(:as_typed(@search.text))
+  }
+
   if @phase is :typing {
     pressed_at = @clock(now)
     @phase = :entering(pressed_at + @search.settings.enter_timeout)
@@ -315,6 +327,18 @@ export fn Session.tap(edit self, list: Int, row: Int, now: Duration) -> Step
   place = @menu.place_at(list, row)
   _ = @clock(now)
   @finish(:selected(place))
+}
+
+// Escape was pressed, which dismisses the list.
+export fn Session.escape(edit self, now: Duration) -> Step {
+  if @phase is not :finished { @close(:dismissed) }
+  @tick(now)
+}
+
+// The box has lost focus. That's like Escape, except that an Enter which is waiting goes on, since
+// a phone's Go key puts the keyboard away.
+export fn Session.leave(edit self, now: Duration) -> Step {
+  if @phase is :entering(_) { @tick(now) } else { @escape(now) }
 }
 
 // The server has answered request `id`.
@@ -429,10 +453,14 @@ fn Session.finish(edit self, take outcome: Outcome) -> Step {
     and @drawn.status is :idle
   claim @search.over_by() == long_ago and @search.is_up_to_date()
 
-  @phase = :finished
+  @close(:finished)
+  @step(none, outcome)
+}
+
+fn Session.close(edit self, phase: Phase) {
+  @phase = phase
   @search.stop()
   @menu.clear_highlight()
-  @step(none, outcome)
 }
 
 fn Session.step(edit self, take send: Request?, take outcome: Outcome?) -> Step {
