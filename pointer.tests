@@ -147,10 +147,11 @@ test "after I leave the box, a tap still selects, and a report of the text searc
   }
 }
 
-test "leaving the box does nothing while an Enter is waiting" {
+test "an Enter that's waiting goes on when I leave the box or hover" {
   var session = guessing()
   _ = session.enter(700ms)
   expect session.leave(750ms) == Step { ..nothing, wake_at: 2200ms }
+  expect session.hover(800ms) == Step { ..nothing, wake_at: 1800ms }
   expect session.answer_par(900ms) == Step { ..closes(3), outcome: :best_match(parma) }
 }
 
@@ -160,4 +161,76 @@ test "a dismissal after an outcome doesn't let a second outcome in" {
   expect each(session.escape(800ms), session.leave(800ms)) == nothing
   expect each(session.enter(900ms), session.tap(2, 1, 900ms), session.arrow(:up, 2, 900ms))
     == nothing
+}
+
+// A hover holds list 2 until 1.7 s, and the answer has come behind it.
+fn holding() -> Session {
+  var session = guessing()
+  expect session.hover(700ms) == Step { ..nothing, wake_at: 1700ms }
+  expect session.answer_par(900ms) == Step { ..nothing, wake_at: 1700ms }
+  session
+}
+
+test "the list catches up a second after the last hover" {
+  var session = holding()
+  expect session.set_text("par", 1s) == Step { ..nothing, wake_at: 1700ms }
+  expect session.hover(1500ms) == Step { ..nothing, wake_at: 2500ms }
+  expect session.tick(2499ms) == Step { ..nothing, wake_at: 2500ms }
+  expect session.tick(2500ms) == draws_answer(3)
+}
+
+test "Enter, an edit or a dismissal ends the hold at once" {
+  var entered = holding(), edited = holding(), put_away = holding()
+  expect entered.enter(1s) == Step { ..closes(3), outcome: :best_match(parma) }
+  expect edited.set_text("pari", 1s)
+    == Step { ..nothing, redraw: View { list: 3, rows: [paris], status: :complete } }
+  expect each(put_away.escape(1s), put_away.leave(1s)) == closes(3)
+}
+
+test "an arrow key enters the list that's held, and its highlight outlasts the second" {
+  var session = holding()
+  highlighted = View { list: 2, rows: [paris, parma], status: :provisional, highlight: 0 }
+  expect session.arrow(:down, 2, 1s) == Step { ..nothing, redraw: highlighted }
+  expect session.tick(1700ms) == nothing
+
+  expect session.hover(2s) == Step { ..nothing, wake_at: 3s }
+  expect session.tick(3s) == nothing
+}
+
+test "an arrow key that highlights nothing ends the hold, but not if it's refused" {
+  var session = holding()
+  expect session.arrow(:down, 99, 1s) fails UnknownList { .. }
+  expect session.tap(99, 0, 1s) fails UnknownList { .. }
+  expect session.tick(1s) == Step { ..nothing, wake_at: 1700ms }
+  expect session.arrow(:down, 0, 1s) == draws_answer(3)
+}
+
+test "a request times out during a hold, and the failure is shown after it" {
+  var session = guessing()
+  expect session.hover(5s) == still_asking
+  expect session.tick(5500ms) == Step { ..nothing, cancel: [2], wake_at: 6s }
+  expect session.tick(6s).redraw == View { list: 2, rows: [paris, parma], status: :failed }
+}
+
+test "a hover doesn't put off Enter's time limit" {
+  var session = guessing()
+  _ = session.enter(700ms)
+  expect session.hover(2s) == Step { ..nothing, wake_at: 2200ms }
+  expect each(session.tick(2200ms), session.hover(2200ms))
+    == Step { ..closes(3), cancel: [2], outcome: :as_typed("par") }
+}
+
+test "a hover holds what's drawn, though the last hold's tick is late" {
+  var session = holding()
+  expect session.hover(2s) == Step { ..nothing, wake_at: 3s }
+}
+
+test "a hover does nothing while the list is empty" {
+  var session = Session(Settings {})
+  _ = session.set_text("pa", 0s)
+  expect session.hover(50ms) == Step { ..nothing, wake_at: 5s }
+  expect session.reply(1, Found { places: answer, is_complete: true }, 100ms) == draws_answer(1)
+
+  _ = each(session.escape(200ms), session.enter(200ms))
+  expect session.hover(300ms) == nothing
 }

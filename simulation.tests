@@ -89,6 +89,7 @@ type Action =
   | tap_forgotten
   | escape
   | leave
+  | hover
 
 // The rows that the traveler's arrow keys are in, and which one they've reached.
 type Hand { rows: List<Place>, row: Int }
@@ -101,6 +102,9 @@ type World {
   hand: Hand? = none,
   enter_pressed_at: Duration? = none,
   tapped: Place? = none,
+
+  // The latest hover, while it holds the view. What Enter gives is worked out without it.
+  hovered_at: Duration? = none,
   is_finished: Bool = false,
   is_dismissed: Bool = false,
   is_searching: Bool = false,
@@ -225,6 +229,10 @@ fn World.act(edit self, action: Action) {
       if @enter_pressed_at is none { @dismiss() } else { @reached.add("left while Enter waited") }
       @obey(@session.leave(@now))
     }
+    :hover => {
+      if not @latest_view().rows.is_empty() { @hovered_at = @now }
+      @obey(@session.hover(@now))
+    }
   }
 
   // A page that's further behind than this would be refused, which menu.tests covers.
@@ -238,6 +246,7 @@ fn World.set_text(edit self, take text: Text) {
 }
 
 fn World.start_search(edit self) {
+  @hovered_at = none
   @hand = none
   @enter_pressed_at = none
   @is_finished = false
@@ -248,6 +257,7 @@ fn World.start_search(edit self) {
 
 fn World.dismiss(edit self) {
   if @is_finished { return }
+  @hovered_at = none
   @hand = none
   @enter_pressed_at = none
   @is_dismissed = true
@@ -255,6 +265,7 @@ fn World.dismiss(edit self) {
 }
 
 fn World.arrow(edit self, by: Int) {
+  @hovered_at = none
   reopens = @is_dismissed
   if reopens {
     @start_search()
@@ -278,6 +289,7 @@ fn World.arrow(edit self, by: Int) {
 }
 
 fn World.enter(edit self) {
+  @hovered_at = none
   is_first = not @is_finished and @enter_pressed_at is none
   if is_first {
     @enter_pressed_at = @now
@@ -359,6 +371,7 @@ fn World.obey(edit self, step: Step, tries_again: Bool = false) {
   @check_outcome(step)
   @check_requests(step)
   @suggestions = @due_suggestions()
+  @check_hold(step)
 
   if step.redraw is some(view) {
     expect view != @latest_view()
@@ -408,7 +421,7 @@ fn World.check_requests(edit self, step: Step) {
 
 fn World.check_outcome(edit self, step: Step) {
   expect step.outcome == @due_outcome()
-  if @tapped.take() is not none {
+  if @tapped is not none {
     @finish()
     return
   }
@@ -436,6 +449,9 @@ fn World.check_outcome(edit self, step: Step) {
 }
 
 fn World.finish(edit self) {
+  if @hovered_at is not none and @tapped is none { @reached.add("Enter's outcome during a hold") }
+  @hovered_at = none
+  @tapped = none
   @hand = none
   @enter_pressed_at = none
   @is_finished = true
@@ -454,6 +470,20 @@ fn World.passes_over(self, place: Place) -> Bool {
     and found.places.first_where(other => matches(@text).has(other)) != place
 }
 
+fn World.check_hold(edit self, step: Step) {
+  hovered_at = @hovered_at else return
+  if @now >= hovered_at + 1s {
+    @hovered_at = none
+    if step.redraw is not none { @reached.add("caught up") }
+    return
+  }
+
+  expect step.redraw is none
+  expect step.wake_at is some(at) and at <= hovered_at + 1s
+  if @hand is none and @latest_view().rows != @suggestions { @reached.add("held the rows") }
+  if @hand is none and @latest_view().status != @status() { @reached.add("held the status") }
+}
+
 fn World.check_view(self, view: View) {
   expect view.highlight == @hand?.row
   if @hand is some(hand) {
@@ -461,6 +491,7 @@ fn World.check_view(self, view: View) {
     return
   }
 
+  if @hovered_at is not none { return }
   expect view.status == @status() and view.rows == @suggestions
   if view.status is :complete { expect matches(@text).all(place => view.rows.has(place)) }
   if view.status is :provisional { expect @wake_at is not none }
@@ -522,5 +553,9 @@ test "the rules hold through long runs with a pointer too" {
     "escaped while Enter waited",
     "left while Enter waited",
     "reopened by a key that was aimed at rows",
+    "held the rows",
+    "held the status",
+    "caught up",
+    "Enter's outcome during a hold",
   ]))
 }

@@ -15,6 +15,9 @@ import ./search { Request, Search, earlier }
 import ./settings { Settings }
 import ./words { Words }
 
+// How long the view stands still after a hover.
+const hold_time = 1s
+
 // What Enter or a tap turned out to mean.
 pub type Outcome =
   // The row that was highlighted or tapped.
@@ -53,6 +56,9 @@ pub type Session {
   search: Search,
   menu: Menu = Menu(),
   phase: Phase = :typing,
+
+  // While a hover holds the view, when its second is up. The search goes on behind it.
+  hold_ends: Duration? = none,
 
   // The last view that the gateway was told to draw.
   drawn: View = View {},
@@ -215,6 +221,7 @@ export fn Session.set_text(edit self, text: Str, now: Duration) -> Step {
 
   if text != @search.text or @phase.is_closed() {
     @phase = :typing
+    @hold_ends = none
     @menu.clear_highlight()
     @search.set_text(text, @clock(now))
   }
@@ -264,6 +271,7 @@ export fn Session.arrow(edit self, direction: Direction, seen: Int, now: Duratio
 
   if @phase is not :finished {
     @menu.move(direction, seen)
+    @hold_ends = none
     if @menu.view.highlight is not none { @phase = :typing }
   }
 
@@ -303,6 +311,7 @@ export fn Session.enter(edit self, now: Duration) -> Step {
       or @search.answers.look_up(@search.query) is not none
   }
 
+  @hold_ends = none
   if @menu.highlighted() is some(place) { return @finish(:selected(place)) }
 
   if @phase is :dismissed {
@@ -327,6 +336,12 @@ export fn Session.tap(edit self, list: Int, row: Int, now: Duration) -> Step
   place = @menu.place_at(list, row)
   _ = @clock(now)
   @finish(:selected(place))
+}
+
+// The pointer moved over the list, or a finger landed on it.
+export fn Session.hover(edit self, now: Duration) -> Step {
+  if not @drawn.rows.is_empty() { @hold_ends = @clock(now) + hold_time }
+  @tick(now)
 }
 
 // Escape was pressed, which dismisses the list.
@@ -423,6 +438,7 @@ export fn Session.tick(edit self, now: Duration) -> Step {
   }
 
   time = @clock(now)
+  if @hold_ends is some(end) and end <= time { @hold_ends = none }
   send = @search.advance(time)
   if @phase is :entering(deadline) and meaning_of_enter(@search, deadline, time) is some(outcome) {
     return @finish(outcome)
@@ -459,19 +475,20 @@ fn Session.finish(edit self, take outcome: Outcome) -> Step {
 
 fn Session.close(edit self, phase: Phase) {
   @phase = phase
+  @hold_ends = none
   @search.stop()
   @menu.clear_highlight()
 }
 
 fn Session.step(edit self, take send: Request?, take outcome: Outcome?) -> Step {
-  @menu.offer(@search.rows, @search.status)
+  if @hold_ends is none { @menu.offer(@search.rows, @search.status) }
   enter_deadline: Duration? = if @phase is :entering(deadline) { deadline } else { none }
   Step {
     cancel: @search.take_canceled(),
     send,
     redraw: @redraw(),
     outcome,
-    wake_at: earlier(@search.next_deadline(), enter_deadline),
+    wake_at: earlier(earlier(@search.next_deadline(), @hold_ends), enter_deadline),
   }
 }
 
