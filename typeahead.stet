@@ -24,7 +24,7 @@ pub type Outcome =
   | selected(Place)
   // No row was highlighted, and this is the top row of the text's own answer.
   | best_match(Place)
-  // Nothing matched, or no answer came in time.
+  // Nothing matched, no answer came in time, or the list was dismissed.
   | as_typed(Text)
 
 // What the gateway should do after an event.

@@ -24,6 +24,30 @@ func TestHugeText(t *testing.T) {
 	}
 }
 
+func TestHugeTextDismissed(t *testing.T) {
+	s := open(t, DefaultSettings())
+	text := strings.Repeat("é ", 3<<20)
+	s.SetText(text, at(0))
+	gives(t, Step{})(s.Escape(at(1)))
+	gives(t, Step{})(s.Arrow(Down, 0, at(2)))
+	gives(t, Step{})(s.Leave(at(3)))
+	if step, err := s.Enter(at(4)); err != nil || step.Outcome == nil || step.Outcome.Text != text {
+		t.Errorf("the text wasn't submitted as typed: %v", err)
+	}
+}
+
+func TestTapAtTheEndOfAHugeList(t *testing.T) {
+	settings := DefaultSettings()
+	settings.MaxRows = 100_000
+	s := open(t, settings)
+	places := towns(100_000)
+	s.SetText("sa", at(0))
+	s.Reply(1, Found{places, true}, at(1))
+	gives(t, Step{WakeAt: at(1002)})(s.Hover(at(2)))
+	gives(t, Step{Redraw: &View{2, nil, Idle, NoHighlight}})(s.Escape(at(3)))
+	gives(t, Step{Outcome: &Outcome{Kind: Selected, Place: places[99_999]}})(s.Tap(1, 99_999, at(4)))
+}
+
 func TestHugeAnswer(t *testing.T) {
 	s := open(t, DefaultSettings())
 	places := towns(100_000)

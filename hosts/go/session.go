@@ -11,7 +11,12 @@ package typeahead
 // typedef struct {
 //   typeahead_Heap heap;
 //   typeahead_Session session;
-//   typeahead_StepOrUnknownList result;
+//
+//   // Results stay in C's memory too. The parts that are absent hold leftover bytes, which Go's
+//   // runtime would take for pointers.
+//   typeahead_Step step;
+//   typeahead_StepOrUnknownList arrow;
+//   typeahead_StepOrUnknownListOrUnknownRow tap;
 // } State;
 import "C"
 
@@ -35,6 +40,7 @@ var _ string
 var (
 	ErrInvalidText = errors.New("typeahead: text isn't valid UTF-8")
 	ErrUnknownList = errors.New("typeahead: that list was never drawn, or was replaced too long ago")
+	ErrUnknownRow  = errors.New("typeahead: that list had no such row")
 	ErrClosed      = errors.New("typeahead: the session is closed")
 )
 
@@ -72,7 +78,8 @@ func (s *Session) Close() {
 	s.free()
 }
 
-// SetText reports that the traveler has edited the box, which now holds text.
+// SetText reports that the traveler has edited the box, which now holds text. Even the text
+// that it already held reopens a list that's dismissed or has had its Outcome.
 func (s *Session) SetText(text string, now time.Time) (Step, error) {
 	if !utf8.ValidString(text) {
 		return Step{}, ErrInvalidText
@@ -83,19 +90,65 @@ func (s *Session) SetText(text string, now time.Time) (Step, error) {
 }
 
 // Arrow reports an arrow key. seen is the List of the View that was on the page when it was
-// pressed, which may not be the last one that was sent there.
+// pressed, which may not be the last one that was sent there. If the list is dismissed, the key
+// only reopens it.
 func (s *Session) Arrow(direction Direction, seen int64, now time.Time) (Step, error) {
-	return s.report(now, func(at C.typeahead_Duration, _ *C.typeahead_Step) C.typeahead_TryStatus {
-		return C.typeahead_try_Session_arrow(
-			&s.state.heap, &s.state.session, cDirection(direction), C.int64_t(seen), at, &s.state.result)
+	return s.reportRefusable(now, func(at C.typeahead_Duration) (*C.typeahead_Step, error) {
+		err := s.try(func() C.typeahead_TryStatus {
+			return C.typeahead_try_Session_arrow(
+				&s.state.heap, &s.state.session, cDirection(direction), C.int64_t(seen), at, &s.state.arrow)
+		})
+		if err != nil {
+			return nil, err
+		}
+		return arrowStep(&s.state.arrow)
 	})
 }
 
 // Enter reports the Enter key. Its Outcome is in this Step, or a later one if the answer is still
-// to come. An edit or a highlight before then calls it off.
+// to come. An edit, a highlight, a tap or Escape before then calls it off.
 func (s *Session) Enter(now time.Time) (Step, error) {
 	return s.report(now, func(at C.typeahead_Duration, step *C.typeahead_Step) C.typeahead_TryStatus {
 		return C.typeahead_try_Session_enter(&s.state.heap, &s.state.session, at, step)
+	})
+}
+
+// Tap reports a tap or a click on a row, counting from 0, and selects its place. seen is the List
+// of the View that was on the page when the finger landed. It may be refused, with ErrUnknownList
+// or ErrUnknownRow.
+func (s *Session) Tap(seen int64, row int, now time.Time) (Step, error) {
+	return s.reportRefusable(now, func(at C.typeahead_Duration) (*C.typeahead_Step, error) {
+		err := s.try(func() C.typeahead_TryStatus {
+			return C.typeahead_try_Session_tap(
+				&s.state.heap, &s.state.session, C.int64_t(seen), C.int64_t(row), at, &s.state.tap)
+		})
+		if err != nil {
+			return nil, err
+		}
+		return tapStep(&s.state.tap)
+	})
+}
+
+// Hover reports that the pointer moved over the list, or a finger landed on it. That holds the
+// View still for a second.
+func (s *Session) Hover(now time.Time) (Step, error) {
+	return s.report(now, func(at C.typeahead_Duration, step *C.typeahead_Step) C.typeahead_TryStatus {
+		return C.typeahead_try_Session_hover(&s.state.heap, &s.state.session, at, step)
+	})
+}
+
+// Escape reports the Escape key, which dismisses the list until the next SetText or Arrow.
+func (s *Session) Escape(now time.Time) (Step, error) {
+	return s.report(now, func(at C.typeahead_Duration, step *C.typeahead_Step) C.typeahead_TryStatus {
+		return C.typeahead_try_Session_escape(&s.state.heap, &s.state.session, at, step)
+	})
+}
+
+// Leave reports that the box has lost focus. It's like Escape, but does nothing while an Enter is
+// waiting.
+func (s *Session) Leave(now time.Time) (Step, error) {
+	return s.report(now, func(at C.typeahead_Duration, step *C.typeahead_Step) C.typeahead_TryStatus {
+		return C.typeahead_try_Session_leave(&s.state.heap, &s.state.session, at, step)
 	})
 }
 
@@ -130,6 +183,16 @@ func (s *Session) Tick(now time.Time) (Step, error) {
 type event func(at C.typeahead_Duration, step *C.typeahead_Step) C.typeahead_TryStatus
 
 func (s *Session) report(now time.Time, call event) (Step, error) {
+	return s.reportRefusable(now, func(at C.typeahead_Duration) (*C.typeahead_Step, error) {
+		raw := &s.state.step
+		return raw, s.try(func() C.typeahead_TryStatus { return call(at, raw) })
+	})
+}
+
+// A refusable event calls the library, and returns the step in its result, or why there's none.
+type refusable func(at C.typeahead_Duration) (*C.typeahead_Step, error)
+
+func (s *Session) reportRefusable(now time.Time, call refusable) (Step, error) {
 	s.mutex.Lock()
 	defer s.mutex.Unlock()
 	if s.state == nil {
@@ -139,18 +202,9 @@ func (s *Session) report(now time.Time, call event) (Step, error) {
 		s.origin = &now
 	}
 
-	// The result stays in C's memory. The parts that are absent hold leftover bytes, which Go's
-	// runtime would take for pointers. Only Arrow can fail, so the other events just fill in the step.
-	result := &s.state.result
-	result.kind = C.typeahead_StepOrUnknownList_ok
-	raw := (*C.typeahead_Step)(unsafe.Pointer(&result.anon0))
-
-	at := cDuration(now.Sub(*s.origin))
-	if err := s.try(func() C.typeahead_TryStatus { return call(at, raw) }); err != nil {
+	raw, err := call(cDuration(now.Sub(*s.origin)))
+	if err != nil {
 		return Step{}, err
-	}
-	if result.kind != C.typeahead_StepOrUnknownList_ok {
-		return Step{}, ErrUnknownList
 	}
 	step := goStep(raw, *s.origin)
 	return step, s.try(func() C.typeahead_TryStatus { return C.typeahead_try_drop_Step(&s.state.heap, raw) })

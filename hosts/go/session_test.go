@@ -6,6 +6,7 @@ import (
 	"math"
 	"reflect"
 	"sync"
+	"sync/atomic"
 	"testing"
 	"time"
 )
@@ -90,6 +91,74 @@ func TestCutShortThenFailed(t *testing.T) {
 	gives(t, Step{Send: &Request{2, "mumbai"}, Redraw: &View{1, rows, Provisional, NoHighlight}, WakeAt: at(5200)})(
 		s.SetText("mumbai", at(200)))
 	gives(t, Step{Redraw: &View{1, rows, Failed, NoHighlight}})(s.RequestFailed(2, at(300)))
+}
+
+// List 1 is Mumbai, Munich, Murcia. List 2 guesses Murcia for "murcia", which request 2 is asking for.
+func guessing(t *testing.T) *Session {
+	s := open(t, DefaultSettings())
+	s.SetText("mu", at(0))
+	s.Reply(1, Found{Places: []Place{mumbai, munich, murcia}}, at(100))
+	s.SetText("murcia", at(200))
+	return s
+}
+
+func TestTap(t *testing.T) {
+	s := guessing(t)
+	s.Enter(at(300))
+	failsWith(t, ErrUnknownRow)(s.Tap(2, 1, at(400)))
+	failsWith(t, ErrUnknownRow)(s.Tap(2, math.MinInt, at(400)))
+	failsWith(t, ErrUnknownList)(s.Tap(math.MaxInt64, 0, at(400)))
+	gives(t, Step{Cancel: []int64{2}, Redraw: &View{3, nil, Idle, NoHighlight}, Outcome: &Outcome{Kind: Selected, Place: munich}})(
+		s.Tap(1, 1, at(500)))
+	gives(t, Step{})(s.Tap(99, 0, at(550)))
+
+	s.Close()
+	failsWith(t, ErrClosed)(s.Tap(1, 1, at(600)))
+}
+
+func TestHover(t *testing.T) {
+	s := guessing(t)
+	gives(t, Step{WakeAt: at(1300)})(s.Hover(at(300)))
+	gives(t, Step{WakeAt: at(1300)})(s.Reply(2, Found{Complete: true}, at(400)))
+	gives(t, Step{Redraw: &View{3, nil, Complete, NoHighlight}})(s.Tick(at(1300)))
+}
+
+func TestEscapeAndLeave(t *testing.T) {
+	dismissal := Step{Cancel: []int64{2}, Redraw: &View{3, nil, Idle, NoHighlight}}
+	gives(t, dismissal)(guessing(t).Leave(at(300)))
+
+	s := guessing(t)
+	s.Enter(at(300))
+	gives(t, Step{WakeAt: at(1800)})(s.Leave(at(350)))
+	gives(t, dismissal)(s.Escape(at(400)))
+	gives(t, Step{Send: &Request{3, "murcia"}, Redraw: &View{4, []Place{murcia}, Provisional, NoHighlight}, WakeAt: at(5500)})(
+		s.Arrow(Down, 99, at(500)))
+}
+
+// Each row is tapped from a goroutine of its own, among hovers and dismissals.
+func TestConcurrentTapsHaveOneOutcome(t *testing.T) {
+	for range 100 {
+		s := guessing(t)
+		var group sync.WaitGroup
+		var outcomes atomic.Int32
+		for row, place := range []Place{mumbai, munich, murcia} {
+			group.Go(func() {
+				s.Hover(at(300))
+				s.Leave(at(300))
+				step, err := s.Tap(1, row, at(300))
+				if step.Outcome != nil {
+					outcomes.Add(1)
+				}
+				if err != nil || step.Outcome != nil && step.Outcome.Place != place {
+					t.Errorf("for row %d, got %s, %v", row, describe(step), err)
+				}
+			})
+		}
+		group.Wait()
+		if outcomes.Load() != 1 {
+			t.Fatalf("got %d outcomes", outcomes.Load())
+		}
+	}
 }
 
 func TestBadInputLeavesTheSessionUsable(t *testing.T) {

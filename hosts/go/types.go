@@ -32,7 +32,7 @@ type Step struct {
 	Cancel  []int64  // Requests whose replies are no longer wanted. One may still be reported.
 	Send    *Request // A search to run.
 	Redraw  *View    // What the page should now show.
-	Outcome *Outcome // What Enter meant.
+	Outcome *Outcome // What Enter or a tap meant.
 
 	// WakeAt is when to call Tick. It replaces the time in any earlier Step, and is zero if no
 	// tick is needed.
@@ -47,7 +47,7 @@ type Request struct {
 
 // A View is a list of suggestions to draw.
 type View struct {
-	List      int64 // The page sends this back with each arrow key. It starts with list 0.
+	List      int64 // The page sends this back with each arrow key or tap. It starts with list 0.
 	Rows      []Place
 	Status    Status
 	Highlight int // A position in Rows, or NoHighlight.
@@ -67,7 +67,7 @@ const (
 	Failed      Status = "failed"      // The request failed or timed out. Any rows are guesses.
 )
 
-// An Outcome is what Enter turned out to mean.
+// An Outcome is what Enter or a tap turned out to mean.
 type Outcome struct {
 	Kind  OutcomeKind
 	Place Place  // For Selected and BestMatch.
@@ -78,9 +78,9 @@ type Outcome struct {
 type OutcomeKind string
 
 const (
-	Selected  OutcomeKind = "selected"   // The highlighted row.
+	Selected  OutcomeKind = "selected"   // The row that was highlighted or tapped.
 	BestMatch OutcomeKind = "best match" // The top row of the text's own answer.
-	AsTyped   OutcomeKind = "as typed"   // Nothing matched, or no answer came in time.
+	AsTyped   OutcomeKind = "as typed"   // Nothing matched, no answer came in time, or the list was dismissed.
 )
 
 // A Direction is an arrow key.
