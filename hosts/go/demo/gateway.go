@@ -10,9 +10,10 @@ import (
 
 // A Key is a message from the page.
 type Key struct {
-	Name string // "edit", "up", "down" or "enter"
-	Text string // For an edit, what the box now holds.
-	Seen int64  // For an arrow, the number of the list that was on the page.
+	Name string // "edit", "up", "down", "enter", "tap", "hover", "escape" or "leave"
+	Text string // For an edit, what the box now holds. The page sends that on focus too.
+	Seen int64  // For an arrow, the number of the list that was on the page. For a tap, when the finger landed.
+	Row  int    // For a tap, the row's position, counting from 0.
 }
 
 // A Page is the gateway's end of one traveler's connection.
@@ -30,7 +31,7 @@ type reply struct {
 	err   error
 }
 
-// Serve runs one search box until Enter has an outcome. It returns nil if the page hangs up first.
+// Serve runs one search box until Enter or a tap has an outcome. It returns nil if the page hangs up first.
 func Serve(page Page, search Search) (*typeahead.Outcome, error) {
 	session, err := typeahead.NewSession(typeahead.DefaultSettings())
 	if err != nil {
@@ -64,8 +65,8 @@ func Serve(page Page, search Search) (*typeahead.Outcome, error) {
 		case <-wake:
 			step, err = session.Tick(time.Now())
 		}
-		if errors.Is(err, typeahead.ErrUnknownList) {
-			continue // The page is far behind, and will catch up.
+		if errors.Is(err, typeahead.ErrUnknownList) || errors.Is(err, typeahead.ErrUnknownRow) {
+			continue // The page is far behind, or named no row. Nothing changed, so the timer stands.
 		}
 		if err != nil {
 			return nil, err
@@ -100,6 +101,14 @@ func reportKey(session *typeahead.Session, key Key) (typeahead.Step, error) {
 		return session.Arrow(typeahead.Down, key.Seen, time.Now())
 	case "enter":
 		return session.Enter(time.Now())
+	case "tap":
+		return session.Tap(key.Seen, key.Row, time.Now())
+	case "hover":
+		return session.Hover(time.Now())
+	case "escape":
+		return session.Escape(time.Now())
+	case "leave":
+		return session.Leave(time.Now())
 	}
 	return typeahead.Step{}, errors.New("unknown key " + key.Name)
 }

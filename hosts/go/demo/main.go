@@ -1,5 +1,7 @@
 // Demo plays a traveler's keys through a gateway (gateway.go) to a slow, pretend server, and prints
-// what happens. Each argument is text to type, or one of :back, :up, :down, :enter and :wait.
+// what happens. Each argument is text to type, or one of :back, :up, :down, :enter, :escape,
+// :hover, :leave, :focus and :wait. :tap0 taps the first row, :tap1 the second, and so on. A finger
+// can land earlier, with :touch, and its tap then names the list that was showing at that time.
 package main
 
 import (
@@ -9,6 +11,7 @@ import (
 	"log"
 	"os"
 	"slices"
+	"strconv"
 	"strings"
 	"sync/atomic"
 	"time"
@@ -94,14 +97,35 @@ func (d *demo) travel(ctx context.Context, script []string) {
 		press(Key{Name: "edit", Text: string(box)}, fmt.Sprintf("type %q", string(box)))
 	}
 
+	var touched *int64 // The list that a finger has landed on.
+	tap := func(row int) {
+		seen := d.seen.Load()
+		if touched != nil {
+			seen, touched = *touched, nil
+		}
+		press(Key{Name: "tap", Seen: seen, Row: row}, fmt.Sprintf("tap row %d", row))
+	}
+
 	for _, word := range script {
+		if number, ok := strings.CutPrefix(word, ":tap"); ok {
+			if row, err := strconv.Atoi(number); err == nil {
+				tap(row)
+				continue
+			}
+		}
 		switch word {
 		case ":wait":
 			pause(500 * time.Millisecond)
 		case ":back":
 			edit(box[:max(len(box)-1, 0)])
-		case ":up", ":down", ":enter":
+		case ":up", ":down", ":enter", ":escape", ":hover", ":leave":
 			press(Key{Name: word[1:], Seen: d.seen.Load()}, word[1:])
+		case ":focus":
+			press(Key{Name: "edit", Text: string(box)}, "focus")
+		case ":touch":
+			seen := d.seen.Load()
+			touched = &seen
+			press(Key{Name: "hover"}, "touch")
 		default:
 			for _, c := range word {
 				edit(append(box, c))

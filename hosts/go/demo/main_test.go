@@ -33,6 +33,37 @@ func TestScripts(t *testing.T) {
 			  880 ms  reply for "xy", with 0 of 0
 			  880 ms    draw [] idle
 			  880 ms    as typed: xy`,
+		"pa :wait :wait :touch :leave :tap1": `
+			 1260 ms  touch
+			 1390 ms  leave
+			 1390 ms    draw [] idle
+			 1520 ms  tap row 1
+			 1520 ms    selected: Palma`,
+		"pa :wait :wait :tap3 :tap2": `
+			 1260 ms  tap row 3
+			 1390 ms  tap row 2
+			 1390 ms    draw [] idle
+			 1390 ms    selected: Parma`,
+		"san :wait :wait t :hover": `
+			 1520 ms  hover
+			 1722 ms    send "sant"
+			 2097 ms  reply for "sant", with 4 of 4
+			 2520 ms    draw [Santiago, Santorini, Santa Fe, Santander] complete`,
+		"pa :wait :wait :escape :focus :escape :enter": `
+			 1260 ms  escape
+			 1260 ms    draw [] idle
+			 1390 ms  focus
+			 1390 ms    draw [Paris, Palma, Parma] complete
+			 1520 ms  escape
+			 1520 ms    draw [] idle
+			 1650 ms  enter
+			 1650 ms    as typed: pa`,
+		"pa :enter :leave": `
+			  260 ms  enter
+			  390 ms  leave
+			  880 ms  reply for "pa", with 3 of 3
+			  880 ms    draw [] idle
+			  880 ms    best match: Paris`,
 	} {
 		synctest.Test(t, func(t *testing.T) {
 			var out strings.Builder
