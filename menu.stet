@@ -56,7 +56,8 @@ pub type Menu {
   // A view's number always leads back to its rows.
   claim @rows_of(@view.list) == @view.rows
 
-  // A list isn't forgotten until there are 16 newer ones.
+  // A list is forgotten just when there are 16 newer ones.
+  claim @recent.size <= 16
   claim @view.list == @oldest + @recent.size - 1 and (@oldest == 0 or @recent.size >= 16)
 
 pub fn Menu.new() -> Menu { Menu {} }

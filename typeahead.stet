@@ -71,23 +71,50 @@ pub type Session {
   // A list's number never comes to mean other rows.
   claim every pub method { @menu.follows(old @menu) }
 
-  // Only a reply adds to the answers, and only an edit changes what's being searched for.
+  // Only a reply adds to the answers, and only an edit changes what's being searched for. Reopening
+  // the list works the query out again, from the same text.
   claim every pub method except [reply] { @search.answers == old @search.answers }
   claim every pub method except [set_text] {
-    @search.text == old @search.text and @search.query == old @search.query
+    @search.text == old @search.text
+      and (@search.query == old @search.query
+        or (old @phase is :dismissed and not (old self).is_in_step()))
+  }
+
+  // A list that's closed never comes back by itself, and only an edit undoes an outcome.
+  claim every pub method except [set_text, arrow] {
+    if (old @phase).is_closed() { @phase.is_closed() }
+  }
+
+  claim every pub method except [set_text] {
+    if old @phase is :finished { @phase is :finished }
   }
 
   claim every pub method { @search.settings == old @search.settings }
 
-// True between events: what's drawn is the search's own rows, unless a highlight is holding them.
-// So the claims on Search are also about the screen.
+// True between events: what's drawn is the search's own rows, unless a highlight or a hover is
+// holding them. So the claims on Search are also about the screen.
 spec fn Session.is_in_step(self) -> Bool {
-  shows_search = @drawn.rows == @search.rows and @drawn.status == @search.status
   @can_tick()
     and @search.is_attended()
-    and @drawn == @menu.view
-    and (@drawn.highlight is not none or shows_search)
+    and @is_rightly_drawn()
     and (@phase is not :entering(_) or @search.status is :provisional)
+}
+
+spec fn Session.is_rightly_drawn(self) -> Bool {
+  @drawn == @menu.view and (@drawn.highlight is not none or @shows_search() or @holds_guesses())
+}
+
+spec fn Session.shows_search(self) -> Bool {
+  @drawn.rows == @search.rows and @drawn.status == @search.status
+}
+
+// All that a hover can keep on screen is guesses that match the text, and don't pass for its
+// answer.
+spec fn Session.holds_guesses(self) -> Bool {
+  @hold_ends is not none
+    and @drawn.status is :provisional | :failed
+    and (@search.status.is_answered() or @search.rows.first_items(@drawn.rows.size) == @drawn.rows)
+    and every row in @drawn.rows { @search.query.finds(row.words()) }
 }
 
 // True even partway through an event, when all that's left of it is the tick.
@@ -103,6 +130,7 @@ spec fn Session.can_tick(self) -> Bool {
     and @search.is_up_to_date()
     and @search.over_by() <= @waits_until()
     and (@menu.view.highlight is none or @phase is :typing)
+    and (@hold_ends is none or (not @phase.is_closed() and @is_rightly_drawn()))
 }
 
 // With no more edits, the search is over by this time: the longest pause, and then one request.
@@ -110,12 +138,17 @@ spec fn Session.waits_until(self) -> Duration {
   (@now else long_ago) + 400ms + @search.settings.request_timeout
 }
 
-// Whether `step` asks for a tick when the search next needs one, or by Enter's deadline.
+// Whether `step` asks for a tick when the search next needs one or the hold ends, or by Enter's
+// deadline.
 spec fn Session.sets_timer(self, step: Step) -> Bool {
-  if @phase is :entering(deadline) { return step.wake_at is some(at) and at <= deadline }
-  step.wake_at == @search.next_deadline()
-    and (@search.status is not :provisional or step.wake_at is not none)
+  if @phase is :entering(deadline) {
+    return step.wake_at is some(at) and at <= deadline and at <= (@hold_ends else at)
+  }
+
+  step.wake_at == earlier(@search.next_deadline(), @hold_ends)
+    and (@search.status is not :provisional or @search.next_deadline() is not none)
     and @search.has_done_all_due(@now else long_ago)
+    and if @hold_ends is some(end) { end > (@now else long_ago) } else { true }
 }
 
 // Whether an event that came no later than the tick that was due has left the end of the search
@@ -128,9 +161,8 @@ spec fn Session.puts_nothing_off(self, before: Session, now: Duration) -> Bool {
     and (not is_on_time or @search.over_by() <= before.search.over_by())
 }
 
-// What holds of every Step, where `before` is the session as the event found it.
+// What holds of every Step but a tap's, where `before` is the session as the event found it.
 spec fn Session.stands_by(self, step: Step, before: Session) -> Bool {
-  tells_each_change = @drawn == (step.redraw else before.drawn)
   is_rightly_chosen = match step.outcome {
     some(:selected(place)) => before.menu.highlighted() == place
     some(:best_match(place)) => @search.answers.look_up(@search.query) is some(found)
@@ -140,10 +172,28 @@ spec fn Session.stands_by(self, step: Step, before: Session) -> Bool {
     none => true
   }
 
+  is_rightly_chosen and @instructs_gateway(step, before)
+}
+
+// What holds of every Step, whatever its outcome.
+spec fn Session.instructs_gateway(self, step: Step, before: Session) -> Bool {
+  tells_each_change = @drawn == (step.redraw else before.drawn)
   tells_each_change
     and @sets_timer(step)
-    and is_rightly_chosen
     and @search.keeps_track(before.search, step.send)
+    and (not before.is_in_step() or not @phase.is_closed() or @is_quiet(step, before))
+}
+
+// Whether the view is empty and idle, with nothing sent, awaited or due. Once it's closed, it isn't
+// drawn again.
+spec fn Session.is_quiet(self, step: Step, before: Session) -> Bool {
+  @drawn.rows.is_empty()
+    and @drawn.status is :idle
+    and @drawn.highlight is none
+    and @search.requests.are_none()
+    and step.send is none
+    and step.wake_at is none
+    and (step.redraw is none or not before.phase.is_closed())
 }
 
 // The time at which an event that's stamped `now` counts as happening.
@@ -169,7 +219,7 @@ spec fn Session.gives_up_for_cause(
     return @search.status is not :failed or before.search.status is :failed or is_lost
   }
 
-  if @search.query.is_empty() { return true }
+  if @search.query.is_empty() or before.phase is :dismissed { return true }
   if @search.answers.look_up(@search.query) is some(found) { return found.places.is_empty() }
   deadline = if before.phase is :entering(at) { at } else { time + @search.settings.enter_timeout }
   is_lost or time >= deadline
@@ -187,6 +237,24 @@ spec fn Step.respects_highlight(self, before: Session) -> Bool {
   not before.is_in_step()
     or before.drawn.highlight is none
     or (@redraw is none and @outcome is none)
+}
+
+// Whether an event leaves the view alone while a hover holds it, unless it brings an outcome. The
+// hold is over when its time is up, and no sooner.
+spec fn Session.respects_hold(self, step: Step, before: Session, now: Duration) -> Bool {
+  if before.hold_ends is some(end) and before.time_of(now) < end and step.outcome is none {
+    @hold_ends == end and (step.redraw is none or not before.is_in_step())
+  } else {
+    @hold_ends is none
+  }
+}
+
+// Whether a new search has begun. Whatever became of earlier requests, it isn't met with a failure.
+spec fn Session.starts_afresh(self, step: Step, before: Session) -> Bool {
+  step.outcome is none
+    and @phase is :typing
+    and @hold_ends is none
+    and (not before.is_in_step() or (@drawn.highlight is none and @drawn.status is not :failed))
 }
 
 export fn default_settings() -> Settings { Settings {} }
@@ -208,15 +276,12 @@ export fn Session.set_text(edit self, text: Str, now: Duration) -> Step {
   }
 
   // An edit calls off a waiting Enter. The text that's already there disturbs nothing.
-  claim if text != old @search.text or old @phase is :finished {
-    result.outcome is none and @phase is :typing
+  claim if text != old @search.text or (old @phase).is_closed() {
+    @starts_afresh(result, old self)
   } else {
-    @carries_on(result, old @phase, (old self).time_of(now)) and result.respects_highlight(old self)
-  }
-
-  // Whatever became of earlier requests, an edit is never met with a failure.
-  claim if (old self).is_in_step() and (text != old @search.text or old @phase is :finished) {
-    @drawn.status is not :failed
+    @carries_on(result, old @phase, (old self).time_of(now))
+      and result.respects_highlight(old self)
+      and @respects_hold(result, old self, now)
   }
 
   if text != @search.text or @phase.is_closed() {
@@ -238,7 +303,13 @@ export fn Session.arrow(edit self, direction: Direction, seen: Int, now: Duratio
     @gives_up_for_cause(result, old self, now, has_failed: false)
   }
 
-  claim if succeeds { @puts_nothing_off(old self, now) }
+  claim if old @phase is :dismissed {
+    succeeds and @starts_afresh(result, old self)
+  } else if succeeds {
+    @puts_nothing_off(old self, now)
+  }
+
+  claim if (old self).is_in_step() and succeeds { @hold_ends is none }
 
   // A highlight enters the list that the traveler saw, and then stays in it.
   claim if (old self).is_in_step() and succeeds and @drawn.highlight is not none {
@@ -250,7 +321,7 @@ export fn Session.arrow(edit self, direction: Direction, seen: Int, now: Duratio
   }
 
   // It moves by one row, and only a list that isn't remembered is refused.
-  claim if (old self).is_in_step() and old @phase is not :finished {
+  claim if (old self).is_in_step() and not (old @phase).is_closed() {
     if (old @menu).aimed_at(seen) is some(rows) {
       succeeds and direction.leads((old @drawn).highlight, @drawn.highlight, rows.size)
     } else {
@@ -259,7 +330,7 @@ export fn Session.arrow(edit self, direction: Direction, seen: Int, now: Duratio
   }
 
   // Only a highlight calls off a waiting Enter.
-  claim if (old self).is_in_step() and succeeds {
+  claim if (old self).is_in_step() and succeeds and old @phase is not :dismissed {
     if @drawn.highlight is none {
       @carries_on(result, old @phase, (old self).time_of(now))
     } else {
@@ -294,10 +365,20 @@ export fn Session.enter(edit self, now: Duration) -> Step {
     }
   }
 
+  // So does one that a hover is holding back.
+  claim @hold_ends is none
+  claim if (old self).is_in_step() and old @phase is :typing and (old @drawn).highlight is none {
+    if (old @search.status).is_answered() and (old @search.rows).first() is some(top) {
+      result.outcome == :best_match(top)
+    }
+  }
+
   // The first Enter starts the wait, and a second doesn't extend it.
   spec time = (old self).time_of(now)
   claim if (old @menu).highlighted() is not none {
     @phase is :finished
+  } else if old @phase is :dismissed {
+    @phase is :finished and result.outcome == :as_typed(@search.text)
   } else if old @phase is :typing {
     @carries_on(result, :entering(time + @search.settings.enter_timeout), time)
   } else {
@@ -331,6 +412,21 @@ export fn Session.enter(edit self, now: Duration) -> Step {
 // The traveler tapped or clicked `row`, counting from 0, of list number `list`.
 export fn Session.tap(edit self, list: Int, row: Int, now: Duration) -> Step
     fails UnknownList | UnknownRow {
+  claim if succeeds { @instructs_gateway(result, old self) } else { self == old self }
+
+  // It gives the place that was shown there, or the reason why there's none.
+  claim if old @phase is :finished {
+    succeeds and result.outcome is none
+  } else if (old @menu).rows_of(list) is some(rows) {
+    if 0 <= row < rows.size {
+      succeeds and result.outcome == :selected(rows[row]) and @phase is :finished
+    } else {
+      fails UnknownRow
+    }
+  } else {
+    fails UnknownList
+  }
+
   if @phase is :finished { return @tick(now) }
 
   place = @menu.place_at(list, row)
@@ -340,12 +436,30 @@ export fn Session.tap(edit self, list: Int, row: Int, now: Duration) -> Step
 
 // The pointer moved over the list, or a finger landed on it.
 export fn Session.hover(edit self, now: Duration) -> Step {
+  claim @stands_by(result, old self) and result.respects_highlight(old self)
+  claim @gives_up_for_cause(result, old self, now, has_failed: false)
+  claim @carries_on(result, old @phase, (old self).time_of(now))
+  claim @puts_nothing_off(old self, now)
+
+  // It holds the view as it is for a second, unless that's empty, and highlights nothing.
+  spec time = (old self).time_of(now)
+  claim if (old @drawn).rows.is_empty() {
+    @respects_hold(result, old self, now)
+  } else if (old self).is_in_step() and result.outcome is none and time < far_future {
+    @hold_ends == time + 1s and result.redraw is none
+  }
+
+  claim if (old self).is_in_step() { @drawn.highlight == (old @drawn).highlight }
+
   if not @drawn.rows.is_empty() { @hold_ends = @clock(now) + hold_time }
   @tick(now)
 }
 
 // Escape was pressed, which dismisses the list.
 export fn Session.escape(edit self, now: Duration) -> Step {
+  claim @stands_by(result, old self) and result.outcome is none
+  claim if old @phase is not :finished { @phase is :dismissed }
+
   if @phase is not :finished { @close(:dismissed) }
   @tick(now)
 }
@@ -353,6 +467,15 @@ export fn Session.escape(edit self, now: Duration) -> Step {
 // The box has lost focus. That's like Escape, except that an Enter which is waiting goes on, since
 // a phone's Go key puts the keyboard away.
 export fn Session.leave(edit self, now: Duration) -> Step {
+  claim @stands_by(result, old self)
+  claim if old @phase is :entering(_) {
+    @carries_on(result, old @phase, (old self).time_of(now))
+      and @gives_up_for_cause(result, old self, now, has_failed: false)
+      and @respects_hold(result, old self, now)
+  } else {
+    result.outcome is none and (old @phase is :finished or @phase is :dismissed)
+  }
+
   if @phase is :entering(_) { @tick(now) } else { @escape(now) }
 }
 
@@ -361,7 +484,7 @@ export fn Session.reply(edit self, id: Int, found: Found, now: Duration) -> Step
   claim @stands_by(result, old self) and result.respects_highlight(old self)
   claim @gives_up_for_cause(result, old self, now, has_failed: false)
   claim @carries_on(result, old @phase, (old self).time_of(now))
-  claim @puts_nothing_off(old self, now)
+  claim @puts_nothing_off(old self, now) and @respects_hold(result, old self, now)
 
   // It's remembered as the server gave it, and so as complete only if the server said so.
   claim @search.remembers(old @search, id, found)
@@ -381,8 +504,12 @@ export fn Session.reply(edit self, id: Int, found: Found, now: Duration) -> Step
     @search.requests.all_follow(id)
   }
 
-  // Once the text has its answer, no reply redraws it.
-  claim if (old self).is_in_step() and (old @search.status).is_answered() { result.redraw is none }
+  // Once the text has its answer, no reply redraws it. If a hover held that answer back and its
+  // tick is late, a reply may be what lets it through.
+  claim if (old self).is_in_step() and (old @search.status).is_answered() {
+    result.redraw is none
+      or ((old self).holds_guesses() and @drawn.rows == old @search.rows and @shows_search())
+  }
 
   // Until then, a reply that doesn't settle the text, or Enter, can only add rows at the bottom.
   claim if (old self).is_in_step() and not @drawn.status.is_answered() and result.outcome is none {
@@ -403,7 +530,7 @@ export fn Session.request_failed(edit self, id: Int, now: Duration) -> Step {
     has_failed: (old @search.requests).query_of(id) == @search.query,
   )
   claim @carries_on(result, old @phase, (old self).time_of(now))
-  claim @puts_nothing_off(old self, now)
+  claim @puts_nothing_off(old self, now) and @respects_hold(result, old self, now)
 
   @search.request_failed(id)
   @tick(now)
@@ -414,7 +541,7 @@ export fn Session.tick(edit self, now: Duration) -> Step {
   claim @stands_by(result, old self) and result.respects_highlight(old self)
   claim @gives_up_for_cause(result, old self, now, has_failed: false)
   claim @carries_on(result, old @phase, (old self).time_of(now))
-  claim @puts_nothing_off(old self, now)
+  claim @puts_nothing_off(old self, now) and @respects_hold(result, old self, now)
 
   // Enter never waits past its deadline.
   claim if old @phase is :entering(deadline) and now >= deadline { result.outcome is not none }
@@ -431,6 +558,7 @@ export fn Session.tick(edit self, now: Duration) -> Step {
       } else {
         @menu == old @menu
       })
+      and (@hold_ends is none or @menu == old @menu)
   }
 
   claim if old @phase is :entering(_) and (old @search.status).is_answered() {
@@ -458,6 +586,7 @@ fn meaning_of_enter(search: Search, deadline: Duration, now: Duration) -> Outcom
 fn Session.finish(edit self, take outcome: Outcome) -> Step {
   claim result.outcome == outcome and result.send is none and result.wake_at is none
   claim @phase is :finished
+    and @hold_ends is none
     and @search.status is :idle
     and @search.rows.is_empty()
     and @now == old @now

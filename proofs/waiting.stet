@@ -3,8 +3,8 @@
 
 part of typeahead
 
-// Whatever can happen while the traveler neither edits nor presses Enter.
-pub type Event = arrow(Direction, Int) | reply(Int, Found) | request_failed(Int) | tick
+// Whatever can happen while the traveler doesn't edit, press Enter, tap or dismiss the list.
+pub type Event = arrow(Direction, Int) | hover | reply(Int, Found) | request_failed(Int) | tick
 
 // Durations stop growing after about 36,000 years, and then no timer can be set.
 const far_future = 30_000 * 365 * 24h
@@ -59,11 +59,13 @@ fn report(
   limit: ProofOnly<Duration>,
 ) {
   proved require session.is_on_course(step, limit) and step.wake_at is some(at) and now <= at
+  proved require session.search.status is :provisional
 
   claim session.is_on_course(step, limit)
 
   step = match event {
     :arrow(direction, seen) => session.arrow(direction, seen, now) catch _ { return }
+    :hover => session.hover(now)
     :reply(id, found) => session.reply(id, found, now)
     :request_failed(id) => session.request_failed(id, now)
     :tick => session.tick(now)
