@@ -1,11 +1,12 @@
 // Tapping, hovering and putting the list away, through the exports alone.
 
+import random
 import ./answers { Found, Place }
 import ./menu { UnknownList, UnknownRow, View }
 import ./places { palma, paris, parma, paros }
 import ./search { Request }
 import ./settings { Settings }
-import ./typeahead { Session, Step }
+import ./typeahead { Outcome, Session, Step }
 
 const nothing = Step { cancel: [], send: none, redraw: none, outcome: none, wake_at: none }
 
@@ -233,4 +234,50 @@ test "a hover does nothing while the list is empty" {
 
   _ = each(session.escape(200ms), session.enter(200ms))
   expect session.hover(300ms) == nothing
+}
+
+// Arrow keys and taps are left out, as they choose from the list that a hover is meant to hold.
+type Move = pa | par | pari | enter | escape | leave | hover | wait | reply | whole_reply | failure
+
+// Each outcome and its time, for a gateway that ticks when it's asked to.
+fn outcomes_of(moves: [Move]) -> List<(Outcome, Duration)> {
+  var session = guessing(), now = 500ms, wake_at = still_asking.wake_at, last_id = 2
+  var outcomes = List<(Outcome, Duration)>()
+  for move in moves {
+    until = now + if move is :wait { 400ms } else { 0s }
+    var step = match move {
+      :pa | :par | :pari => session.set_text(move.name, now)
+      :enter => session.enter(now)
+      :escape => session.escape(now)
+      :leave => session.leave(now)
+      :hover => session.hover(now)
+      :wait => Step { ..nothing, wake_at }
+      :reply => session.reply(last_id, Found { places: [paris, parma], is_complete: false }, now)
+      :whole_reply => session.reply(last_id, Found { places: answer, is_complete: true }, now)
+      :failure => session.request_failed(last_id, now)
+    }
+
+    loop {
+      if step.send is some(request) { last_id = request.id }
+      if step.outcome is some(outcome) { outcomes.push((outcome, now)) }
+      wake_at = step.wake_at
+      at = wake_at else break
+      if at > until { break }
+      now = at
+      step = session.tick(now)
+    }
+
+    now = until
+  }
+
+  outcomes
+}
+
+test "hovers never change what Enter gives, or when" {
+  kinds = Move.all[..] + [Move.hover, :hover, :wait, :wait]
+  var rng = random.new(1)
+  for _ in 0..3000 {
+    moves = List.filled_by(20, _ => kinds[rng.below(kinds.size)])
+    expect outcomes_of(moves) == outcomes_of(moves.filter(move => move is not :hover))
+  }
 }

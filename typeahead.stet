@@ -6,7 +6,7 @@
 
 must only panic explicitly
 
-part proofs/waiting
+part proofs/resting, proofs/waiting
 
 import ./answers { Found, Place, ranked }
 import ./menu { Direction, Menu, UnknownList, UnknownRow, View }
