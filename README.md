@@ -1,6 +1,6 @@
 # typeahead
 
-The decisions behind a search-as-you-type box, as a library for a Go gateway. You report edits, arrow keys, Enter, replies and timer ticks. It says what to send, cancel and redraw, and what Enter meant. It reads no clock and does no I/O.
+The decisions behind a search-as-you-type box, as a library for a Go gateway. You report edits, keys, taps, hovers, leaving the box, replies and timer ticks. It says what to send, cancel and redraw, and what Enter or a tap meant. It reads no clock and does no I/O.
 
 ## Build and run
 You need Stet, Go 1.25 and a C compiler.
@@ -9,9 +9,11 @@ You need Stet, Go 1.25 and a C compiler.
     cd hosts/go
     go run ./demo                # type, narrow, and pick a row
     go run ./demo santo :enter   # Enter before the answer is in
+    go run ./demo pa :wait :wait :touch :leave :tap1   # tap a row, as the box loses focus
+    go run ./demo pa :wait :wait :hover :escape :down  # put the list away, and reopen it
     go test ./...
 
-The demo plays keys against a slow, pretend server. Its [gateway.go](hosts/go/demo/gateway.go) is a whole event loop to start from. To use the package from your own module:
+The demo plays keys against a slow, pretend server, and [main.go](hosts/go/demo/main.go) lists the words that it takes. Its [gateway.go](hosts/go/demo/gateway.go) is a whole event loop to start from. To use the package from your own module:
 
     go mod edit -require typeahead@v0.0.0 -replace typeahead=PATH/TO/hosts/go
 
@@ -37,12 +39,27 @@ fmt.Println(step.Outcome.Kind, step.Outcome.Place.ID) // selected PMI
 ```
 
 Four things are up to you:
-- **Carry out every Step, in order.** Any event's Step can cancel, send, redraw or give Enter's outcome. Call `Tick` at its `WakeAt`.
-- **Have the page send back `View.List` with each arrow key.** A redraw may cross the key on the wire, and this says which list the traveler was looking at. If that's 16 or more lists ago and no row is highlighted, `Arrow` refuses the key with `ErrUnknownList`, and nothing changes. Beware that an Enter after it is an Enter with no highlight, so it gives the best match, and not the row that the traveler aimed at.
+- **Carry out every Step, in order.** Any event's Step can cancel, send, redraw or give an outcome. Call `Tick` at its `WakeAt`.
+- **Have the page send back `View.List` with each arrow key.** A redraw may cross the key on the wire, and this says which list the traveler was looking at. If that's 16 or more lists ago and the list is neither highlighted nor dismissed, `Arrow` refuses the key with `ErrUnknownList`, and nothing changes. Beware that an Enter after it is an Enter with no highlight, so it gives the best match, and not the row that the traveler aimed at.
 - **Set `Complete` only when a reply has every match.** A place matches if each typed word begins a word of its label or keywords, ignoring case and accents. Any punctuation ends a word. But where words have just one apostrophe between them, the whole run is a word too, so Xi'an has xi, an and xian, and Ka'a'awa has ka, a, awa and kaaawa. The apostrophes are ' ‘ ’ ʻ and ʼ (U+0027, U+2018, U+2019, U+02BB and U+02BC), and no other mark joins words. A typed apostrophe still ends a word, so "xi'an" doesn't find a place that is only spelled Xian.
 - **Call `RequestFailed` when your server gave up with nothing.** An empty reply that's cut short is an answer, and not a failure. Enter then submits the text as typed, and the text isn't asked for again while that answer is remembered.
 
 On our test machine, a keystroke that narrows 50 places takes about 16 µs from Go. A Session holds about 1 KB for each place in its last 16 answers. [NOTES.md](NOTES.md) has the finer rules.
+
+## Taps, hovers and putting the list away
+| When | The page sends | You call | What it does |
+|-|-|-|-|
+| A row is tapped or clicked | The list's number, and the row's position from 0 | `Tap(list, row, now)` | Selects the place that was shown there, at once, and closes the list |
+| The pointer moves over the list, or a finger lands on it | Only that it happened, each time | `Hover(now)` | Holds the view still for 1 s, unless it's empty |
+| Escape is pressed | Only that it happened | `Escape(now)` | Dismisses the list, cancels requests, and calls off a waiting Enter |
+| The box loses focus | Only that it happened | `Leave(now)` | The same, but nothing while an Enter is waiting |
+| The box gets focus, if you want that to reopen the list | The text in the box | `SetText(text, now)` | Reopens a dismissed list, as an edit or an arrow key does |
+
+- **A tap should name the list that was showing when the finger landed.** So have the page note `View.List` and the row on `pointerdown`, and send those with the click. By then it may have drawn other rows, or an empty list because the box lost focus. The page has to deliver that click even if the row is gone.
+- **A tap is refused** with `ErrUnknownList` if its list isn't one of the last 16, or with `ErrUnknownRow` if that had no such row. Nothing changes, so keep your timer: an Enter that was waiting still has its outcome.
+- **Send a hover for real movement only,** since each one starts the second again. The list catches up at the tick that's due then, unless a row is highlighted. An edit, Enter, an arrow key that isn't refused, a dismissal or an outcome ends the hold at once.
+- **On a dismissed list,** Enter submits the text as typed, and a tap still selects.
+- **After an outcome,** all four do nothing until the next `SetText`, so a double click has one outcome. Even the same text starts a new search, so don't report the focus if your page gives it back to the box after a choice.
 
 ## The order of a list
 When a complete answer is narrowed, the places whose name is exactly the text come first. If "yo" is answered with New York, York, then "york" shows York, New York, and Enter gives York.
@@ -55,13 +72,16 @@ In all else, a narrowed list has the order that the server chose for the earlier
 ## What's proved
 These hold of the library's calls for any events, in any order. They stop at the Steps that it returns, so they rely on the gateway to carry those out.
 - **Answers.** Each request has a new id and the text that's in the box. A reply that's awaited is remembered for that text, just as the server gave it, and nothing else is ever remembered. If the text is being searched for and a remembered answer is enough for it, the suggestions are the top rows of the server's answer for that very text, for as long as that's remembered, and otherwise those that the newest such answer gives.
-- **Late replies.** Once the text has its answer, no reply redraws it. Until then, a reply can only settle the text or add rows at the bottom, and one that a later request's reply has overtaken is ignored. Unless a highlight is holding the list, each row matches the text now in the box, or is from the server's answer for that very text.
+- **Late replies.** Once the text has its answer, no reply redraws it, except to show that answer when a hover's second is up and its tick is late. Until then, a reply can only settle the text or add rows at the bottom, and one that a later request's reply has overtaken is ignored. Unless a highlight is holding the list, each row matches the text now in the box, or is from the server's answer for that very text.
 - **Cut-short lists.** An answer that was cut short settles no text but its own. Unless a highlight is holding it, a list that's called complete has every match, if the server's complete answers did.
-- **The highlight.** It enters the list that the arrow key names, if that's one of the last 16, and moves by one row. No reply, failure, tick or report of the same text then changes the view. Enter selects exactly the place in the highlighted row of the last view that the gateway was told to draw.
-- **Enter with no highlight** gives the top of the text's own answer, and never a guess. It gives the text as typed only if there are no words to search for, the answer has no places, the text's own request fails or times out, or Enter's time is up with no answer.
-- **Enter's wait.** A tick is due within the time limit of the first Enter, and any event from then on ends the wait, except an arrow key that's refused. It ends in one outcome, unless an edit or a highlight calls it off. There's no outcome without an Enter, and after one the list stays closed until the next edit.
-- **Trying again.** A request that has already failed or run out of time is never held against the next edit or Enter, even if its tick is late. The edit isn't shown as failed, and Enter waits for the answer if it needs one.
-- **When typing stops,** the search has its suggestions or has failed within 400 ms plus the request timeout, whatever replies, failures and arrow keys come, unless the text is too short or too long to search for. It fails only if the text's own request fails or times out. The time limit is for a gateway that ticks when it's asked to, and a traveler who doesn't press Enter. A highlight holds the result back until it's gone. [waiting.stet](proofs/waiting.stet) has this proof.
+- **The highlight.** It enters the list that the arrow key names, if that's one of the last 16 and the list isn't dismissed, and moves by one row. No reply, failure, tick, hover or report of the same text then changes the view. Enter selects exactly the place in the highlighted row of the last view that the gateway was told to draw.
+- **Enter with no highlight** gives the top of the text's own answer, and never a guess. It gives the text as typed only if the list is dismissed, there are no words to search for, the answer has no places, the text's own request fails or times out, or Enter's time is up with no answer.
+- **Enter's wait.** A tick is due within the time limit of the first Enter, and any event from then on ends the wait, except an arrow key or a tap that's refused. It ends in one outcome, unless an edit, a highlight, a tap or Escape calls it off. There's no outcome without an Enter or a tap, and after one the list stays closed until the next edit or report of the text.
+- **A tap** selects exactly the place that was drawn in that row of that list, and closes the list. It's refused only if the list isn't one of the last 16 or had no such row, says which, and then changes nothing. After an outcome, it isn't refused and gives no other.
+- **A hover** over rows holds the view for 1 s, and a tick is due by then. Until then no reply, failure, tick, hover or report of the same text redraws, unless it brings Enter's outcome. Once the hold is over, the view is up to date unless a row is highlighted. To the search, the highlight and a waiting Enter, a hover is exactly a tick ([resting.stet](proofs/resting.stet)). An answer that it's holding back still gives Enter its best match at once.
+- **A dismissed list** is empty and idle. Nothing is sent, awaited or drawn, and no tick is due, until an edit, a report of the text or an arrow key starts a new search, with no highlight. Escape never gives an outcome, and Enter after it gives the text as typed at once. Leaving the box dismisses the list too, unless an Enter is waiting.
+- **Trying again.** A request that has already failed or run out of time is never held against the next edit or Enter, even if its tick is late. The edit isn't shown as failed, and Enter waits for the answer if it needs one, unless the list is dismissed.
+- **When typing stops,** the search has its suggestions or has failed within 400 ms plus the request timeout, whatever replies, failures, hovers and arrow keys come, unless the text is too short or too long to search for. It fails only if the text's own request fails or times out. The time limit is for a gateway that ticks when it's asked to, and a traveler who doesn't press Enter, tap a row or dismiss the list. A highlight or a hover holds the result back until it's over. [waiting.stet](proofs/waiting.stet) has this proof.
 - **Exact names.** A narrowed list has them first, in either spelling, keeps the server's order among them and among the rest, and neither loses nor repeats a match before it's cut to its rows. So if it has one, Enter's best match has that name. The server's answer for that very text keeps its order. If an answer with a place is on screen, the first Enter with no highlight gives its top row at once.
 - No index or sum can go out of range, short of a counter overflowing.
 
@@ -69,9 +89,10 @@ These hold of the library's calls for any events, in any order. They stop at the
 - Splitting text into words, folding case and accents, counting letters, joining words at apostrophes, where a name ends, and the rule for a match. The proofs take these as given. So it's only tested that a place is found without its apostrophes, and that a name typed in full matches its place. [spellings.tests](spellings.tests) types drawn labels in both spellings.
 - The rhythm, what counts as a paste, and just when a request is sent.
 - Which ids a Step says to cancel, that at most 3 requests are in flight, and that a request is given all of its timeout.
-- That a failure is shown as soon as it's reported.
+- That a failure is shown as soon as it's reported, unless the view is held.
+- That a whole run has the same outcomes, at the same times, with its hovers and without. [pointer.tests](pointer.tests) plays both, with no arrow keys or taps.
 - That a list which an arrow key brings back is called provisional.
 - Which guesses are shown, and that they keep their order through an edit.
 - The Go package, including calls from several goroutines. It checks text for UTF-8 on every call, and the settings once.
 
-[simulation.tests](simulation.tests) plays random travelers, with a lagging page, late timers and an unreliable server that ranks each request differently. After each event, a separate model says exactly what the view, the outcome and the cancels have to be.
+[simulation.tests](simulation.tests) plays random travelers, who type, tap, hover and dismiss, with a lagging page, late timers and an unreliable server that ranks each request differently. After each event, a separate model says exactly what the view, the outcome and the cancels have to be.
