@@ -1,11 +1,11 @@
 # Notes
 
 ## Open questions
-- After an outcome, does a report of the same text count as "the next edit" for taps, hovers, Escape and leaving the box? It's taken to, since it has always started a new search, and that list would otherwise be deaf to them. So a page that gives the box focus between the two clicks of a double click, and reports it, could get two outcomes. README.md tells pages not to.
+None.
 
 ## Rules that always hold
 1. A late reply never replaces the suggestions for what I've typed since.
-2. A list that the server cut short is never treated as complete, so typing on never hides a place from me.
+2. A list that was cut short, by the server or by the limit on a reply's places, is never treated as complete, so typing on never hides a place from me.
 3. Enter on a highlighted row gives me exactly the place that was shown there, whatever has arrived since.
 4. The list stands still while I have a row highlighted, unless I tap a row or dismiss it.
 5. Enter with no row highlighted never gives me a place that was suggested for some other text, and never leaves me waiting past its time limit.
@@ -17,6 +17,8 @@
 11. A tap gives me exactly the place that was shown in that row, or is refused. It never gives another place, or a second outcome.
 12. The list stands still for a second after I hover, unless I act or Enter has its outcome, and a resting pointer never changes where Enter takes me.
 13. A list that I've dismissed never comes back by itself.
+14. A session never keeps more places from one reply than the setting allows.
+15. A reply with no more places than that is kept whole, and treated just as if there were no limit.
 
 ## Other rules
 - The server finds a place when each typed word begins a word of its label or keywords, ignoring case and accents. A server that does more, such as mending typos, has to report its answers as cut short.
@@ -35,6 +37,10 @@
 - While the answer is on its way, the rows that still match stay in the order that they had, and matches from other answers are added below them. These guesses give way to the text's own answer, which may be narrowed from a complete reply for earlier text.
 - A complete answer isn't narrowed if it has a place that our rule wouldn't have matched.
 - A complete answer with more places than there are rows is shown as partial.
+- From a longer reply than the setting allows, which is 100 places by default, that many are kept from the top, in the server's order. Repeats count. The rest are dropped at once, and never shown from that reply, even as guesses. Another reply may still bring them.
+- Such a reply isn't an error. It's the answer for its text, and one of the 16 that are remembered. But it counts as cut short even if the server called it complete, so it's shown as partial, and longer text is asked for.
+- The setting may be lower than the number of rows. A reply then fills only that many, though guesses from several replies may fill more.
+- A reply with text that isn't UTF-8 is refused, even if that's in a place that would be dropped.
 - An empty answer that's cut short is an answer, and not a failure. It clears the guesses, Enter submits the text as typed, and the text isn't asked for again while that answer is remembered.
 - The last 16 answers are remembered, for as long as the Session lasts.
 - A failed search isn't tried again until the next edit or Enter. A request whose time has run out counts as failed by then, even if its tick is late.
@@ -50,5 +56,6 @@
 - Leaving the box is the same as Escape, except that it does nothing while an Enter is waiting.
 - A hover or a leaving that does nothing still counts as a tick, so it does whatever is already due.
 - Once Enter or a tap has its outcome, the list closes. Keys, taps, hovers and leaving the box do nothing, and none is refused, until the next edit. So a gateway that puts the chosen label in the box shouldn't report that as an edit.
+- After an outcome, a report of the same text counts as the next edit. So a page that gives the box focus between the two clicks of a double click, and reports it, could get two outcomes.
 - Time never goes back. If the gateway's clock is set back, timers wait until it has caught up. Go's `time.Now()` is safe from that, unless it's converted, as by `UTC()`.
 - Reporting the text that's already in the box changes nothing, except after an outcome or a dismissal, when it starts a new search.
