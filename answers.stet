@@ -1,5 +1,6 @@
 // What the server has answered so far, and what that says about other text.
 
+import ./settings { Count }
 import ./words { Words }
 
 // A destination, as the server gives it.
@@ -210,7 +211,7 @@ pub spec fn Answers.follow(self, earlier: Answers, query: Words, found: Found) -
     and @oldest_first[..@oldest_first.size - 1] == earlier.oldest_first.last_items(15)
 }
 
-pub fn Answers.add(edit self, query: Words, found: Found) {
+pub fn Answers.add(edit self, query: Words, found: Found, max_places: Count) {
   claim @follow(old self, query, found)
 
   // From now on, it's the answer for any text that it's enough for, unless that has its own.
@@ -227,8 +228,12 @@ pub fn Answers.add(edit self, query: Words, found: Found) {
   }
 
   if @oldest_first.size >= answers_kept { _ = @oldest_first.remove(0) }
-  entries = found.places.map(place => Entry { place, words: place.words(), name: place.name() })
-  @oldest_first.push(Answer { query, entries, is_complete: found.is_complete })
+  kept = found.places.first_items(max_places)
+  entries = kept.map(place => Entry { place, words: place.words(), name: place.name() })
+
+  // If it passed for complete without all of its places, narrowing would hide the others.
+  is_complete = found.is_complete and kept.size == found.places.size
+  @oldest_first.push(Answer { query, entries, is_complete })
 }
 
 // The answer for `query`, if the server has given it or it follows from one that it gave.

@@ -7,7 +7,7 @@ fn cut_short(take places: List<Place>) -> Found { Found { places, is_complete: f
 
 fn answered(text: Str, found: Found) -> Answers {
   var answers = Answers()
-  answers.add(Words.of(text), found)
+  answers.add(Words.of(text), found, 100)
   answers
 }
 
@@ -87,18 +87,18 @@ test "an answer with a place that our rule wouldn't find is kept whole, and isn'
 
 test "the text's own answer is used until it's forgotten, and then the newest that's enough" {
   var answers = answered("par", cut_short([parma]))
-  answers.add(Words.of("pa"), complete([paris, palma, parma]))
-  answers.add(Words.of("p"), complete([parma, paris, palma]))
-  for n in 0..13 { answers.add(Words.of("{n}"), cut_short([])) }
+  answers.add(Words.of("pa"), complete([paris, palma, parma]), 100)
+  answers.add(Words.of("p"), complete([parma, paris, palma]), 100)
+  for n in 0..13 { answers.add(Words.of("{n}"), cut_short([]), 100) }
   expect answers.look_up(Words.of("PAR ")) == cut_short([parma])
 
-  answers.add(Words.of("rome"), complete([rome]))
+  answers.add(Words.of("rome"), complete([rome]), 100)
   expect answers.look_up(Words.of("par")) == complete([parma, paris])
 }
 
 test "guesses go below the rows that are there, newest answer first, with no repeats" {
   var answers = answered("pa", cut_short([palma, paris, parma]))
-  answers.add(Words.of("paro"), complete([paros]))
+  answers.add(Words.of("paro"), complete([paros]), 100)
 
   var rows: List<Place> = [parma]
   answers.add_guesses(Words.of("par"), edit rows, 2)
@@ -109,7 +109,7 @@ test "guesses go below the rows that are there, newest answer first, with no rep
 
 test "the oldest answer is forgotten" {
   var answers = Answers()
-  for n in 0..=16 { answers.add(Words.of("{n}"), cut_short([])) }
+  for n in 0..=16 { answers.add(Words.of("{n}"), cut_short([]), 100) }
   expect answers.look_up(Words.of("0")) is none
   expect answers.look_up(Words.of("1")) is not none
 }

@@ -242,7 +242,7 @@ pub fn Search.reply(edit self, id: Int, found: Found) {
   asked = @requests.query_of(id) else return
   @requests.finish(id)
   @requests.cancel_older_than(id)
-  @answers.add(asked, found)
+  @answers.add(asked, found, @settings.max_places)
   @use_answers()
 }
 

@@ -11,6 +11,9 @@ pub data Settings {
   // How many suggestions are shown. A server that gives more lets more text be narrowed locally.
   max_rows: Count = 8,
 
+  // The most places that are kept from one reply. A longer one counts as cut short.
+  max_places: Count = 100,
+
   // How long a request may take before it's canceled, and counts as failed.
   request_timeout: Timeout = 5s,
 

@@ -289,7 +289,7 @@ test "whatever the server's order, a narrowed list has exact names first, and En
   }
 
   ranked = named + others
-  var session = Session(Settings { max_rows })
+  var session = Session(Settings { max_rows, max_places: max(given.size, 1) })
   _ = session.set_text(earlier_text, 0s)
   step = if is_waiting {
     _ = session.set_text(typed.spelled, 100ms)

@@ -23,6 +23,7 @@ func cSettings(s Settings) C.typeahead_Settings {
 		min_letters:     C.int64_t(s.MinLetters),
 		max_text_bytes:  C.int64_t(s.MaxTextBytes),
 		max_rows:        C.int64_t(s.MaxRows),
+		max_places:      C.int64_t(s.MaxPlaces),
 		request_timeout: cDuration(s.RequestTimeout),
 		enter_timeout:   cDuration(s.EnterTimeout),
 	}
@@ -33,6 +34,7 @@ func goSettings(s C.typeahead_Settings) Settings {
 		MinLetters:     int(s.min_letters),
 		MaxTextBytes:   int(s.max_text_bytes),
 		MaxRows:        int(s.max_rows),
+		MaxPlaces:      int(s.max_places),
 		RequestTimeout: goDuration(s.request_timeout),
 		EnterTimeout:   goDuration(s.enter_timeout),
 	}

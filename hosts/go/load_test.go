@@ -2,6 +2,7 @@ package typeahead
 
 import (
 	"fmt"
+	"math"
 	"strings"
 	"testing"
 	"time"
@@ -37,7 +38,7 @@ func TestHugeTextDismissed(t *testing.T) {
 }
 
 func TestTapAtTheEndOfAHugeList(t *testing.T) {
-	settings := DefaultSettings()
+	settings := keeping(math.MaxInt)
 	settings.MaxRows = 100_000
 	s := open(t, settings)
 	places := towns(100_000)
@@ -49,7 +50,7 @@ func TestTapAtTheEndOfAHugeList(t *testing.T) {
 }
 
 func TestHugeAnswer(t *testing.T) {
-	s := open(t, DefaultSettings())
+	s := open(t, keeping(math.MaxInt))
 	places := towns(100_000)
 	s.SetText("sa", at(0))
 	gives(t, Step{Redraw: &View{1, places[:8], Partial, NoHighlight}})(s.Reply(1, Found{places, true}, at(1)))
@@ -57,7 +58,7 @@ func TestHugeAnswer(t *testing.T) {
 }
 
 func TestExactNameAtTheEndOfAHugeAnswer(t *testing.T) {
-	s := open(t, DefaultSettings())
+	s := open(t, keeping(math.MaxInt))
 	exact := Place{ID: "exact", Label: "São Town (Brazil)"}
 	places := append(towns(100_000), exact)
 	s.SetText("sa", at(0))
@@ -70,7 +71,7 @@ func TestExactNameAtTheEndOfAHugeAnswer(t *testing.T) {
 }
 
 func TestHugeAnswerFullOfApostrophes(t *testing.T) {
-	s := open(t, DefaultSettings())
+	s := open(t, keeping(math.MaxInt))
 	places := towns(100_000)
 	for i := range places {
 		places[i].Label = fmt.Sprintf("Sa’Town'%d（Brazil）", i)

@@ -30,6 +30,12 @@ func open(t testing.TB, settings Settings) *Session {
 	return s
 }
 
+func keeping(maxPlaces int) Settings {
+	settings := DefaultSettings()
+	settings.MaxPlaces = maxPlaces
+	return settings
+}
+
 // gives returns a check for a call's results, as in gives(t, Step{})(s.Tick(now)).
 func gives(t *testing.T, want Step) func(Step, error) {
 	return func(got Step, err error) {
@@ -177,20 +183,36 @@ func TestBadInputLeavesTheSessionUsable(t *testing.T) {
 }
 
 func TestSettings(t *testing.T) {
-	if got := DefaultSettings(); got != (Settings{2, 256, 8, 5 * time.Second, 1500 * time.Millisecond}) {
+	if got := DefaultSettings(); got != (Settings{2, 256, 8, 100, 5 * time.Second, 1500 * time.Millisecond}) {
 		t.Errorf("the defaults are %v", got)
 	}
 	if _, err := NewSession(Settings{}); err == nil {
 		t.Error("settings of zero were accepted")
 	}
 
-	s := open(t, Settings{MinLetters: 1, MaxTextBytes: 3, MaxRows: 2, RequestTimeout: math.MaxInt64, EnterTimeout: time.Second})
+	s := open(t, Settings{MinLetters: 1, MaxTextBytes: 3, MaxRows: 2, MaxPlaces: 3, RequestTimeout: math.MaxInt64, EnterTimeout: time.Second})
 	gives(t, Step{})(s.SetText("muni", at(0)))
 	if step, _ := s.SetText("m", at(1000)); step.Send == nil || step.WakeAt.Year() < 2300 {
 		t.Errorf("with no timeout, got %s", describe(step))
 	}
 	gives(t, Step{Redraw: &View{1, []Place{mumbai, munich}, Partial, NoHighlight}})(
 		s.Reply(1, Found{[]Place{mumbai, munich, murcia}, true}, at(1100)))
+}
+
+func TestMaxPlaces(t *testing.T) {
+	for _, maxPlaces := range []int{0, -1} {
+		if _, err := NewSession(keeping(maxPlaces)); err == nil {
+			t.Errorf("a MaxPlaces of %d was accepted", maxPlaces)
+		}
+	}
+
+	s := open(t, keeping(1))
+	s.SetText("mu", at(0))
+	for _, dropped := range []Place{{ID: "\xff"}, {Label: "\xff"}, {Keywords: "\xff"}} {
+		failsWith(t, ErrInvalidText)(s.Reply(1, Found{Places: []Place{mumbai, dropped}}, at(50)))
+	}
+	gives(t, Step{Redraw: &View{1, []Place{mumbai}, Partial, NoHighlight}})(
+		s.Reply(1, Found{[]Place{mumbai, munich}, true}, at(100)))
 }
 
 // Several goroutines share each session, and it's closed while they're at it.

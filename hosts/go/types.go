@@ -7,6 +7,7 @@ type Settings struct {
 	MinLetters     int           // Text with fewer letters is only searched for on Enter.
 	MaxTextBytes   int           // Longer text is never searched for.
 	MaxRows        int           // How many suggestions are shown.
+	MaxPlaces      int           // The most places that are kept from one reply. A longer one counts as cut short.
 	RequestTimeout time.Duration // A request that takes longer is canceled, and counts as failed.
 	EnterTimeout   time.Duration // How long Enter waits for an answer.
 }
