@@ -5,7 +5,7 @@ import random
 import ./answers { Found, Place }
 import ./menu { UnknownList, UnknownRow, View }
 import ./search { Status }
-import ./settings { Settings }
+import ./settings { Count, Settings }
 import ./typeahead { Outcome, Session, Step }
 
 // Two letters, so that random typing keeps finding things.
@@ -95,7 +95,8 @@ type Action =
 type Hand { rows: List<Place>, row: Int }
 
 type World {
-  session: Session = Session(Settings { max_rows, enter_timeout, request_timeout }),
+  session: Session,
+  max_places: Int,
   now: Duration = 0s,
   wake_at: Duration? = none,
   text: Text = "",
@@ -125,11 +126,17 @@ type World {
   sent_at: Map<Int, Duration> = Map(),
   last_reply: Int = 0,
 
-  // The replies that came while they were wanted, with their texts, oldest first.
+  // The replies that came while they were wanted, with their texts, oldest first. They have only
+  // the places that are kept.
   answered: List<(Text, Found)> = [],
 
   // The situations that this run has reached.
   reached: Set<Text> = Set(),
+}
+
+fn World.new(max_places: Count) -> World {
+  settings = Settings { max_rows, max_places, enter_timeout, request_timeout }
+  World { session: Session(settings), max_places }
 }
 
 fn World.latest_view(self) -> View { @on_the_way.last() else @on_page }
@@ -335,7 +342,14 @@ fn World.reply(edit self, request: (Int, Text), server: Server = :sound, is_want
   (id, text) = request
   found = server.search(id, text)
   if is_wanted {
-    @answered.push((text, found))
+    var kept = found
+    while kept.places.size > @max_places {
+      _ = kept.places.pop()
+      kept.is_complete = false
+      @reached.add(if found.is_complete { "cut a complete reply" } else { "cut a reply further" })
+    }
+
+    @answered.push((text, kept))
     @last_reply = id
   }
 
@@ -508,18 +522,18 @@ fn World.expect_an_answer(edit self) {
 }
 
 test "the rules hold after any events" (actions: List<Action>) {
-  var world = World {}
+  var world = World(each(1, max_rows, server_limit - 1, server_limit, 100))
   for action in actions { world.act(action) }
   world.expect_an_answer()
 }
 
 // Plays long runs of `kinds` of action, and returns the situations that they reach.
-fn reached_by(kinds: [Action]) -> Set<Text> {
+fn reached_by(kinds: [Action], max_places: Count = 100) -> Set<Text> {
   // With no extra keys, the text is seldom typed on far enough to be a place's name.
   actions = kinds + [Action.a, :a, :b, :b, :backspace, :clear, :oldest_reply]
   var reached = Set<Text>()
   for seed in 0..600 {
-    var rng = random.new(seed), world = World {}
+    var rng = random.new(seed), world = World(max_places)
     for _ in 0..200 { world.act(actions[rng.below(actions.size)]) }
     world.expect_an_answer()
     reached.add_all(world.reached)
@@ -558,4 +572,15 @@ test "the rules hold through long runs with a pointer too" {
     "caught up",
     "Enter's outcome during a hold",
   ]))
+}
+
+test "the rules hold through long runs in which replies are too long to keep" {
+  expect reached_by(Action.all, max_places: each(max_rows - 1, server_limit - 1))
+    .has_all(Set.of<Text>([
+      "cut a complete reply",
+      "cut a reply further",
+      "guessed",
+      "narrowed",
+      "waited",
+    ]))
 }
