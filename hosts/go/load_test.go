@@ -85,6 +85,41 @@ func TestHugeAnswerFullOfApostrophes(t *testing.T) {
 	gives(t, Step{Redraw: &View{3, []Place{long}, Complete, NoHighlight}})(s.SetText("saaaa", at(3)))
 }
 
+// The default keeps the first 100, so the last place has to be asked for.
+func TestHugeAnswerIsCutShort(t *testing.T) {
+	s := open(t, DefaultSettings())
+	places := towns(100_000)
+	s.SetText("sa", at(0))
+	gives(t, Step{Redraw: &View{1, places[:8], Partial, NoHighlight}})(s.Reply(1, Found{places, true}, at(1)))
+	gives(t, Step{Send: &Request{2, "sao 99999"}, Redraw: &View{2, nil, Provisional, NoHighlight}, WakeAt: at(5002)})(
+		s.SetText("sao 99999", at(2)))
+}
+
+// heldAfter returns the bytes in a Session's heap after 16 replies of that many places.
+func heldAfter(t *testing.T, count int) int {
+	s := open(t, DefaultSettings())
+	places := towns(count)
+	for n := range 16 {
+		s.SetText("", at(n))
+		step, _ := s.SetText(fmt.Sprint("sao ", 10+n), at(n))
+		if step.Send == nil {
+			t.Fatalf("request %d wasn't sent", n)
+		}
+		gives(t, Step{Redraw: &View{step.Redraw.List + 1, places[:8], Partial, NoHighlight}})(
+			s.Reply(step.Send.ID, Found{Places: places}, at(n)))
+	}
+	return int(s.state.heap.size)
+}
+
+func TestDroppedPlacesHoldNoMemory(t *testing.T) {
+	want := heldAfter(t, 100)
+	for _, count := range []int{101, 2000, 20_000} {
+		if got := heldAfter(t, count); got != want {
+			t.Errorf("replies of %d places leave %d bytes, and those of 100 leave %d", count, got, want)
+		}
+	}
+}
+
 // A keystroke that narrows a complete answer of 50 places, and redraws.
 func BenchmarkKeystroke(b *testing.B) {
 	s := open(b, DefaultSettings())
