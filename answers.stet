@@ -39,6 +39,12 @@ spec fn Place.is_named(self, query: Words) -> Bool {
 // The places for some text. `is_complete` says that there are no others.
 pub data Found { places: List<Place>, is_complete: Bool }
 
+// What's kept of a reply: all of it, or else its top `max_places`, which aren't complete.
+pub spec fn Found.cut_to(self, max_places: Count) -> Found {
+  if @places.size <= max_places { return self }
+  Found { places: @places[..max_places], is_complete: false }
+}
+
 // False if this passes for every match for `query`, though `place` matches and is left out.
 pub spec fn Found.accounts_for(self, query: Words, place: Place) -> Bool {
   if @is_complete and query.finds(place.words()) { @places.has(place) } else { true }
@@ -204,7 +210,11 @@ pub spec fn Answers.have_own(self, query: Words) -> Bool {
 
 pub spec fn Answers.are_none(self) -> Bool { @oldest_first.is_empty() }
 
-// Whether these are the last 15 answers of `earlier`, and then `found` just as the server gave it.
+pub spec fn Answers.are_within(self, max_places: Int) -> Bool {
+  every answer in @oldest_first { answer.entries.size <= max_places }
+}
+
+// Whether these are the last 15 answers of `earlier`, and then `found` just as it is.
 pub spec fn Answers.follow(self, earlier: Answers, query: Words, found: Found) -> Bool {
   @oldest_first.last() is some(newest)
     and newest.is_copy_of(query, found)
@@ -212,17 +222,20 @@ pub spec fn Answers.follow(self, earlier: Answers, query: Words, found: Found) -
 }
 
 pub fn Answers.add(edit self, query: Words, found: Found, max_places: Count) {
-  claim @follow(old self, query, found)
+  spec cut = found.cut_to(max_places)
+  claim @follow(old self, query, cut)
+  claim if (old self).are_within(max_places) { @are_within(max_places) }
 
   // From now on, it's the answer for any text that it's enough for, unless that has its own.
   claim every later: Words {
-    if found.covers(query, later) {
+    if cut.covers(query, later) {
       @look_up(later) is some(answer)
-        and (answer.places == ranked(found.places, query, later)
+        and (answer.places == ranked(cut.places, query, later)
           or (later != query and (old self).have_own(later)))
     }
   }
 
+  // Dropping places never leaves an answer that passes for complete without one of its matches.
   claim every place: Place {
     if (old self).account_for(place) and found.accounts_for(query, place) { @account_for(place) }
   }

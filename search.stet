@@ -61,6 +61,9 @@ pub type Search {
       and (@status is :complete) == (found.is_complete and found.places.size <= @settings.max_rows)
   }
 
+  // No more of a reply is kept than the settings allow.
+  claim @answers.are_within(@settings.max_places)
+
   // Once there's nothing to ask, no reply is awaited, and so none can change the rows.
   claim if @status is :idle | :complete | :partial { @requests.are_none() and @held is none }
 
@@ -123,7 +126,8 @@ pub spec fn Search.keeps_track(self, before: Search, send: Request?) -> Bool {
     }
 }
 
-// Whether the answers are those of `before`, with the reply to request `id` if that was awaited.
+// Whether the answers are those of `before`, with what's kept of the reply to request `id` if that
+// was awaited.
 pub spec fn Search.remembers(self, before: Search, id: Int, found: Found) -> Bool {
   opaque
   asked = before.requests.query_of(id) else return @answers == before.answers
@@ -135,7 +139,7 @@ pub spec fn Search.remembers(self, before: Search, id: Int, found: Found) -> Boo
     }
   }
 
-  @answers.follow(before.answers, asked, found) and hides_nothing
+  @answers.follow(before.answers, asked, found.cut_to(@settings.max_places)) and hides_nothing
 }
 
 pub fn Search.new(settings: Settings) -> Search { Search { settings } }
@@ -227,14 +231,18 @@ pub fn Search.reply(edit self, id: Int, found: Found) {
 
   claim @remembers(old self, id, found)
 
-  // If it's enough for the text, it gives the suggestions.
-  claim if (old @requests).query_of(id) is some(asked) and found.covers(asked, @query) {
+  // If what's kept is enough for the text, it gives the suggestions.
+  spec kept = found.cut_to((old @settings).max_places)
+  claim if (old @requests).query_of(id) is some(asked) and kept.covers(asked, @query) {
     @status.is_answered()
       and @answers.look_up(@query) is some(answer)
-      and if (old self).is_up_to_date() { answer.places == ranked(found.places, asked, @query) }
+      and if (old self).is_up_to_date() { answer.places == ranked(kept.places, asked, @query) }
   }
 
   claim @status.is_answered() or @status == old @status
+
+  // It makes nothing due sooner, so a tick that was on time still is.
+  claim if @next_deadline() is some(at) { (old self).next_deadline() is some(was) and was <= at }
 
   // A reply for earlier text never cancels the request for this one.
   claim if (old self).is_attended() { @is_attended() }

@@ -486,15 +486,18 @@ export fn Session.reply(edit self, id: Int, found: Found, now: Duration) -> Step
   claim @carries_on(result, old @phase, (old self).time_of(now))
   claim @puts_nothing_off(old self, now) and @respects_hold(result, old self, now)
 
-  // It's remembered as the server gave it, and so as complete only if the server said so.
+  // It's remembered as the server gave it, up to `max_places`. It's complete only if the server
+  // said so, and no place was dropped.
   claim @search.remembers(old @search, id, found)
 
-  // If it's enough for the text, it gives the suggestions, or else the waiting Enter its outcome.
+  // If what's kept is enough for the text, it gives the suggestions, or else the waiting Enter its
+  // outcome.
+  spec kept = found.cut_to((old @search.settings).max_places)
   claim if (old @search.requests).query_of(id) is some(asked)
-      and found.covers(asked, @search.query) {
+      and kept.covers(asked, @search.query) {
     @search.answers.look_up(@search.query) is some(answer)
       and (@search.status.is_answered() or result.outcome is not none)
-      and if (old self).is_in_step() { answer.places == ranked(found.places, asked, @search.query) }
+      and if (old self).is_in_step() { answer.places == ranked(kept.places, asked, @search.query) }
   }
 
   // A reply that isn't awaited changes no row, and after one that is, no earlier one is awaited.
