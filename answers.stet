@@ -196,6 +196,12 @@ pub spec fn Answers.gave(self, query: Words, place: Place) -> Bool {
   }
 }
 
+// Whether `place` is kept from any reply.
+pub spec fn Answers.hold(self, place: Place) -> Bool {
+  opaque
+  any answer in @oldest_first { answer.places().has(place) }
+}
+
 // Whether these are the places, in order, that the server gave for that very text.
 pub spec fn Answers.listed(self, query: Words, places: [Place]) -> Bool {
   any answer in @oldest_first {
@@ -284,6 +290,10 @@ pub fn Answers.look_up(self, query: Words) -> Found? {
     every place in found.places { query.finds(place.words()) or @gave(query, place) }
   }
 
+  claim if result is some(found) {
+    every place in found.places { @hold(place) }
+  }
+
   if @oldest_first.last_where(answer => answer.query == query) is some(answer) {
     return answer.found_for(query)
   }
@@ -296,7 +306,7 @@ pub fn Answers.look_up(self, query: Words) -> Found? {
 // to show while its own answer is on the way.
 pub fn Answers.add_guesses(self, query: Words, edit rows: List<Place>, max_rows: Int) {
   claim rows.size >= (old rows).size and rows[..(old rows).size] == old rows
-  claim every row in rows[(old rows).size..] { query.finds(row.words()) }
+  claim every row in rows[(old rows).size..] { query.finds(row.words()) and @hold(row) }
 
   for answer in reverse @oldest_first {
     for entry in answer.entries {

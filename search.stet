@@ -64,6 +64,11 @@ pub type Search {
   // No more of a reply is kept than the settings allow.
   claim @answers.are_within(@settings.max_places)
 
+  // A new row, even a guess, is a place that was kept. So one that was dropped is never shown.
+  claim every pub method {
+    every row in @rows { (old @rows).has(row) or @answers.hold(row) }
+  }
+
   // Once there's nothing to ask, no reply is awaited, and so none can change the rows.
   claim if @status is :idle | :complete | :partial { @requests.are_none() and @held is none }
 
@@ -191,6 +196,8 @@ pub fn Search.stop(edit self) {
 fn Search.look_for(edit self, take query: Words, held: Held, now: Duration) {
   claim @is_attended() and @status is not :idle | :failed and not @requests.are_overdue(@query, now)
   claim @over_by() <= max((old self).over_by(), held.send_at + @settings.request_timeout)
+  claim @requests.follow(old @requests, none)
+  claim every row in @rows { (old @rows).has(row) or @answers.hold(row) }
 
   @status = :provisional
   @rows.retain(row => query.finds(row.words()))
@@ -205,6 +212,7 @@ fn Search.look_for(edit self, take query: Words, held: Held, now: Duration) {
 
 fn Search.use_answers(edit self) {
   claim @is_up_to_date() and @over_by() <= (old self).over_by()
+  claim every row in @rows { (old @rows).has(row) or @answers.hold(row) }
 
   found = @answers.look_up(@query) else {
     @answers.add_guesses(@query, edit @rows, @settings.max_rows)
