@@ -44,7 +44,14 @@ Four things are up to you:
 - **Set `Complete` only when a reply has every match.** A place matches if each typed word begins a word of its label or keywords, ignoring case and accents. Any punctuation ends a word. But where words have just one apostrophe between them, the whole run is a word too, so Xi'an has xi, an and xian, and Ka'a'awa has ka, a, awa and kaaawa. The apostrophes are ' ‘ ’ ʻ and ʼ (U+0027, U+2018, U+2019, U+02BB and U+02BC), and no other mark joins words. A typed apostrophe still ends a word, so "xi'an" doesn't find a place that is only spelled Xian.
 - **Call `RequestFailed` when your server gave up with nothing.** An empty reply that's cut short is an answer, and not a failure. Enter then submits the text as typed, and the text isn't asked for again while that answer is remembered.
 
-On our test machine, a keystroke that narrows 50 places takes about 16 µs from Go. A Session holds about 1 KB for each place in its last 16 answers. [NOTES.md](NOTES.md) has the finer rules.
+On our test machine, a keystroke that narrows 50 places takes about 16 µs from Go. [NOTES.md](NOTES.md) has the finer rules.
+
+## Long replies and memory
+`Settings.MaxPlaces` is the most places that are kept from one reply. It's 100 by default, and has to be positive. From a longer reply, that many are kept from the top, repeats included, and the rest are dropped at once.
+- **With the default, a Session holds about 1 MB** once it has 16 answers of 100 places or more. That's about 650 bytes for each place that's kept, with a label and keywords of six words in all. Longer ones take more.
+- **A reply that loses a place counts as cut short,** even if you set `Complete`. It's still the answer for its own text, shown as partial, but longer text is sent to the server and not narrowed. So a higher setting trades memory for fewer requests.
+- **It may be lower than `MaxRows`.** A reply then fills only that many rows.
+- **The whole reply is still checked,** so `Reply` gives `ErrInvalidText` even for a place that would be dropped.
 
 ## Taps, hovers and putting the list away
 | When | The page sends | You call | What it does |
@@ -71,9 +78,10 @@ In all else, a narrowed list has the order that the server chose for the earlier
 
 ## What's proved
 These hold of the library's calls for any events, in any order. They stop at the Steps that it returns, so they rely on the gateway to carry those out.
-- **Answers.** Each request has a new id and the text that's in the box. A reply that's awaited is remembered for that text, just as the server gave it, and nothing else is ever remembered. If the text is being searched for and a remembered answer is enough for it, the suggestions are the top rows of the server's answer for that very text, for as long as that's remembered, and otherwise those that the newest such answer gives.
+- **Answers.** Each request has a new id and the text that's in the box. A reply that's awaited is remembered for that text, just as the server gave it if it's within `MaxPlaces`, and nothing else is ever remembered. If the text is being searched for and a remembered answer is enough for it, the suggestions are the top rows of the server's answer for that very text, for as long as that's remembered, and otherwise those that the newest such answer gives.
+- **Long replies.** No remembered answer has more than `MaxPlaces` places. A longer reply is remembered as just that many from its top, in order, and as cut short. A place only joins the suggestions, even as a guess, if it's in a remembered answer, so one that was dropped has to come from another reply.
 - **Late replies.** Once the text has its answer, no reply redraws it, except to show that answer when a hover's second is up and its tick is late. Until then, a reply can only settle the text or add rows at the bottom, and one that a later request's reply has overtaken is ignored. Unless a highlight is holding the list, each row matches the text now in the box, or is from the server's answer for that very text.
-- **Cut-short lists.** An answer that was cut short settles no text but its own. Unless a highlight is holding it, a list that's called complete has every match, if the server's complete answers did.
+- **Cut-short lists.** An answer that was cut short, by the server or by `MaxPlaces`, settles no text but its own. Unless a highlight is holding it, a list that's called complete has every match, if the server's complete answers did.
 - **The highlight.** It enters the list that the arrow key names, if that's one of the last 16 and the list isn't dismissed, and moves by one row. No reply, failure, tick, hover or report of the same text then changes the view. Enter selects exactly the place in the highlighted row of the last view that the gateway was told to draw.
 - **Enter with no highlight** gives the top of the text's own answer, and never a guess. It gives the text as typed only if the list is dismissed, there are no words to search for, the answer has no places, the text's own request fails or times out, or Enter's time is up with no answer.
 - **Enter's wait.** A tick is due within the time limit of the first Enter, and any event from then on ends the wait, except an arrow key or a tap that's refused. It ends in one outcome, unless an edit, a highlight, a tap or Escape calls it off. There's no outcome without an Enter or a tap, and after one the list stays closed until the next edit or report of the text.
@@ -93,6 +101,7 @@ These hold of the library's calls for any events, in any order. They stop at the
 - That a whole run has the same outcomes, at the same times, with its hovers and without. [pointer.tests](pointer.tests) plays both, with no arrow keys or taps.
 - That a list which an arrow key brings back is called provisional.
 - Which guesses are shown, and that they keep their order through an edit.
+- That dropped places hold no memory. [load_test.go](hosts/go/load_test.go) compares a Session's bytes after replies of 100 to 20,000 places.
 - The Go package, including calls from several goroutines. It checks text for UTF-8 on every call, and the settings once.
 
-[simulation.tests](simulation.tests) plays random travelers, who type, tap, hover and dismiss, with a lagging page, late timers and an unreliable server that ranks each request differently. After each event, a separate model says exactly what the view, the outcome and the cancels have to be.
+[simulation.tests](simulation.tests) plays random travelers, who type, tap, hover and dismiss, with a lagging page, late timers and an unreliable server that ranks each request differently, and may give more places than are kept. After each event, a separate model says exactly what the view, the outcome and the cancels have to be.

@@ -152,7 +152,8 @@ func (s *Session) Leave(now time.Time) (Step, error) {
 	})
 }
 
-// Reply reports the server's answer to the Request with that id.
+// Reply reports the server's answer to the Request with that id. If it has more than MaxPlaces
+// places, the rest are dropped, and it counts as cut short even if it's Complete.
 func (s *Session) Reply(id int64, found Found, now time.Time) (Step, error) {
 	var pinner runtime.Pinner
 	defer pinner.Unpin()
