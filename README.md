@@ -77,26 +77,32 @@ When a complete answer is narrowed, the places whose name is exactly the text co
 In all else, a narrowed list has the order that the server chose for the earlier text, which may not be how it would rank this one. Guesses keep the order that they had. While the server's answer for that very text is remembered, it's the one that's used, in the server's order, even if it was cut short. Otherwise the newest answer that's enough for the text is used.
 
 ## What's proved
-These hold of the library's calls for any events, in any order. They stop at the Steps that it returns, so they rely on the gateway to carry those out.
-- **Answers.** Each request has a new id and the text that's in the box. A reply that's awaited is remembered for that text, just as the server gave it if it's within `MaxPlaces`, and nothing else is ever remembered. If the text is being searched for and a remembered answer is enough for it, the suggestions are the top rows of the server's answer for that very text, for as long as that's remembered, and otherwise those that the newest such answer gives.
-- **Long replies.** No remembered answer has more than `MaxPlaces` places. A longer reply is remembered as just that many from its top, in order, and as cut short. A place only joins the suggestions, even as a guess, if it's in a remembered answer, so one that was dropped has to come from another reply.
-- **Late replies.** Once the text has its answer, no reply redraws it, except to show that answer when a hover's second is up and its tick is late. Until then, a reply can only settle the text or add rows at the bottom, and one that a later request's reply has overtaken is ignored. Unless a highlight is holding the list, each row matches the text now in the box, or is from the server's answer for that very text.
-- **Cut-short lists.** An answer that was cut short, by the server or by `MaxPlaces`, settles no text but its own. Unless a highlight is holding it, a list that's called complete has every match, if the server's complete answers did.
-- **The highlight.** It enters the list that the arrow key names, if that's one of the last 16 and the list isn't dismissed, and moves by one row. No reply, failure, tick, hover or report of the same text then changes the view. Enter selects exactly the place in the highlighted row of the last view that the gateway was told to draw.
-- **Enter with no highlight** gives the top of the text's own answer, and never a guess. It gives the text as typed only if the list is dismissed, there are no words to search for, the answer has no places, the text's own request fails or times out, or Enter's time is up with no answer.
-- **Enter's wait.** A tick is due within the time limit of the first Enter, and any event from then on ends the wait, except an arrow key or a tap that's refused. It ends in one outcome, unless an edit, a highlight, a tap or Escape calls it off. There's no outcome without an Enter or a tap, and after one the list stays closed until the next edit or report of the text.
-- **A tap** selects exactly the place that was drawn in that row of that list, and closes the list. It's refused only if the list isn't one of the last 16 or had no such row, says which, and then changes nothing. After an outcome, it isn't refused and gives no other.
-- **A hover** over rows holds the view for 1 s, and a tick is due by then. Until then no reply, failure, tick, hover or report of the same text redraws, unless it brings Enter's outcome. Once the hold is over, the view is up to date unless a row is highlighted. To the search, the highlight and a waiting Enter, a hover is exactly a tick ([resting.stet](proofs/resting.stet)). An answer that it's holding back still gives Enter its best match at once.
-- **A dismissed list** is empty and idle. Nothing is sent, awaited or drawn, and no tick is due, until an edit, a report of the text or an arrow key starts a new search, with no highlight. Escape never gives an outcome, and Enter after it gives the text as typed at once. Leaving the box dismisses the list too, unless an Enter is waiting.
-- **Trying again.** A request that has already failed or run out of time is never held against the next edit or Enter, even if its tick is late. The edit isn't shown as failed, and Enter waits for the answer if it needs one, unless the list is dismissed.
-- **When typing stops,** the search has its suggestions or has failed within 400 ms plus the request timeout, whatever replies, failures, hovers and arrow keys come, unless the text is too short or too long to search for. It fails only if the text's own request fails or times out. The time limit is for a gateway that ticks when it's asked to, and a traveler who doesn't press Enter, tap a row or dismiss the list. A highlight or a hover holds the result back until it's over. [waiting.stet](proofs/waiting.stet) has this proof.
-- **Exact names.** A narrowed list has them first, in either spelling, keeps the server's order among them and among the rest, and neither loses nor repeats a match before it's cut to its rows. So if it has one, Enter's best match has that name. The server's answer for that very text keeps its order. If an answer with a place is on screen, the first Enter with no highlight gives its top row at once.
-- No index or sum can go out of range, short of a counter overflowing.
+These hold for any events, in any order. They're about the Steps that the library returns, so they rely on the gateway to carry those out. They also take as given how text is split into words, what matches it and what a place's name is, which are only tested. Text that's longer than `MaxTextBytes` counts as having no words.
+
+Below, *the text's answer* is the server's answer for that very text, or one that's narrowed from a complete answer for earlier text. A reply is *awaited* until its request ends or is canceled.
+
+- **Answers.** Each request has a new id, and the text that's in the box. An awaited reply is remembered for that text, just as the server gave it if it's within `MaxPlaces`. Nothing else is ever remembered.
+- **Suggestions.** While the text is being searched for, they're the top rows of the server's answer for that very text, if that's remembered. Otherwise they come from the newest remembered answer that can be narrowed to it, if there is one.
+- **Long replies.** No remembered answer has more than `MaxPlaces` places. A longer reply is remembered as just that many from its top, in order, and as cut short. A place only joins the suggestions, even as a guess, if it's in a remembered answer. So one that was dropped has to come from another reply.
+- **Late replies.** A reply that isn't awaited is ignored, and once an awaited one is in, no earlier one is awaited. Until the text has its answer, a reply can only bring that answer or add rows at the bottom. After that, no reply redraws the list, except to show an answer that a hover held back.
+- **Rows.** Unless a row is highlighted, each row matches the text now in the box, or is from the server's answer for that very text. That the list empties when the text is cleared, too short or too long is only tested.
+- **Cut-short lists.** An answer that was cut short, by the server or by `MaxPlaces`, is never the answer for other text. Unless a row is highlighted, a list that's called complete has every match, if the server's complete answers did.
+- **The highlight.** It enters the list that the arrow key names, if that's one of the last 16 and the list isn't dismissed or closed by an outcome. It moves by one row. No reply, failure, tick, hover or report of the same text then changes the view. Enter selects exactly the place in the highlighted row of the last view that the gateway was told to draw.
+- **Enter with no highlight** gives the top of the text's answer, and never a guess. If that place is already on screen as the answer, or a hover is holding it back, Enter gives it at once. It gives the text as typed only if the list is dismissed, the text has no words, the answer has no places, the text's own request fails or times out, or Enter's time is up with no answer.
+- **Enter's wait** ends in one outcome, unless an edit, a highlight, a tap or Escape calls it off. A tick is due by the first Enter's time limit. Once that time is up, the next event ends the wait, unless it's an arrow key or a tap that's refused.
+- **Outcomes.** There's none without an Enter or a tap. After one, the list stays closed and there's no other until the next `SetText`.
+- **A tap** selects exactly the place that was drawn in that row of that list, and closes the list. It's refused only if the list isn't one of the last 16 or had no such row. It then says which, and changes nothing. After an outcome, it does nothing and isn't refused.
+- **A hover** over rows holds the view for 1 s, and a tick is due by then. During the hold, no reply, failure, tick, hover or report of the same text redraws, unless it brings Enter's outcome. Afterwards the view is up to date, unless a row is highlighted. Apart from holding the view, a hover does just what a tick would ([resting.stet](proofs/resting.stet)).
+- **A dismissed list** is empty and idle. Nothing is sent, awaited or drawn, and no tick is due, until `SetText` or an arrow key starts a new search, with no highlight. Escape never gives an outcome, and Enter after it gives the text as typed at once. Leaving the box dismisses the list too, unless an Enter is waiting.
+- **Trying again.** A request that has already failed or run out of time never counts against the next edit or a new Enter, even if its tick is late. The edit isn't shown as failed, and Enter waits for the answer if it needs one, unless the list is dismissed. A second Enter during that wait doesn't try again.
+- **When typing stops,** the search has its suggestions or has failed within 400 ms plus the request timeout, unless the text is too short or too long to search for. It fails only if the text's own request fails or times out. A highlight or a hover holds the result back until it's over. The time limit is proved for a gateway that ticks when it's asked to, and for any replies, failures, hovers and arrow keys after the last edit ([waiting.stet](proofs/waiting.stet)). That a report of the same text doesn't put the search off is only tested.
+- **Exact names.** A narrowed list has them first, with their apostrophes or without, so if it has one, Enter's best match has that name. It keeps the server's order among them and among the rest, and neither loses nor repeats a match before it's cut to its rows. The server's answer for that very text keeps its order.
+- **No index or sum goes out of range** in this project's Stet code, short of a counter overflowing. That leaves out the Unicode routines that it calls.
 
 ## What's only tested
-- Splitting text into words, folding case and accents, counting letters, joining words at apostrophes, where a name ends, and the rule for a match. The proofs take these as given. So it's only tested that a place is found without its apostrophes, and that a name typed in full matches its place. [spellings.tests](spellings.tests) types drawn labels in both spellings.
+- Splitting text into words, folding case and accents, counting letters, joining words at apostrophes, where a name ends, and the rule for a match. So it's only tested that a place is found without its apostrophes, and that a name typed in full matches its place. [spellings.tests](spellings.tests) types drawn labels in both spellings.
 - The rhythm, what counts as a paste, and just when a request is sent.
-- Which ids a Step says to cancel, that at most 3 requests are in flight, and that a request is given all of its timeout.
+- Which requests are canceled and that a Step says so, that at most 3 requests are in flight, and that a request is given all of its timeout.
 - That a failure is shown as soon as it's reported, unless the view is held.
 - That a whole run has the same outcomes, at the same times, with its hovers and without. [pointer.tests](pointer.tests) plays both, with no arrow keys or taps.
 - That a list which an arrow key brings back is called provisional.
