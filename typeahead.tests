@@ -452,3 +452,49 @@ test "an Enter after a refused arrow key gives the best match" {
   expect session.arrow(:up, on_page, 300ms) fails UnknownList { .. }
   expect session.enter(400ms).outcome == :best_match(paris)
 }
+
+// Makes the text `text` at 200 ms, and expects no request.
+fn Session.narrow_to(edit self, text: Str) {
+  step = @set_text(text, 200ms)
+  expect step.send is none and step.wake_at is none
+}
+
+const virginias: List<Str> = ["West Virginia, United States", "Virginia, United States"]
+
+test "a label that's typed in full comes first, and Enter takes it" {
+  var session = answered("vi", complete(labeled(virginias)))
+  session.narrow_to(each("Virginia, United States", "virginia united states"))
+  expect session.shows(virginias.reversed(), :complete)
+  expect session.enter(300ms).outcome == :best_match(place("Virginia, United States"))
+}
+
+test "a label that's partly typed earns nothing" {
+  var session = answered("vi", complete(labeled(virginias)))
+  session.narrow_to("virginia united")
+  expect session.shows(virginias, :complete)
+}
+
+test "a whole label isn't put first in the server's answer for that very text" {
+  var session = answered("Virginia, United States", complete(labeled(virginias)))
+  expect session.shows(virginias, :complete)
+  expect session.enter(300ms).outcome == :best_match(place("West Virginia, United States"))
+}
+
+test "a whole label isn't put first among guesses" {
+  var session = answered("vi", cut_short(labeled(virginias)))
+  _ = session.set_text("Virginia, United States", 200ms)
+  expect session.shows(virginias, :provisional)
+}
+
+test "a whole label comes after an exact name, before the list is cut to its rows" {
+  found = complete(labeled(["Disneyland Paris, France", "Paris, France", "Paris France (hotel)"]))
+  var session = answered("pa", found, Settings { max_rows: 2 })
+  session.narrow_to("Paris, France")
+  expect session.shows(["Paris France (hotel)", "Paris, France"], :partial)
+}
+
+test "a whole label is exact with or without its apostrophe" {
+  var session = answered("xi", complete(labeled(["Xi'an North, China", "Xi'an, China"])))
+  session.narrow_to(each("xian china", "xi'an, china"))
+  expect session.shows(["Xi'an, China", "Xi'an North, China"], :complete)
+}
