@@ -36,6 +36,10 @@ spec fn Place.is_named(self, query: Words) -> Bool {
   @name().apart == query or @name().joined == query
 }
 
+spec fn Place.is_labeled(self, query: Words) -> Bool {
+  Words.of(@label) == query or Words.joined(@label) == query
+}
+
 // The places for some text. `is_complete` says that there are no others.
 pub data Found { places: List<Place>, is_complete: Bool }
 
@@ -50,10 +54,14 @@ pub spec fn Found.accounts_for(self, query: Words, place: Place) -> Bool {
   if @is_complete and query.finds(place.words()) { @places.has(place) } else { true }
 }
 
-// False if some place is named exactly `query`, and the first one isn't.
-pub spec fn Found.favors_name(self, query: Words) -> Bool {
+// False if some place is named exactly `query`, and the first one isn't. Also false if `query` is
+// some place's whole label, and it's neither the first one's label nor its name.
+pub spec fn Found.favors_exact(self, query: Words) -> Bool {
   every place in @places {
-    if place.is_named(query) { @places[0].is_named(query) }
+    (not place.is_named(query) or @places[0].is_named(query))
+      and (not place.is_labeled(query)
+        or @places[0].is_labeled(query)
+        or @places[0].is_named(query))
   }
 }
 
@@ -282,8 +290,9 @@ pub fn Answers.look_up(self, query: Words) -> Found? {
   // An answer that was cut short stands for no text but its own.
   claim if result is some(found) and not found.is_complete { @listed(query, found.places) }
 
-  // Only the server, when it's asked for that very text, can put another place above an exact name.
-  claim if result is some(found) { @listed(query, found.places) or found.favors_name(query) }
+  // Only the server, when it's asked for that very text, can put another place above an exact name
+  // or a whole label.
+  claim if result is some(found) { @listed(query, found.places) or found.favors_exact(query) }
 
   // Each place matches the text, or else the server gave it for that very text.
   claim if result is some(found) {

@@ -11,7 +11,7 @@ import ./typeahead { Outcome, Session, Step }
 // Two letters, so that random typing keeps finding things.
 const labels = [
   "aab", "ab ba", "aaa", "abb", "ba", "aa b", "aaab", "bab a", "abab", "aba", "aaba", "bb",
-  "bab, a", "a'ab", "b'a'b",
+  "bab, a", "a'ab", "b'a'b", "b, a",
 ]
 
 const max_rows = 3
@@ -32,6 +32,14 @@ fn spellings(label: Str) -> List<Text> { [label.replace("'", " "), label.replace
 
 fn is_named(place: Place, text: Str) -> Bool {
   spellings(place.label.cut(',').0).any(name => same_words(name, text))
+}
+
+fn is_labeled(place: Place, text: Str) -> Bool {
+  spellings(place.label.replace(",", "")).any(label => same_words(label, text))
+}
+
+fn rank(place: Place, text: Str) -> Int {
+  if is_named(place, text) { 0 } else if is_labeled(place, text) { 1 } else { 2 }
 }
 
 // A hurried server stops after one place or none. A loose one adds a place that doesn't match.
@@ -157,7 +165,7 @@ fn World.narrowed_answer(self) -> Found? {
       and found.places.all(place => matches(asked).has(place))
   )
   places = found.places.filter(place => matches(@text).has(place))
-  Found { places: places.sorted_by(place => not is_named(place, @text)), is_complete: true }
+  Found { places: places.sorted_by(place => rank(place, @text)), is_complete: true }
 }
 
 fn World.status(self) -> Status {

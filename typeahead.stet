@@ -167,7 +167,7 @@ spec fn Session.stands_by(self, step: Step, before: Session) -> Bool {
     some(:selected(place)) => before.menu.highlighted() == place
     some(:best_match(place)) => @search.answers.look_up(@search.query) is some(found)
       and found.places.first() == place
-      and (@search.answers.listed(@search.query, found.places) or found.favors_name(@search.query))
+      and (@search.answers.listed(@search.query, found.places) or found.favors_exact(@search.query))
     some(:as_typed(text)) => text == @search.text
     none => true
   }

@@ -233,7 +233,7 @@ test "Down and Enter select the place on screen, though an exact name has since 
   expect session.enter(400ms).outcome == :selected(place("New York"))
 }
 
-// The parts of a label. `plain` is written by hand, so the next test shares no code with the
+// The parts of a label. `plain` is written by hand, so the next tests share no code with the
 // library.
 table Name | spelled: Str | plain: Str {
   york     | "York"       | "york"
@@ -259,45 +259,47 @@ table Region    | spelled: Str   | plain: Str {
 
 type Listing { name: Name, region: Region, has_keywords: Bool }
 
+fn Listing.spelled(self) -> Text { "{@name.spelled}{@region.spelled}" }
+
+fn Listing.plain(self) -> Text { "{@name.plain} {@region.plain}".trim() }
+
 fn Listing.matches(self, text: Str) -> Bool {
-  words = " {@name.plain} {@region.plain} {if @has_keywords { "new york" } else { "" }}"
+  words = " {@plain()} {if @has_keywords { "new york" } else { "" }}"
   text.words().all(typed => words.contains(" {typed}"))
 }
 
-test "whatever the server's order, a narrowed list has exact names first, and Enter takes one" (
-  listings: List<Listing>,
-  typed: Name,
-  is_waiting: Bool,
-) {
-  max_rows = each(1, 3, 1000)
-  earlier_text = typed.plain[..2]
-  var given = List<Place>(), named = List<Place>(), others = List<Place>()
+// The server answers the first two letters of `plain` in full, and the traveler types `spelled`.
+fn expect_ranking(listings: [Listing], spelled: Str, plain: Str, max_rows: Int, is_waiting: Bool) {
+  earlier_text = plain[..2]
+  var given = List<Place>(), named = List<Place>(), whole = List<Place>(), others = List<Place>()
   for at, listing in listings {
     if not listing.matches(earlier_text) { continue }
     listed = Place {
       id: "{at}",
-      label: "{listing.name.spelled}{listing.region.spelled}",
+      label: listing.spelled(),
       keywords: if listing.has_keywords { "New York" } else { "" },
     }
 
     given.push(listed)
-    if listing.name.plain == typed.plain {
+    if listing.name.plain == plain {
       named.push(listed)
-    } else if listing.matches(typed.plain) {
+    } else if listing.plain() == plain {
+      whole.push(listed)
+    } else if listing.matches(plain) {
       others.push(listed)
     }
   }
 
-  ranked = named + others
+  ranked = named + whole + others
   var session = Session(Settings { max_rows, max_places: max(given.size, 1) })
   _ = session.set_text(earlier_text, 0s)
   step = if is_waiting {
-    _ = session.set_text(typed.spelled, 100ms)
+    _ = session.set_text(spelled, 100ms)
     _ = session.enter(200ms)
     session.reply(1, complete(given), 300ms)
   } else {
     _ = session.reply(1, complete(given), 100ms)
-    expect session.set_text(typed.spelled, 200ms).send is none
+    expect session.set_text(spelled, 200ms).send is none
     expect session.drawn.rows == ranked.first_items(max_rows)
     session.enter(300ms)
   }
@@ -305,10 +307,28 @@ test "whatever the server's order, a narrowed list has exact names first, and En
   expected: Outcome = if ranked.first() is some(top) {
     :best_match(top)
   } else {
-    :as_typed(typed.spelled)
+    :as_typed(spelled)
   }
 
   expect step.outcome == expected and step.send is none
+}
+
+test "whatever the server's order, a narrowed list has exact names first, and Enter takes one" (
+  listings: List<Listing>,
+  typed: Name,
+  is_waiting: Bool,
+) {
+  expect_ranking(listings, typed.spelled, typed.plain, each(1, 3, 1000), is_waiting)
+}
+
+test "whatever the server's order, a label that's typed in full comes next after exact names" (
+  above: List<Listing>,
+  typed: Listing,
+  below: List<Listing>,
+  is_waiting: Bool,
+) {
+  listings = above + [typed] + below
+  expect_ranking(listings, typed.spelled(), typed.plain(), each(1, 3, 1000), is_waiting)
 }
 
 // A phone's keyboard puts U+FE0F, which can't be seen, after emoji such as these.
