@@ -19,6 +19,7 @@ None.
 13. A list that I've dismissed never comes back by itself.
 14. A session never keeps more places from one reply than the setting allows.
 15. A reply with no more places than that is kept whole, and treated just as if there were no limit.
+16. If a narrowed list has a place whose whole label is exactly what I typed, Enter with no highlight gives me a place with that label or that name, unless I've dismissed the list.
 
 ## Other rules
 - The server finds a place when each typed word begins a word of its label or keywords, ignoring case and accents. A server that does more, such as mending typos, has to report its answers as cut short.

@@ -48,7 +48,7 @@ On our test machine, a keystroke that narrows 50 places takes about 16 µs from 
 
 ## Long replies and memory
 `Settings.MaxPlaces` is the most places that are kept from one reply. It's 100 by default, and has to be positive. From a longer reply, that many are kept from the top, repeats included, and the rest are dropped at once.
-- **With the default, a Session holds about 1 MB** once it has 16 answers of 100 places or more. That's about 650 bytes for each place that's kept, with a label and keywords of six words in all. Longer ones take more.
+- **With the default, a Session holds about 1.4 MB** once it has 16 answers of 100 places or more. That's about 860 bytes for each place that's kept, with a label and keywords of six words in all. Longer ones take more.
 - **A reply that loses a place counts as cut short,** even if you set `Complete`. It's still the answer for its own text, shown as partial, but longer text is sent to the server and not narrowed. So a higher setting trades memory for fewer requests.
 - **It may be lower than `MaxRows`.** A reply then fills only that many rows.
 - **The whole reply is still checked,** so `Reply` gives `ErrInvalidText` even for a place that would be dropped.
@@ -69,12 +69,13 @@ On our test machine, a keystroke that narrows 50 places takes about 16 µs from 
 - **After an outcome,** all four do nothing until the next `SetText`, so a double click has one outcome. Even the same text starts a new search, so don't report the focus if your page gives it back to the box after a choice.
 
 ## The order of a list
-When a complete answer is narrowed, the places whose name is exactly the text come first. If "yo" is answered with New York, York, then "york" shows York, New York, and Enter gives York.
-- A place's name is its label up to the first of "," "(" "，" "、" "،" and "（" (the last four are U+FF0C, U+3001, U+060C and U+FF08), or the whole label if it has none. Keywords are no part of it.
-- "Exactly" means the same words in the same order, ignoring case, accents and the marks between words. A name is also exactly the text if it would be with all its apostrophes' runs joined, so Xi'an is both "xi an" and "xian".
+When a complete answer is narrowed, the places whose name is exactly the text come first. If "yo" is answered with New York, York, then "york" shows York, New York, and Enter gives York. Next come the places whose whole label is exactly the text, and then the rest. So "Virginia, United States" puts that place above "West Virginia, United States".
+- A place's name is its label up to the first of "," "(" "，" "、" "،" and "（" (the last four are U+FF0C, U+3001, U+060C and U+FF08), or the whole label if it has none.
+- Keywords are no part of a name or a label, and a label that's only partly typed earns nothing.
+- "Exactly" means the same words in the same order, ignoring case, accents and the marks between words. A name or a label is also exactly the text if it would be with all its apostrophes' runs joined, so Xi'an is both "xi an" and "xian".
 - This is decided before the list is cut to the rows that are shown.
 
-In all else, a narrowed list has the order that the server chose for the earlier text, which may not be how it would rank this one. Guesses keep the order that they had. While the server's answer for that very text is remembered, it's the one that's used, in the server's order, even if it was cut short. Otherwise the newest answer that's enough for the text is used.
+Within each of the three groups, a narrowed list has the order that the server chose for the earlier text, which may not be how it would rank this one. Guesses keep the order that they had. While the server's answer for that very text is remembered, it's the one that's used, in the server's order, even if it was cut short. Otherwise the newest answer that's enough for the text is used.
 
 ## What's proved
 These hold for any events, in any order. They're about the Steps that the library returns, so they rely on the gateway to carry those out. They also take as given how text is split into words, what matches it and what a place's name is, which are only tested. Text that's longer than `MaxTextBytes` counts as having no words.
@@ -96,11 +97,11 @@ Below, *the text's answer* is the server's answer for that very text, or one tha
 - **A dismissed list** is empty and idle. Nothing is sent, awaited or drawn, and no tick is due, until `SetText` or an arrow key starts a new search, with no highlight. Escape never gives an outcome, and Enter after it gives the text as typed at once. Leaving the box dismisses the list too, unless an Enter is waiting.
 - **Trying again.** A request that has already failed or run out of time never counts against the next edit or a new Enter, even if its tick is late. The edit isn't shown as failed, and Enter waits for the answer if it needs one, unless the list is dismissed. A second Enter during that wait doesn't try again.
 - **When typing stops,** the search has its suggestions or has failed within 400 ms plus the request timeout, unless the text is too short or too long to search for. It fails only if the text's own request fails or times out. A highlight or a hover holds the result back until it's over. The time limit is proved for a gateway that ticks when it's asked to, and for any replies, failures, hovers and arrow keys after the last edit ([waiting.stet](proofs/waiting.stet)). That a report of the same text doesn't put the search off is only tested.
-- **Exact names.** A narrowed list has them first, with their apostrophes or without, so if it has one, Enter's best match has that name. It keeps the server's order among them and among the rest, and neither loses nor repeats a match before it's cut to its rows. The server's answer for that very text keeps its order.
+- **Exact names and whole labels.** A narrowed list has exact names first and whole labels next, with their apostrophes or without. So if it has an exact name, Enter's best match has that name, and if it has a whole label, the best match has that label or that name. It keeps the server's order in each group and among the rest, and neither loses nor repeats a match before it's cut to its rows. The server's answer for that very text keeps its order.
 - **No index or sum goes out of range** in this project's Stet code, short of a counter overflowing. That leaves out the Unicode routines that it calls.
 
 ## What's only tested
-- Splitting text into words, folding case and accents, counting letters, joining words at apostrophes, where a name ends, and the rule for a match. So it's only tested that a place is found without its apostrophes, and that a name typed in full matches its place. [spellings.tests](spellings.tests) types drawn labels in both spellings.
+- Splitting text into words, folding case and accents, counting letters, joining words at apostrophes, where a name ends, and the rule for a match. So it's only tested that a place is found without its apostrophes, and that a name or a label typed in full matches its place. [spellings.tests](spellings.tests) types drawn labels in both spellings.
 - The rhythm, what counts as a paste, and just when a request is sent.
 - Which requests are canceled and that a Step says so, that at most 3 requests are in flight, and that a request is given all of its timeout.
 - That a failure is shown as soon as it's reported, unless the view is held.

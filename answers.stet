@@ -17,19 +17,23 @@ pub data Place {
 // The words by which a search finds it.
 pub fn Place.words(self) -> Words { Words.either_way("{@label} {@keywords}") }
 
-// A place's name in both spellings, such as "xi an" and "xian".
-type Name { apart: Words, joined: Words? }
+// A name or a label in both spellings, such as "xi an" and "xian".
+type Spellings { apart: Words, joined: Words? }
 
-fn Name.is_exactly(self, query: Words) -> Bool { @apart == query or @joined == query }
+fn Spellings.of(text: Str) -> Spellings {
+  Spellings { apart: Words.of(text), joined: Words.joined(text) }
+}
+
+fn Spellings.has(self, query: Words) -> Bool { @apart == query or @joined == query }
 
 // The last four are the full-width, ideographic and Arabic commas, and the full-width bracket.
 const commas_and_brackets = [",", "(", "\u{ff0c}", "\u{3001}", "\u{60c}", "\u{ff08}"]
 
 // Its label up to the first comma or bracket, so that "Bari, Italy" is named "bari".
-fn Place.name(self) -> Name {
+fn Place.name(self) -> Spellings {
   var name: Str = @label
   for mark in commas_and_brackets { name = name.cut_text(mark).0 }
-  Name { apart: Words.of(name), joined: Words.joined(name) }
+  Spellings.of(name)
 }
 
 spec fn Place.is_named(self, query: Words) -> Bool {
@@ -37,7 +41,7 @@ spec fn Place.is_named(self, query: Words) -> Bool {
 }
 
 spec fn Place.is_labeled(self, query: Words) -> Bool {
-  Words.of(@label) == query or Words.joined(@label) == query
+  Spellings.of(@label).apart == query or Spellings.of(@label).joined == query
 }
 
 // The places for some text. `is_complete` says that there are no others.
@@ -76,14 +80,23 @@ pub spec fn Found.covers(self, asked: Words, query: Words) -> Bool {
 // What the server's `places` for `asked` come to for `query`, in the order that they're shown.
 pub spec fn ranked(places: [Place], asked: Words, query: Words) -> [Place] {
   if asked == query { return places }
-  matches = places.filter(place => query.finds(place.words()))
-  matches.filter(place => place.is_named(query))
-    + matches.filter(place => not place.is_named(query))
+  exact_first(places.filter(place => query.finds(place.words())), query)
 }
 
-// A place with its words and its name, which are worked out once and not at each keystroke.
-type Entry { place: Place, words: Words, name: Name }
-  claim @words == @place.words() and @name == @place.name()
+// Exact names, then whole labels, and then the rest. Each group keeps its order.
+spec fn exact_first(matches: [Place], query: Words) -> [Place] {
+  matches.filter(place => place.is_named(query))
+    + matches.filter(place => not place.is_named(query) and place.is_labeled(query))
+    + matches.filter(place => not place.is_named(query) and not place.is_labeled(query))
+}
+
+// A place with its words and its spellings, which are worked out once and not at each keystroke.
+type Entry { place: Place, words: Words, name: Spellings, label: Spellings }
+  claim @words == @place.words() and @name == @place.name() and @label == Spellings.of(@place.label)
+
+fn Entry.of(place: Place) -> Entry {
+  Entry { place, words: place.words(), name: place.name(), label: Spellings.of(place.label) }
+}
 
 type Answer { query: Words, entries: List<Entry>, is_complete: Bool }
 
@@ -152,19 +165,10 @@ proof fn matching_goes_by_place(entries: [Entry], query: Words) {
 fn narrow(entries: [Entry], query: Words) -> List<Place> {
   spec matches = matching(entries, query)
 
-  // Exact names come first. In all else the order is the server's.
-  claim result
-    == matches.filter(place => place.is_named(query))
-      + matches.filter(place => not place.is_named(query))
+  claim result == exact_first(matches, query)
 
   // No match is lost or repeated.
-  claim is_permutation(result, matches) by {
-    permutation_partition(
-      matches,
-      place => place.is_named(query),
-      place => not place.is_named(query),
-    )
-  }
+  claim is_permutation(result, matches)
 
   // The same for one place at a time, which is how callers need it.
   claim every entry in entries {
@@ -173,16 +177,25 @@ fn narrow(entries: [Entry], query: Words) -> List<Place> {
 
   claim every place in result { query.finds(place.words()) }
 
-  var named = List<Place>(), others = List<Place>()
+  var named = List<Place>(), labeled = List<Place>(), others = List<Place>()
   for at, entry in entries {
     invariant named == matching(entries[..at], query).filter(place => place.is_named(query))
-    invariant others == matching(entries[..at], query).filter(place => not place.is_named(query))
+    invariant labeled == matching(entries[..at], query)
+      .filter(place => not place.is_named(query) and place.is_labeled(query))
+    invariant others == matching(entries[..at], query)
+      .filter(place => not place.is_named(query) and not place.is_labeled(query))
 
     if not query.finds(entry.words) { continue }
-    if entry.name.is_exactly(query) { named.push(entry.place) } else { others.push(entry.place) }
+    if entry.name.has(query) {
+      named.push(entry.place)
+    } else if entry.label.has(query) {
+      labeled.push(entry.place)
+    } else {
+      others.push(entry.place)
+    }
   }
 
-  named + others
+  named + labeled + others
 }
 
 // Enough to backspace through a long name without asking again.
@@ -256,7 +269,7 @@ pub fn Answers.add(edit self, query: Words, found: Found, max_places: Count) {
 
   if @oldest_first.size >= answers_kept { _ = @oldest_first.remove(0) }
   kept = found.places.first_items(max_places)
-  entries = kept.map(place => Entry { place, words: place.words(), name: place.name() })
+  entries = kept.map(place => Entry.of(place))
 
   // If it passed for complete without all of its places, narrowing would hide the others.
   is_complete = found.is_complete and kept.size == found.places.size

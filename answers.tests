@@ -30,6 +30,7 @@ test "a place is found by its name, its label and its keywords" (
   name = place.name()
   expect each(name.apart, Words.of(place.label), Words.of(keywords)).finds(place.words())
   if name.joined is some(joined) { expect joined.finds(place.words()) }
+  if Words.joined(place.label) is some(joined) { expect joined.finds(place.words()) }
 }
 
 // Every character that ends a word, apart from those that Unicode hasn't defined.
@@ -62,7 +63,7 @@ test "a name is what comes before the first mark that ends one, whatever follows
   if start.chars.any(c => name_ends.has(c)) { return }
   label = "{start}{each(name_ends)}{rest}x'y{each(name_ends)}z"
   expect Place { id: "", label }.name()
-    == Name { apart: Words.of(start), joined: Words.joined(start) }
+    == Spellings { apart: Words.of(start), joined: Words.joined(start) }
 }
 
 test "a complete answer is narrowed, in the server's order" {
