@@ -518,3 +518,36 @@ test "a whole label is exact with or without its apostrophe" {
   session.narrow_to(each("xian china", "xi'an, china"))
   expect session.shows(["Xi'an, China", "Xi'an North, China"], :complete)
 }
+
+test "a romanized Arabic name is found from a plain keyboard" {
+  maan = "Ma{each("ʿ", "ʾ", "ʹ", "\u{02ba}", "ʽ", "ꞌ", "Ꞌ")}ān"
+  var session = answered("ma", complete(labeled(["Maanshan", maan])))
+  if each(true, false) {
+    session.narrow_to(each("ma'an", "ma an", "maʿan"))
+    expect session.shows([maan], :complete)
+  } else {
+    session.narrow_to("maan")
+    expect session.shows([maan, "Maanshan"], :complete)
+  }
+
+  expect session.enter(300ms).outcome == :best_match(place(maan))
+}
+
+test "a mark that only looks like an apostrophe joins no words" {
+  var session = answered("ma", complete(labeled(["Maanshan", "Ma{each("′", "＇", "´")}ān"])))
+  session.narrow_to("maan")
+  expect session.shows(["Maanshan"], :complete)
+}
+
+test "a name is exact without the mark that ends it" {
+  var session = answered("tv", complete(labeled(["Tverskaya", "Tverʹ"])))
+  session.narrow_to("tver")
+  expect session.shows(["Tverʹ", "Tverskaya"], :complete)
+  expect session.enter(300ms).outcome == :best_match(place("Tverʹ"))
+}
+
+test "a name is exact without the mark that begins it" {
+  var session = answered("am", complete(labeled(["Amman Airport", "ʿAmmān"])))
+  session.narrow_to("amman")
+  expect session.shows(["ʿAmmān", "Amman Airport"], :complete)
+}
