@@ -45,9 +45,24 @@ fn marks() -> List<Char> {
   found
 }
 
-test "of all the marks, only the five apostrophes join words" {
+const apostrophes = [
+  '\u{27}', '\u{2b9}', '\u{2ba}', '\u{2bb}', '\u{2bc}', '\u{2bd}', '\u{2be}', '\u{2bf}',
+  '\u{2018}', '\u{2019}', '\u{a78b}', '\u{a78c}',
+]
+
+test "of all the marks, only the twelve apostrophes join words" {
   joining = marks().filter(c => Words.of("xy").finds(Place { id: "", label: "x{c}y" }.words()))
-  expect joining == ['\u{27}', '\u{2bb}', '\u{2bc}', '\u{2018}', '\u{2019}']
+  expect joining == apostrophes
+}
+
+test "wherever an apostrophe is written, it makes no difference which one it is" (
+  parts: List<Text>,
+) {
+  plain = parts.join("'")
+  written = parts.join("{each(apostrophes)}")
+  expect Spellings.of(written) == Spellings.of(plain)
+  expect Place { id: "", label: written, keywords: written }.words()
+    == Place { id: "", label: plain, keywords: plain }.words()
 }
 
 const name_ends = ['(', ',', '\u{60c}', '\u{3001}', '\u{ff08}', '\u{ff0c}']

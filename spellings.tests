@@ -17,12 +17,20 @@ table Gap               | spelled: Str      | joins: Bool {
   closing               | "’"               | true
   okina                 | "ʻ"               | true
   modifier              | "ʼ"               | true
+  ayn                   | "ʿ"               | true
+  hamza                 | "ʾ"               | true
+  soft_sign             | "ʹ"               | true
+  hard_sign             | "\u{02ba}"        | true
+  reversed_comma        | "ʽ"               | true
+  saltillo              | "ꞌ"               | true
+  capital_saltillo      | "Ꞌ"               | true
   with_unseen           | "\u{ad}'\u{200d}" | true
   with_accent           | "\u{301}’"        | true
   space                 | " "               | false
   hyphen                | "-"               | false
   full_width            | "＇"              | false
   doubled               | "'’"              | false
+  doubled_letters       | "ʿʾ"              | false
   doubled_around_unseen | "'\u{ad}'"        | false
   doubled_around_accent | "'\u{301}'"       | false
   then_space            | "' "              | false
