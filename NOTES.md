@@ -32,7 +32,7 @@ None.
 - Text that differs only in case, accents or the marks between its words is the same search. The server is sent it as typed. "xi'an" and "xian" have different words, so they're different searches.
 - A word is a run of letters and digits. Characters that can't be seen are ignored, except that a zero-width space or non-joiner ends a word. Case isn't ignored in Cherokee, Coptic or historical alphabets, or for a few rare Latin capitals such as Ɫ.
 - Only a whole run is joined, so text that leaves out just some of its apostrophes may miss: "ka'aawa" doesn't find Ka'a'awa.
-- An apostrophe still joins two words if it has an accent, or a character that's ignored, beside it. Marks that only look like one, such as ＇ and ′, don't join words.
+- An apostrophe still joins two words if it has an accent, or a character that's ignored, beside it. Marks that only look like one, such as ＇, ′ and ´, don't join words. The Greek numeral sign (U+0374) ends a word as ʹ does, since Unicode normalizes it to that, but it doesn't join words either.
 - By default, text needs 2 letters or one wide character to be searched for without Enter, and text of over 256 bytes never is. 8 rows are shown, a request has 5 s, and Enter waits 1.5 s.
 - At most 3 requests are in flight. One for the start of the text is kept, since its answer may be complete. A fourth takes the place of the third.
 - While the answer is on its way, the rows that still match stay in the order that they had, and matches from other answers are added below them. These guesses give way to the text's own answer, which may be narrowed from a complete reply for earlier text.

@@ -41,7 +41,7 @@ fmt.Println(step.Outcome.Kind, step.Outcome.Place.ID) // selected PMI
 Four things are up to you:
 - **Carry out every Step, in order.** Any event's Step can cancel, send, redraw or give an outcome. Call `Tick` at its `WakeAt`.
 - **Have the page send back `View.List` with each arrow key.** A redraw may cross the key on the wire, and this says which list the traveler was looking at. If that's 16 or more lists ago and the list is neither highlighted nor dismissed, `Arrow` refuses the key with `ErrUnknownList`, and nothing changes. Beware that an Enter after it is an Enter with no highlight, so it gives the best match, and not the row that the traveler aimed at.
-- **Set `Complete` only when a reply has every match.** A place matches if each typed word begins a word of its label or keywords, ignoring case and accents. Any punctuation ends a word. But where words have just one apostrophe between them, the whole run is a word too, so Xi'an has xi, an and xian, and Ka'a'awa has ka, a, awa and kaaawa. The apostrophes are ' ‘ ’ ʻ and ʼ (U+0027, U+2018, U+2019, U+02BB and U+02BC), and no other mark joins words. A typed apostrophe still ends a word, so "xi'an" doesn't find a place that is only spelled Xian.
+- **Set `Complete` only when a reply has every match.** A place matches if each typed word begins a word of its label or keywords, ignoring case and accents. Any punctuation ends a word. But where words have just one apostrophe between them, the whole run is a word too, so Xi'an has xi, an and xian, and Ka'a'awa has ka, a, awa and kaaawa. The apostrophes are ' ‘ ’ (U+0027, U+2018 and U+2019), ʹ ʺ ʻ ʼ ʽ ʾ ʿ (U+02B9 to U+02BF), and Ꞌ ꞌ (U+A78B and U+A78C). They count alike in labels, keywords and typed text, and never as letters, so Maʿān has ma, an and maan. No other mark joins words. A typed apostrophe still ends a word, so "xi'an" doesn't find a place that is only spelled Xian.
 - **Call `RequestFailed` when your server gave up with nothing.** An empty reply that's cut short is an answer, and not a failure. Enter then submits the text as typed, and the text isn't asked for again while that answer is remembered.
 
 On our test machine, a keystroke that narrows 50 places takes about 16 µs from Go. [NOTES.md](NOTES.md) has the finer rules.

@@ -21,8 +21,12 @@ pub fn Words.joined(text: Str) -> Words? {
   Words.of(parts.map(part => if Words.of(part).is_empty() { " " } else { part }).join(""))
 }
 
-// This is for text as it's written. Folding turns other marks into "'" too, such as the prime.
-fn is_apostrophe(c: Char) -> Bool { c is '\'' | '\u{2018}' | '\u{2019}' | '\u{2bb}' | '\u{2bc}' }
+// U+02B9 to U+02BF are the ʻokina and the marks of romanized Arabic and Russian, and the last two
+// are the saltillo. Join words by the text as it's written, since folding turns other marks into
+// "'" too, such as the prime.
+fn is_apostrophe(c: Char) -> Bool {
+  c is '\'' | '\u{2018}' | '\u{2019}' | '\u{2b9}'..='\u{2bf}' | '\u{a78b}' | '\u{a78c}'
+}
 
 // The words of `text` in both spellings, so "Xi'an" has xi, an and xian.
 pub fn Words.either_way(text: Str) -> Words {
@@ -44,8 +48,10 @@ fn is_ignored(c: Char) -> Bool {
   unicode.is_default_ignorable(c) and c is not '\u{200b}' | '\u{200c}'
 }
 
-// Marks count, since in scripts such as Hindi and Thai they're the vowels.
+// Marks count, since in scripts such as Hindi and Thai they're the vowels. Apostrophes don't,
+// though Unicode classes most of them as letters.
 fn is_in_word(c: Char) -> Bool {
+  if is_apostrophe(c) { return false }
   unicode.is_letter(c)
     or unicode.is_digit(c)
     or unicode.category(c) is :nonspacing_mark | :spacing_mark
