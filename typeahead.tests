@@ -551,3 +551,44 @@ test "a name is exact without the mark that begins it" {
   session.narrow_to("amman")
   expect session.shows(["ʿAmmān", "Amman Airport"], :complete)
 }
+
+const sakuras: List<Str> = ["Hotel Sakura", "Hotel Sakura Ⅱ", "Hotel Sakura Ⅰ"]
+
+test "a numeral that's typed in full gives its own place" {
+  var session = answered("ho", complete(labeled(sakuras)))
+  session.narrow_to(each("Hotel Sakura Ⅱ", "hotel sakura ii"))
+  expect session.shows(["Hotel Sakura Ⅱ"], :complete)
+  expect session.enter(300ms).outcome == :best_match(place("Hotel Sakura Ⅱ"))
+}
+
+test "a Roman numeral counts as its letters, and not as its value" {
+  var session = answered("ho", complete(labeled(sakuras)))
+  session.narrow_to("hotel sakura i")
+  expect session.shows(["Hotel Sakura Ⅰ", "Hotel Sakura Ⅱ"], :complete)
+  session.narrow_to("hotel sakura 2")
+  expect session.shows([], :complete)
+}
+
+test "a numeral's plain form is part of the name, even in brackets" {
+  hotel = "Hotel {each("⑵", "②", "²")}"
+  var session = answered("ho", complete(labeled(["Hotel 2 Annex", hotel])))
+  session.narrow_to("hotel 2")
+  expect session.shows([hotel, "Hotel 2 Annex"], :complete)
+}
+
+test "a numeral with no plain form counts as itself" {
+  var session = answered("ho", complete(labeled(["Hotel ❶", "Hotel ❷"])))
+  session.narrow_to("Hotel ❷")
+  expect session.shows(["Hotel ❷"], :complete)
+}
+
+test "editing a numeral starts a new search, which Enter waits for" {
+  var session = answered("Hotel Sakura Ⅰ", cut_short(labeled(["Hotel Sakura Ⅰ"])))
+  _ = session.set_text("Hotel Sakura Ⅱ", 200ms)
+  expect session.shows([], :provisional)
+
+  entered = session.enter(210ms)
+  expect entered.send == Request { id: 2, text: "Hotel Sakura Ⅱ" } and entered.outcome is none
+  expect session.reply(2, complete(labeled(["Hotel Sakura Ⅱ"])), 300ms).outcome
+    == :best_match(place("Hotel Sakura Ⅱ"))
+}
