@@ -71,6 +71,14 @@ test "of all the marks, only the four commas and two brackets end a name" {
   expect marks().filter(c => name_of("x{c}y").list == ["x"]) == name_ends
 }
 
+test "no numeral ends a name, even if its plain form has a bracket or a comma" {
+  for code in 0..=0x10ffff {
+    c = Char.of(u32(code)) else continue
+    if unicode.category(c) is not :letter_number | :other_number { continue }
+    expect name_of("x{c} y") == Words.of("x{unicode.nfkc("{c}")} y")
+  }
+}
+
 test "a name is what comes before the first mark that ends one, whatever follows" (
   start: Text,
   rest: Text,

@@ -68,3 +68,28 @@ test "texts that read the same have the same words" (parts: List<(Text, u16)>) {
 
   expect Words.of(typed) == Words.of(seen)
 }
+
+const numerals = chars_with("N")
+
+test "no numeral is ignored, wherever it's typed" {
+  (before, after) = each(("", ""), ("hotel ", ""), ("x", "y"), ("l'", "\u{301}"), ("1", " ✈"))
+  for c in numerals {
+    typed = "{before}{c}{after}"
+    for without in ["{before}{after}", "{before} {after}"] {
+      expect Words.of(typed) != Words.of(without)
+    }
+  }
+}
+
+test "a numeral that isn't a digit counts as its plain form, or else as itself" {
+  for c in numerals.filter(c => not unicode.is_digit(c)) {
+    plain = unicode.nfkc("{c}")
+    expect Words.either_way("x'{c}'y{c}z") == Words.either_way("x'{plain}'y{plain}z")
+    if plain == "{c}" { expect Words.of("x{c}y").list == ["x{c}y"] }
+  }
+}
+
+test "only numerals count as their plain forms" {
+  expect not finds("2e", "Lyon 2ᵉ") and not finds("dc", "Washington, D.C.")
+  expect Words.of("Ⅱ ㎡ ™").list == ["ii"]
+}
