@@ -20,6 +20,7 @@ None.
 14. A session never keeps more places from one reply than the setting allows.
 15. A reply with no more places than that is kept whole, and treated just as if there were no limit.
 16. If a narrowed list has a place whose whole label is exactly what I typed, Enter with no highlight gives me a place with that label or that name, unless I've dismissed the list.
+17. A numeral that I type is never ignored.
 
 ## Other rules
 - The server finds a place when each typed word begins a word of its label or keywords, ignoring case and accents. A server that does more, such as mending typos, has to report its answers as cut short.
@@ -30,7 +31,8 @@ None.
 - The rhythm is learned over several keys, as a moving average that starts at 180 ms. At 500 ms between keys it takes 6 to be noticed as slow. Gaps of over 1.5 s don't count, so the slowest typists always wait 260 ms.
 - A paste is any edit that puts in three or more new characters at once, whatever they replace.
 - Text that differs only in case, accents or the marks between its words is the same search. The server is sent it as typed. "xi'an" and "xian" have different words, so they're different searches.
-- A word is a run of letters and digits. Characters that can't be seen are ignored, except that a zero-width space or non-joiner ends a word. Case isn't ignored in Cherokee, Coptic or historical alphabets, or for a few rare Latin capitals such as Ɫ.
+- A word is a run of letters, digits and other numerals. Characters that can't be seen are ignored, except that a zero-width space or non-joiner ends a word. Case isn't ignored in Cherokee, Coptic or historical alphabets, or for a few rare Latin capitals such as Ɫ.
+- A numeral's plain form counts just as if it had been written. So Ⅱ is two letters, which is enough to search for, and ½ is the words 1 and 2.
 - Only a whole run is joined, so text that leaves out just some of its apostrophes may miss: "ka'aawa" doesn't find Ka'a'awa.
 - An apostrophe still joins two words if it has an accent, or a character that's ignored, beside it. Marks that only look like one, such as ＇, ′ and ´, don't join words. The Greek numeral sign (U+0374) ends a word as ʹ does, since Unicode normalizes it to that, but it doesn't join words either.
 - By default, text needs 2 letters or one wide character to be searched for without Enter, and text of over 256 bytes never is. 8 rows are shown, a request has 5 s, and Enter waits 1.5 s.

@@ -41,10 +41,16 @@ fmt.Println(step.Outcome.Kind, step.Outcome.Place.ID) // selected PMI
 Four things are up to you:
 - **Carry out every Step, in order.** Any event's Step can cancel, send, redraw or give an outcome. Call `Tick` at its `WakeAt`.
 - **Have the page send back `View.List` with each arrow key.** A redraw may cross the key on the wire, and this says which list the traveler was looking at. If that's 16 or more lists ago and the list is neither highlighted nor dismissed, `Arrow` refuses the key with `ErrUnknownList`, and nothing changes. Beware that an Enter after it is an Enter with no highlight, so it gives the best match, and not the row that the traveler aimed at.
-- **Set `Complete` only when a reply has every match.** A place matches if each typed word begins a word of its label or keywords, ignoring case and accents. Any punctuation ends a word. But where words have just one apostrophe between them, the whole run is a word too, so Xi'an has xi, an and xian, and Ka'a'awa has ka, a, awa and kaaawa. The apostrophes are ' ‘ ’ (U+0027, U+2018 and U+2019), ʹ ʺ ʻ ʼ ʽ ʾ ʿ (U+02B9 to U+02BF), and Ꞌ ꞌ (U+A78B and U+A78C). They count alike in labels, keywords and typed text, and never as letters, so Maʿān has ma, an and maan. No other mark joins words. A typed apostrophe still ends a word, so "xi'an" doesn't find a place that is only spelled Xian.
+- **Set `Complete` only when a reply has every match,** by [the rule below](#what-matches).
 - **Call `RequestFailed` when your server gave up with nothing.** An empty reply that's cut short is an answer, and not a failure. Enter then submits the text as typed, and the text isn't asked for again while that answer is remembered.
 
 On our test machine, a keystroke that narrows 50 places takes about 16 µs from Go. [NOTES.md](NOTES.md) has the finer rules.
+
+## What matches
+A place matches if each typed word begins a word of its label or keywords, ignoring case and accents. A server's complete answers have to follow these rules too, which apply to labels, keywords and typed text.
+- **Any punctuation ends a word.** But where a place's words have just one apostrophe between them, the whole run is a word too, so Xi'an has xi, an and xian, and Ka'a'awa has ka, a, awa and kaaawa. A typed apostrophe still ends a word, so "xi'an" doesn't find a place that is only spelled Xian.
+- **There are twelve apostrophes:** ' ‘ ’ (U+0027, U+2018 and U+2019), ʹ ʺ ʻ ʼ ʽ ʾ ʿ (U+02B9 to U+02BF), and Ꞌ ꞌ (U+A78B and U+A78C). None counts as a letter, so Maʿān has ma, an and maan. No other mark joins words.
+- **Any character that Unicode classes as a number counts in a word.** One that isn't a decimal digit counts as its plain (compatibility) form, if it has one: Ⅱ and ⅱ as II, ② and ² as 2, and ⑵ as (2), though those brackets don't end a name. One with no such form, such as ❷, counts as itself. II and 2 stay different.
 
 ## Long replies and memory
 `Settings.MaxPlaces` is the most places that are kept from one reply. It's 100 by default, and has to be positive. From a longer reply, that many are kept from the top, repeats included, and the rest are dropped at once.
@@ -101,7 +107,7 @@ Below, *the text's answer* is the server's answer for that very text, or one tha
 - **No index or sum goes out of range** in this project's Stet code, short of a counter overflowing. That leaves out the Unicode routines that it calls.
 
 ## What's only tested
-- Splitting text into words, folding case and accents, counting letters, joining words at apostrophes, where a name ends, and the rule for a match. So it's only tested that a place is found without its apostrophes, and that a name or a label typed in full matches its place. [spellings.tests](spellings.tests) types drawn labels in both spellings.
+- Splitting text into words, folding case, accents and numerals, counting letters, joining words at apostrophes, where a name ends, and the rule for a match. So it's only tested that a place is found without its apostrophes, and that a name or a label typed in full matches its place. [spellings.tests](spellings.tests) types drawn labels in both spellings. That a numeral is never ignored is tested for each one in Unicode, in [words.tests](words.tests).
 - The rhythm, what counts as a paste, and just when a request is sent.
 - Which requests are canceled and that a Step says so, that at most 3 requests are in flight, and that a request is given all of its timeout.
 - That a failure is shown as soon as it's reported, unless the view is held.

@@ -6,8 +6,7 @@ import unicode
 pub type Words { pub readonly list: List<Text> = [] }
 
 pub fn Words.of(text: Str) -> Words {
-  visible = unicode.split_where(text, is_ignored).join("")
-  folded = text_search.fold(unicode.nfc(visible))
+  folded = text_search.fold(unicode.nfc(plain_form(text)))
   parts = unicode.split_where(folded, c => not is_in_word(c))
   Words { list: parts.filter(part => not part.is_empty()).map(part => Text(part)) }
 }
@@ -42,6 +41,24 @@ pub fn Words.either_way(text: Str) -> Words {
   words
 }
 
+// `text` without what's ignored, and with its numerals written plainly, so that Ⅱ is II and ⑵ is
+// (2). Other characters keep their forms, so ᵉ isn't e.
+fn plain_form(text: Str) -> Text {
+  var plain = ""
+  for c in text.chars {
+    if is_numeral(c) {
+      plain.add(unicode.nfkc("{c}"))
+    } else if not is_ignored(c) {
+      plain.push_char(c)
+    }
+  }
+
+  plain
+}
+
+// A number that isn't a decimal digit, such as Ⅱ, ² or ❷.
+fn is_numeral(c: Char) -> Bool { unicode.category(c) is :letter_number | :other_number }
+
 // What can't be seen doesn't count, such as the selector that a keyboard puts after an emoji. The
 // zero-width space and non-joiner do, since they come between words in Thai and Persian.
 fn is_ignored(c: Char) -> Bool {
@@ -54,6 +71,7 @@ fn is_in_word(c: Char) -> Bool {
   if is_apostrophe(c) { return false }
   unicode.is_letter(c)
     or unicode.is_digit(c)
+    or is_numeral(c)
     or unicode.category(c) is :nonspacing_mark | :spacing_mark
 }
 
