@@ -17,6 +17,8 @@ The demo plays keys against a slow, pretend server, and [main.go](hosts/go/demo/
 
     go mod edit -require typeahead@v0.0.0 -replace typeahead=PATH/TO/hosts/go
 
+If you vendor your modules, run `go mod vendor` after each build of the library, which it copies along with the package.
+
 ## Use
 Keep one Session for each search box. This leaves out the checks for errors.
 
@@ -115,6 +117,6 @@ Below, *the text's answer* is the server's answer for that very text, or one tha
 - That a list which an arrow key brings back is called provisional.
 - Which guesses are shown, and that they keep their order through an edit.
 - That dropped places hold no memory. [load_test.go](hosts/go/load_test.go) compares a Session's bytes after replies of 100 to 20,000 places.
-- The Go package, including calls from several goroutines. It checks text for UTF-8 on every call, and the settings once.
+- The Go package, including calls from several goroutines, and that the example above runs from a vendored copy. It checks text for UTF-8 on every call, and the settings once.
 
 [simulation.tests](simulation.tests) plays random travelers, who type, tap, hover and dismiss, with a lagging page, late timers and an unreliable server that ranks each request differently, and may give more places than are kept. After each event, a separate model says exactly what the view, the outcome and the cancels have to be.

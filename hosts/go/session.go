@@ -21,7 +21,7 @@ package typeahead
 import "C"
 
 import (
-	_ "embed"
+	"embed"
 	"errors"
 	"fmt"
 	"runtime"
@@ -31,10 +31,11 @@ import (
 	"unsafe"
 )
 
-// Go's build cache ignores an archive in LDFLAGS, but notices when an embedded file changes.
+// Go only knows that lib/ is part of this package because it's embedded. Without this, `go mod vendor`
+// would leave it behind, and the build cache would miss a new build. The linker drops the unused copy.
 //
-//go:embed lib/libtypeahead.a
-var _ string
+//go:embed lib
+var _ embed.FS
 
 // After one of these errors, the Session is as it was before the call.
 var (
