@@ -76,3 +76,20 @@ func TestScripts(t *testing.T) {
 		})
 	}
 }
+
+func TestPunctuationAndAccentsLoseNoPlace(t *testing.T) {
+	for script, best := range map[string]string{
+		"san-j :wait :wait :enter":             "San Juan",
+		"sá :wait :wait :back an :wait :enter": "San Francisco",
+	} {
+		synctest.Test(t, func(t *testing.T) {
+			var out strings.Builder
+			if err := run(strings.Fields(script), &out); err != nil {
+				t.Fatal(err)
+			}
+			if !strings.HasSuffix(out.String(), "best match: "+best+"\n") {
+				t.Errorf("%s printed\n%s", script, &out)
+			}
+		})
+	}
+}
