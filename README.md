@@ -54,6 +54,8 @@ A place matches if each typed word begins a word of its label or keywords, ignor
 - **There are twelve apostrophes:** ' ‘ ’ (U+0027, U+2018 and U+2019), ʹ ʺ ʻ ʼ ʽ ʾ ʿ (U+02B9 to U+02BF), and Ꞌ ꞌ (U+A78B and U+A78C). None counts as a letter, so Maʿān has ma, an and maan. No other mark joins words.
 - **Any character that Unicode classes as a number counts in a word.** One that isn't a decimal digit counts as its plain (compatibility) form, if it has one: Ⅱ and ⅱ as II, ② and ² as 2, and ⑵ as (2), though those brackets don't end a name. One with no such form, such as ❷, counts as itself. II and 2 stay different.
 
+`typeahead.Matches(text, place)` applies this rule to one place. The demo's server uses it, and you can test yours against it.
+
 ## Long replies and memory
 `Settings.MaxPlaces` is the most places that are kept from one reply. It's 100 by default, and has to be positive. From a longer reply, that many are kept from the top, repeats included, and the rest are dropped at once.
 - **With the default, a Session holds about 1.4 MB** once it has 16 answers of 100 places or more. That's about 860 bytes for each place that's kept, with a label and keywords of six words in all. Longer ones take more.

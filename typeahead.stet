@@ -259,6 +259,9 @@ spec fn Session.starts_afresh(self, step: Step, before: Session) -> Bool {
 
 export fn default_settings() -> Settings { Settings {} }
 
+// Whether a complete answer for `text` has to have `place`. It's the rule that narrowing uses.
+export fn matches(text: Str, place: Place) -> Bool { Words.of(text).finds(place.words()) }
+
 export fn Session.new(settings: Settings) -> Session {
   claim result.is_in_step() and result.search.settings == settings
   claim result.search.answers.are_none() and result.search.requests.are_none()

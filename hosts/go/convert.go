@@ -51,20 +51,27 @@ func cStr(s string) C.typeahead_Str {
 	return C.typeahead_Str{data: (*C.char)(unsafe.Pointer(unsafe.StringData(s))), size: C.size_t(len(s))}
 }
 
-// cFound lends found's strings to the library, until they're unpinned. They're checked here, since
+// cPlace lends p's strings to the library, until they're unpinned. They're checked here, since
 // the library's own check would cost the Session its state.
-func cFound(found Found, pinner *runtime.Pinner) (C.typeahead_Found, error) {
+func cPlace(p Place, pinner *runtime.Pinner) (C.typeahead_Place, error) {
+	if !utf8.ValidString(p.ID) || !utf8.ValidString(p.Label) || !utf8.ValidString(p.Keywords) {
+		return C.typeahead_Place{}, ErrInvalidText
+	}
 	lend := func(s string) C.typeahead_Text {
 		str := cStr(s)
 		pinner.Pin(str.data)
 		return C.typeahead_Text{data: str.data, size: str.size}
 	}
+	return C.typeahead_Place{id: lend(p.ID), label: lend(p.Label), keywords: lend(p.Keywords)}, nil
+}
+
+func cFound(found Found, pinner *runtime.Pinner) (C.typeahead_Found, error) {
 	places := make([]C.typeahead_Place, len(found.Places))
 	for i, p := range found.Places {
-		if !utf8.ValidString(p.ID) || !utf8.ValidString(p.Label) || !utf8.ValidString(p.Keywords) {
-			return C.typeahead_Found{}, ErrInvalidText
+		var err error
+		if places[i], err = cPlace(p, pinner); err != nil {
+			return C.typeahead_Found{}, err
 		}
-		places[i] = C.typeahead_Place{id: lend(p.ID), label: lend(p.Label), keywords: lend(p.Keywords)}
 	}
 	list := C.typeahead_PlaceList{data: unsafe.SliceData(places), size: C.size_t(len(places))}
 	pinner.Pin(list.data)

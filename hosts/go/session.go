@@ -56,6 +56,31 @@ type Session struct {
 // DefaultSettings suit a list of destinations.
 func DefaultSettings() Settings { return goSettings(C.typeahead_default_settings()) }
 
+// Matches reports whether a Complete answer for text has to have place, by the rule in README.md.
+func Matches(text string, place Place) (bool, error) {
+	if !utf8.ValidString(text) {
+		return false, ErrInvalidText
+	}
+	var pinner runtime.Pinner
+	defer pinner.Unpin()
+	raw, err := cPlace(place, &pinner)
+	if err != nil {
+		return false, err
+	}
+
+	// The call needs a heap, and a Session knows how to keep one.
+	s, err := NewSession(DefaultSettings())
+	if err != nil {
+		return false, err
+	}
+	defer s.Close()
+	var isMatch C.bool
+	err = s.try(func() C.typeahead_TryStatus {
+		return C.typeahead_try_matches(&s.state.heap, cStr(text), &raw, &isMatch)
+	})
+	return bool(isMatch), err
+}
+
 // NewSession returns a Session whose box is empty. Close it when the connection ends.
 func NewSession(settings Settings) (*Session, error) {
 	s := &Session{state: (*C.State)(C.calloc(1, C.sizeof_State))}

@@ -248,3 +248,16 @@ func TestConcurrentCallers(t *testing.T) {
 	}
 	group.Wait()
 }
+
+func TestMatches(t *testing.T) {
+	for text, want := range map[string]bool{"mun": true, "MÜNCHEN, mu": true, "unich": false, "mun Ⅱ": false} {
+		if got, err := Matches(text, munich); got != want || err != nil {
+			t.Errorf("%q gives %v, %v", text, got, err)
+		}
+	}
+	for text, place := range map[string]Place{"mu\xff": munich, "mu": {Label: "Mu\xff"}} {
+		if _, err := Matches(text, place); !errors.Is(err, ErrInvalidText) {
+			t.Errorf("%q and %q give the error %v", text, place.Label, err)
+		}
+	}
+}

@@ -10,7 +10,6 @@ import (
 	"io"
 	"log"
 	"os"
-	"slices"
 	"strconv"
 	"strings"
 	"sync/atomic"
@@ -63,11 +62,16 @@ func (d *demo) search(ctx context.Context, text string) (typeahead.Found, error)
 		return typeahead.Found{}, ctx.Err()
 	}
 
+	// A server that misses a place which Matches would find mustn't call its answer complete.
 	var places []typeahead.Place
 	for _, city := range cities {
-		isMissing := func(word string) bool { return !strings.Contains(" "+strings.ToLower(city), " "+word) }
-		if !slices.ContainsFunc(strings.Fields(strings.ToLower(text)), isMissing) {
-			places = append(places, typeahead.Place{ID: city, Label: city})
+		place := typeahead.Place{ID: city, Label: city}
+		isMatch, err := typeahead.Matches(text, place)
+		if err != nil {
+			return typeahead.Found{}, err
+		}
+		if isMatch {
+			places = append(places, place)
 		}
 	}
 	given := places[:min(len(places), serverLimit)]
