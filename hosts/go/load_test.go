@@ -85,6 +85,22 @@ func TestHugeAnswerFullOfApostrophes(t *testing.T) {
 	gives(t, Step{Redraw: &View{3, []Place{long}, Complete, NoHighlight}})(s.SetText("saaaa", at(3)))
 }
 
+func TestWholeLabelAtTheEndOfAHugeAnswerFullOfNumerals(t *testing.T) {
+	s := open(t, keeping(math.MaxInt))
+	places := towns(100_000)
+	for i := range places {
+		places[i].Label = fmt.Sprintf("Saʿda Ⅱ, ⑵ %d", i)
+	}
+	long := Place{ID: "long", Label: "Sa" + strings.Repeat("ʿⅧ", 500_000)}
+	whole := Place{ID: "whole", Label: "Saʿda Ⅱ, ⑵"}
+	s.SetText("sa", at(0))
+	s.Reply(1, Found{append(places, long, whole), true}, at(1))
+
+	rows := append([]Place{whole}, places[:7]...)
+	gives(t, Step{Redraw: &View{2, rows, Partial, NoHighlight}})(s.SetText("sada ii 2", at(2)))
+	gives(t, Step{Redraw: &View{3, []Place{long}, Complete, NoHighlight}})(s.SetText("saviiiviii", at(3)))
+}
+
 // The default keeps the first 100, so the last place has to be asked for.
 func TestHugeAnswerIsCutShort(t *testing.T) {
 	s := open(t, DefaultSettings())
