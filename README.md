@@ -46,7 +46,7 @@ Four things are up to you:
 - **Set `Complete` only when a reply has every match,** by [the rule below](#what-matches).
 - **Call `RequestFailed` when your server gave up with nothing.** An empty reply that's cut short is an answer, and not a failure. Enter then submits the text as typed, and the text isn't asked for again while that answer is remembered.
 
-On our test machine, a keystroke that narrows 50 places takes about 16 µs from Go. [NOTES.md](NOTES.md) has the finer rules.
+On our test machine, a keystroke that narrows 50 places takes about 16 µs from Go. [NOTES.md](NOTES.md) has the finer rules, and what else is up to a gateway: its clock, the size and validity of text, and places' ids.
 
 ## What matches
 A place matches if each typed word begins a word of its label or keywords, ignoring case and accents. A server's complete answers have to follow these rules too, which apply to labels, keywords and typed text.
