@@ -1,11 +1,7 @@
 import unicode
-import ./places { palma, paris, parma, paros, rome }
+import ./helpers { complete, cut_short, palma, paris, parma, paros, rome }
 
-fn complete(take places: List<Place>) -> Found { Found { places, is_complete: true } }
-
-fn cut_short(take places: List<Place>) -> Found { Found { places, is_complete: false } }
-
-fn answered(text: Str, found: Found) -> Answers {
+fn remembering(text: Str, found: Found) -> Answers {
   var answers = Answers()
   answers.add(Words.of(text), found, 100)
   answers
@@ -90,7 +86,7 @@ test "a name is what comes before the first mark that ends one, whatever follows
 }
 
 test "a complete answer is narrowed, in the server's order" {
-  answers = answered("pa", complete([paros, palma, paris]))
+  answers = remembering("pa", complete([paros, palma, paris]))
   expect answers.look_up(Words.of("par")) == complete([paros, paris])
   expect answers.look_up(Words.of("pa mall")) == complete([palma])
   expect answers.look_up(Words.of("pax")) == complete([])
@@ -98,19 +94,19 @@ test "a complete answer is narrowed, in the server's order" {
 }
 
 test "an answer that was cut short only settles its own text" {
-  answers = answered("pa", cut_short([paris, palma]))
+  answers = remembering("pa", cut_short([paris, palma]))
   expect answers.look_up(Words.of("PA ")) == cut_short([paris, palma])
   expect answers.look_up(Words.of("par")) is none
 }
 
 test "an answer with a place that our rule wouldn't find is kept whole, and isn't narrowed" {
-  answers = answered("rom", complete([rome, parma]))
+  answers = remembering("rom", complete([rome, parma]))
   expect answers.look_up(Words.of("rom")) == complete([rome, parma])
   expect answers.look_up(Words.of("roma")) is none
 }
 
 test "the text's own answer is used until it's forgotten, and then the newest that's enough" {
-  var answers = answered("par", cut_short([parma]))
+  var answers = remembering("par", cut_short([parma]))
   answers.add(Words.of("pa"), complete([paris, palma, parma]), 100)
   answers.add(Words.of("p"), complete([parma, paris, palma]), 100)
   for n in 0..13 { answers.add(Words.of("{n}"), cut_short([]), 100) }
@@ -121,7 +117,7 @@ test "the text's own answer is used until it's forgotten, and then the newest th
 }
 
 test "guesses go below the rows that are there, newest answer first, with no repeats" {
-  var answers = answered("pa", cut_short([palma, paris, parma]))
+  var answers = remembering("pa", cut_short([palma, paris, parma]))
   answers.add(Words.of("paro"), complete([paros]), 100)
 
   var rows: List<Place> = [parma]

@@ -1,4 +1,4 @@
-import ./places { palma, paris, parma, rome }
+import ./helpers { palma, paris, parma, rome }
 
 fn showing(rows: [Place]) -> Menu {
   var menu = Menu()

@@ -1,23 +1,21 @@
 // Tapping, hovering and putting the list away, through the exports alone.
 
 import random
-import ./answers { Found, Place }
+import ./answers { Place }
+import ./helpers { complete, cut_short, nothing, palma, paris, parma, paros }
 import ./menu { UnknownList, UnknownRow, View }
-import ./places { palma, paris, parma, paros }
 import ./search { Request }
 import ./settings { Settings }
 import ./typeahead { Outcome, Session, Step }
-
-const nothing = Step { cancel: [], send: none, redraw: none, outcome: none, wake_at: none }
 
 // The Step of an event that does nothing while "par" is being asked for.
 const still_asking = Step { ..nothing, wake_at: 5500ms }
 
 // List 1 is Paris, Palma, Parma. List 2 has the guesses for "par", which request 2 is asking for.
-fn guessing() -> Session {
+fn with_two_lists() -> Session {
   var session = Session(Settings {})
   _ = session.set_text("pa", 0s)
-  _ = session.reply(1, Found { places: [paris, palma, parma], is_complete: false }, 100ms)
+  _ = session.reply(1, cut_short([paris, palma, parma]), 100ms)
   expect session.set_text("par", 200ms).redraw
     == View { list: 2, rows: [paris, parma], status: :provisional }
   expect session.tick(500ms) == Step { ..still_asking, send: Request { id: 2, text: "par" } }
@@ -26,9 +24,7 @@ fn guessing() -> Session {
 
 const answer: List<Place> = [parma, paros, paris]
 
-fn Session.answer_par(edit self, now: Duration) -> Step {
-  @reply(2, Found { places: answer, is_complete: true }, now)
-}
+fn Session.answer_par(edit self, now: Duration) -> Step { @reply(2, complete(answer), now) }
 
 fn draws_answer(list: Int) -> Step {
   Step { ..nothing, redraw: View { list, rows: answer, status: :complete } }
@@ -38,21 +34,21 @@ fn draws_answer(list: Int) -> Step {
 fn closes(list: Int) -> Step { Step { ..nothing, redraw: View { list } } }
 
 test "a tap selects from the list that it names, and a second tap does nothing" {
-  var session = guessing()
+  var session = with_two_lists()
   expect session.answer_par(700ms) == draws_answer(3)
   expect session.tap(2, 0, 750ms) == Step { ..closes(4), outcome: :selected(paris) }
   expect session.tap(each(2, 99), 0, 800ms) == nothing
 }
 
 test "a tap selects its row, whatever has been typed or highlighted since" {
-  var session = guessing()
+  var session = with_two_lists()
   _ = session.answer_par(700ms)
   if each(true, false) { _ = session.arrow(:down, 3, 720ms) }
   expect session.tap(1, 1, 750ms) == Step { ..closes(4), outcome: :selected(palma) }
 }
 
 test "a tap takes the place of an Enter that's waiting, unless it's refused" {
-  var session = guessing()
+  var session = with_two_lists()
   expect session.enter(700ms).outcome is none
 
   before = copy session
@@ -67,13 +63,13 @@ test "a tap takes the place of an Enter that's waiting, unless it's refused" {
 }
 
 test "a tap selects though Enter's time is up, if its tick is late" {
-  var session = guessing()
+  var session = with_two_lists()
   _ = session.enter(700ms)
   expect session.tap(2, 1, 3s).outcome == :selected(parma)
 }
 
 test "a tap's numbers may be anything" {
-  var session = guessing()
+  var session = with_two_lists()
   number = each(Int.min_value(), Int.max_value())
   expect session.tap(number, 0, 700ms) fails UnknownList { .. }
   expect session.tap(2, number, 700ms) fails UnknownRow { .. }
@@ -81,13 +77,13 @@ test "a tap's numbers may be anything" {
 }
 
 test "time doesn't go back after a tap" {
-  var session = guessing()
+  var session = with_two_lists()
   _ = session.tap(2, 0, 1s)
   expect session.set_text("rome", 0s).wake_at == 6s
 }
 
 test "Escape calls off a waiting Enter, and the next Enter submits the text as typed" {
-  var session = guessing()
+  var session = with_two_lists()
   _ = session.enter(700ms)
   expect session.escape(800ms) == Step { ..closes(3), cancel: [2] }
   expect session.answer_par(900ms) == nothing
@@ -97,7 +93,7 @@ test "Escape calls off a waiting Enter, and the next Enter submits the text as t
 
 // The answer was list 3, and has been dismissed.
 fn dismissed() -> Session {
-  var session = guessing()
+  var session = with_two_lists()
   _ = session.answer_par(700ms)
   if each(false, true) { _ = session.arrow(:up, 3, 750ms) }
   expect each(session.escape(800ms), session.leave(800ms)) == closes(4)
@@ -128,14 +124,14 @@ test "Enter on a dismissed list takes neither the best match nor the row that wa
 }
 
 test "a request that was held back isn't sent once the list is dismissed" {
-  var session = guessing()
+  var session = with_two_lists()
   expect session.set_text("pari", 600ms).send is none
   expect session.escape(610ms).cancel == [2]
   expect each(session.tick(1h), session.escape(1h), session.leave(1h)) == nothing
 }
 
 test "after I leave the box, a tap still selects, and a report of the text searches again" {
-  var session = guessing()
+  var session = with_two_lists()
   expect session.leave(700ms) == Step { ..closes(3), cancel: [2] }
 
   var tapped = copy session
@@ -149,7 +145,7 @@ test "after I leave the box, a tap still selects, and a report of the text searc
 }
 
 test "an Enter that's waiting goes on when I leave the box or hover" {
-  var session = guessing()
+  var session = with_two_lists()
   _ = session.enter(700ms)
   expect session.leave(750ms) == Step { ..nothing, wake_at: 2200ms }
   expect session.hover(800ms) == Step { ..nothing, wake_at: 1800ms }
@@ -157,7 +153,7 @@ test "an Enter that's waiting goes on when I leave the box or hover" {
 }
 
 test "a dismissal after an outcome doesn't let a second outcome in" {
-  var session = guessing()
+  var session = with_two_lists()
   _ = session.tap(2, 0, 700ms)
   expect each(session.escape(800ms), session.leave(800ms)) == nothing
   expect each(session.enter(900ms), session.tap(2, 1, 900ms), session.arrow(:up, 2, 900ms))
@@ -166,7 +162,7 @@ test "a dismissal after an outcome doesn't let a second outcome in" {
 
 // A hover holds list 2 until 1.7 s, and the answer has come behind it.
 fn holding() -> Session {
-  var session = guessing()
+  var session = with_two_lists()
   expect session.hover(700ms) == Step { ..nothing, wake_at: 1700ms }
   expect session.answer_par(900ms) == Step { ..nothing, wake_at: 1700ms }
   session
@@ -207,14 +203,14 @@ test "an arrow key that highlights nothing ends the hold, but not if it's refuse
 }
 
 test "a request times out during a hold, and the failure is shown after it" {
-  var session = guessing()
+  var session = with_two_lists()
   expect session.hover(5s) == still_asking
   expect session.tick(5500ms) == Step { ..nothing, cancel: [2], wake_at: 6s }
   expect session.tick(6s).redraw == View { list: 2, rows: [paris, parma], status: :failed }
 }
 
 test "a hover doesn't put off Enter's time limit" {
-  var session = guessing()
+  var session = with_two_lists()
   _ = session.enter(700ms)
   expect session.hover(2s) == Step { ..nothing, wake_at: 2200ms }
   expect each(session.tick(2200ms), session.hover(2200ms))
@@ -230,7 +226,7 @@ test "a hover does nothing while the list is empty" {
   var session = Session(Settings {})
   _ = session.set_text("pa", 0s)
   expect session.hover(50ms) == Step { ..nothing, wake_at: 5s }
-  expect session.reply(1, Found { places: answer, is_complete: true }, 100ms) == draws_answer(1)
+  expect session.reply(1, complete(answer), 100ms) == draws_answer(1)
 
   _ = each(session.escape(200ms), session.enter(200ms))
   expect session.hover(300ms) == nothing
@@ -241,7 +237,7 @@ type Move = pa | par | pari | enter | escape | leave | hover | wait | reply | wh
 
 // Each outcome and its time, for a gateway that ticks when it's asked to.
 fn outcomes_of(moves: [Move]) -> List<(Outcome, Duration)> {
-  var session = guessing(), now = 500ms, wake_at = still_asking.wake_at, last_id = 2
+  var session = with_two_lists(), now = 500ms, wake_at = still_asking.wake_at, last_id = 2
   var outcomes = List<(Outcome, Duration)>()
   for move in moves {
     until = now + if move is :wait { 400ms } else { 0s }
@@ -252,8 +248,8 @@ fn outcomes_of(moves: [Move]) -> List<(Outcome, Duration)> {
       :leave => session.leave(now)
       :hover => session.hover(now)
       :wait => Step { ..nothing, wake_at }
-      :reply => session.reply(last_id, Found { places: [paris, parma], is_complete: false }, now)
-      :whole_reply => session.reply(last_id, Found { places: answer, is_complete: true }, now)
+      :reply => session.reply(last_id, cut_short([paris, parma]), now)
+      :whole_reply => session.reply(last_id, complete(answer), now)
       :failure => session.request_failed(last_id, now)
     }
 

@@ -1,4 +1,4 @@
-import ./places { palma, paris, parma, paros, rome }
+import ./helpers { palma, paris, parma, paros, rome }
 
 // Returns the id of the request that's sent at once, if there is one.
 fn Search.type_at(edit self, text: Str, now: Duration) -> Int? {

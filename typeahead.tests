@@ -1,15 +1,9 @@
 import ./answers { Place }
-import ./places { palma, paris, parma }
+import ./helpers { complete, cut_short, nothing, palma, paris, parma, place, places_of }
 import ./search { Status }
 
-const nothing = Step { cancel: [], send: none, redraw: none, outcome: none, wake_at: none }
-
-fn complete(take places: List<Place>) -> Found { Found { places, is_complete: true } }
-
-fn cut_short(take places: List<Place>) -> Found { Found { places, is_complete: false } }
-
 // The box holds "par", and request 2 is asking for it. List 1 has the guesses Parma and Paris.
-fn guessing() -> Session {
+fn asking_for_par() -> Session {
   var session = Session(Settings {})
   _ = session.set_text("pa", 0s)
   _ = session.set_text("par", 180ms)
@@ -44,7 +38,7 @@ test "a late reply doesn't replace the suggestions for newer text" {
 }
 
 test "an answer waits for the highlight to go" {
-  var session = guessing()
+  var session = asking_for_par()
   expect session.arrow(:down, 1, 1s).redraw?.highlight == 0
   expect session.reply(2, complete([paris, parma]), 2s).redraw is none
   expect session.set_text("par", 2s).redraw is none
@@ -54,19 +48,19 @@ test "an answer waits for the highlight to go" {
 }
 
 test "a failed search keeps its guesses" {
-  var session = guessing()
+  var session = asking_for_par()
   step = each(session.request_failed(2, 2s), session.tick(6s))
   expect step.redraw == View { list: 1, rows: [parma, paris], status: :failed }
   expect step.wake_at is none
 }
 
 test "time never goes back" {
-  var session = guessing()
+  var session = asking_for_par()
   expect session.set_text("Palma de Mallorca", -1h).wake_at == 6s
 }
 
 test "Enter selects the highlighted place, whatever has arrived since" {
-  var session = guessing()
+  var session = asking_for_par()
   _ = session.arrow(:down, 1, 1s)
   _ = session.reply(2, complete([paris]), 2s)
   step = session.enter(3s)
@@ -75,14 +69,14 @@ test "Enter selects the highlighted place, whatever has arrived since" {
 }
 
 test "Down and Enter select the place on screen, though a redraw was on its way" {
-  var session = guessing()
+  var session = asking_for_par()
   expect session.reply(2, complete([paris, parma]), 2s).redraw?.list == 2
   _ = session.arrow(:down, 1, 2s)
   expect session.enter(2s).outcome == :selected(parma)
 }
 
 test "Enter waits for the text's own answer, and doesn't take a guess" {
-  var session = guessing()
+  var session = asking_for_par()
   expect session.enter(1s) == Step { ..nothing, wake_at: 2500ms }
   expect session.enter(2s) == Step { ..nothing, wake_at: 2500ms }
   expect session.reply(2, cut_short([paris, parma]), 2s).outcome == :best_match(paris)
@@ -99,7 +93,7 @@ test "Enter sends a held request at once, and a complete earlier answer can sett
 }
 
 test "Enter needs no wait once the answer is in" {
-  var session = guessing()
+  var session = asking_for_par()
   _ = session.reply(2, complete([paris, parma]), 2s)
   _ = session.set_text("parm", 3s)
   step = session.enter(3s)
@@ -107,7 +101,7 @@ test "Enter needs no wait once the answer is in" {
 }
 
 test "with no match or no answer, Enter submits the text" {
-  var session = guessing()
+  var session = asking_for_par()
   _ = session.enter(1s)
   step = each(session.reply(2, complete([]), 2s), session.request_failed(2, 2s), session.tick(2.5s))
   expect step.outcome == :as_typed("par") and step.wake_at is none
@@ -118,7 +112,7 @@ test "Enter asks for text that's short, or whose search failed" {
   _ = session.set_text("Y", 0s)
   expect session.enter(1s).send == Request { id: 1, text: "Y" }
 
-  session = guessing()
+  session = asking_for_par()
   _ = session.request_failed(2, 1s)
   expect session.enter(2s).send == Request { id: 3, text: "par" }
 }
@@ -131,7 +125,7 @@ test "Enter submits at once what can't be searched for" {
 }
 
 test "an edit or a highlight calls off an Enter that's waiting" {
-  var session = guessing()
+  var session = asking_for_par()
   _ = session.enter(1s)
   _ = each(session.set_text("parm", 2s), session.arrow(:down, 1, 2s))
   expect session.reply(2, complete([paris, parma]), 2s).outcome is none
@@ -139,17 +133,13 @@ test "an edit or a highlight calls off an Enter that's waiting" {
 }
 
 test "after an outcome, keys do nothing until the next edit" {
-  var session = guessing()
+  var session = asking_for_par()
   _ = session.arrow(:down, 1, 1s)
   expect session.enter(1s).cancel == [2]
   expect session.enter(1s) == nothing
   expect session.arrow(:down, 1, 1s) == nothing
   expect session.set_text("par", 2s).send == Request { id: 3, text: "par" }
 }
-
-fn place(label: Str) -> Place { Place { id: label, label } }
-
-fn labeled(labels: [Str]) -> List<Place> { labels.map(label => place(label)) }
 
 fn answered(text: Str, found: Found, settings: Settings = Settings {}) -> Session {
   var session = Session(settings)
@@ -159,11 +149,11 @@ fn answered(text: Str, found: Found, settings: Settings = Settings {}) -> Sessio
 }
 
 fn Session.shows(self, labels: [Str], status: Status) -> Bool {
-  @drawn.rows == labeled(labels) and @drawn.status == status
+  @drawn.rows == places_of(labels) and @drawn.status == status
 }
 
 test "a narrowed list has the exact name first, and Enter takes it, with no request" {
-  var session = answered("yo", complete(labeled(["New York", "York"])))
+  var session = answered("yo", complete(places_of(["New York", "York"])))
   _ = session.set_text("yor", 200ms)
   expect session.shows(["New York", "York"], :complete)
 
@@ -177,7 +167,7 @@ test "a narrowed list has the exact name first, and Enter takes it, with no requ
 
 test "a name ends at a comma, and is first only while it's the text" {
   labels: List<Str> = ["Barcelona, Spain", "Bariloche, Argentina", "Bari, Italy"]
-  var session = answered("ba", complete(labeled(labels)))
+  var session = answered("ba", complete(places_of(labels)))
   _ = session.set_text("BARI", 200ms)
   expect session.shows(["Bari, Italy", "Bariloche, Argentina"], :complete)
   _ = session.set_text("BAR", 300ms)
@@ -190,12 +180,12 @@ test "an Enter that's waiting takes the exact name from a reply for earlier text
   _ = session.set_text("orleans", 100ms)
   expect session.enter(200ms).outcome is none
 
-  step = session.reply(1, complete(labeled(["Orlando", "New Orleans", "Orléans"])), 300ms)
+  step = session.reply(1, complete(places_of(["Orlando", "New Orleans", "Orléans"])), 300ms)
   expect step.outcome == :best_match(place("Orléans"))
 }
 
 test "an exact name is put first before the list is cut to its rows" {
-  found = complete(labeled(["Salzburg", "Salvador", "Salem", "Sal (Cape Verde)"]))
+  found = complete(places_of(["Salzburg", "Salvador", "Salem", "Sal (Cape Verde)"]))
   var session = answered("sa", found, Settings { max_rows: 2 })
   _ = session.set_text("sal", 200ms)
   expect session.shows(["Sal (Cape Verde)", "Salzburg"], :partial)
@@ -203,20 +193,20 @@ test "an exact name is put first before the list is cut to its rows" {
 
 test "places of the same name keep the server's order" {
   labels: List<Str> = ["Victoria Falls", "Victoria, Seychelles", "Vienna", "Victoria, Canada"]
-  var session = answered("vi", complete(labeled(labels)))
+  var session = answered("vi", complete(places_of(labels)))
   _ = session.set_text("victoria", 200ms)
   expect session.shows(["Victoria, Seychelles", "Victoria, Canada", "Victoria Falls"], :complete)
 }
 
 test "the server's answer for that very text keeps its order" {
-  var session = answered("york", complete(labeled(["New York", "York"])))
+  var session = answered("york", complete(places_of(["New York", "York"])))
   _ = session.set_text(each("york", "York "), 200ms)
   expect session.shows(["New York", "York"], :complete)
   expect session.enter(300ms).outcome == :best_match(place("New York"))
 }
 
 test "an exact name isn't put first among guesses, and Enter doesn't take it" {
-  var session = answered("yo", cut_short(labeled(["New York", "York"])))
+  var session = answered("yo", cut_short(places_of(["New York", "York"])))
   _ = session.set_text("york", 200ms)
   expect session.shows(["New York", "York"], :provisional)
 
@@ -225,7 +215,7 @@ test "an exact name isn't put first among guesses, and Enter doesn't take it" {
 }
 
 test "Down and Enter select the place on screen, though an exact name has since been put first" {
-  var session = answered("yo", complete(labeled(["New York", "York"])))
+  var session = answered("yo", complete(places_of(["New York", "York"])))
   on_page = session.drawn.list
   _ = session.set_text("yor", 200ms)
   _ = session.set_text("york", 300ms)
@@ -340,14 +330,14 @@ test "an emoji after the text doesn't hide its matches" {
 }
 
 test "an emoji in a label is no part of its name" {
-  var session = answered("yo", complete(labeled(["✈\u{fe0f} New York", "✈\u{fe0f} York"])))
+  var session = answered("yo", complete(places_of(["✈\u{fe0f} New York", "✈\u{fe0f} York"])))
   _ = session.set_text("york", 200ms)
   expect session.enter(300ms).outcome == :best_match(place("✈\u{fe0f} York"))
 }
 
 // U+E0100 only picks one way of drawing the character before it.
 test "a place is found however its characters are drawn" {
-  var session = answered("葛", complete(labeled(["葛西", "葛\u{e0100}飾区"])))
+  var session = answered("葛", complete(places_of(["葛西", "葛\u{e0100}飾区"])))
   _ = session.set_text("葛飾", 200ms)
   expect session.shows(["葛\u{e0100}飾区"], :complete)
 }
@@ -383,7 +373,7 @@ fn Session.type_on(edit self, text: Str) {
 
 test "a place is found and named without its apostrophe" {
   xian = "Xi{each("'", "‘", "’", "ʻ", "ʼ")}an"
-  var session = answered("xi", complete(labeled(["Xiamen", "Xiangyang", xian])))
+  var session = answered("xi", complete(places_of(["Xiamen", "Xiangyang", xian])))
   session.type_on("xia")
   expect session.shows(["Xiamen", "Xiangyang", xian], :complete)
   session.type_on("xian")
@@ -392,13 +382,13 @@ test "a place is found and named without its apostrophe" {
 }
 
 test "a name is exact with or without its apostrophe" {
-  var session = answered("st", complete(labeled(["St. Johnsbury", "St. John’s, Canada"])))
+  var session = answered("st", complete(places_of(["St. Johnsbury", "St. John’s, Canada"])))
   session.type_on(each("st johns", "st john's"))
   expect session.shows(["St. John’s, Canada", "St. Johnsbury"], :complete)
 }
 
 test "a hyphen joins no words, and a typed apostrophe still ends one" {
-  var session = answered("xi", complete(labeled(["Xian", "Xi-an", "Xi'an"])))
+  var session = answered("xi", complete(places_of(["Xian", "Xi-an", "Xi'an"])))
   session.type_on("xian")
   expect session.shows(["Xian", "Xi'an"], :complete)
   _ = session.set_text("xi'an", 300ms)
@@ -417,7 +407,7 @@ test "only a whole run is joined, in a label or its keywords" {
 }
 
 test "an answer is narrowed though a place only matches without its apostrophe" {
-  var session = answered("la", complete(labeled(["Lagos", "L'Aquila"])))
+  var session = answered("la", complete(places_of(["Lagos", "L'Aquila"])))
   session.type_on("laq")
   expect session.shows(["L'Aquila"], :complete)
   expect session.tick(1h) == nothing
@@ -425,7 +415,7 @@ test "an answer is narrowed though a place only matches without its apostrophe" 
 
 test "a name ends at another script's comma or bracket" {
   kyoto = each("京都（日本）", "京都，日本", "京都、日本", "京都،日本")
-  var session = answered("京", complete(labeled(["京都府", kyoto])))
+  var session = answered("京", complete(places_of(["京都府", kyoto])))
   session.type_on("京都")
   expect session.shows([kyoto, "京都府"], :complete)
   expect session.enter(300ms).outcome == :best_match(place(kyoto))
@@ -436,26 +426,26 @@ fn retyped(first: Found) -> Session {
   var session = answered("san", first)
   _ = session.set_text("sa", 200ms)
   expect session.tick(1s).send == Request { id: 2, text: "sa" }
-  _ = session.reply(2, complete(labeled(["Santiago", "Salzburg", "San Francisco"])), 1s)
+  _ = session.reply(2, complete(places_of(["Santiago", "Salzburg", "San Francisco"])), 1s)
   session.type_on("san")
   session
 }
 
 test "backspacing and retyping doesn't change where Enter goes" {
-  var session = retyped(complete(labeled(["San Francisco", "Santiago"])))
+  var session = retyped(complete(places_of(["San Francisco", "Santiago"])))
   expect session.shows(["San Francisco", "Santiago"], :complete)
   expect session.enter(2s).outcome == :best_match(place("San Francisco"))
 }
 
 test "the text's own answer is used even if it was cut short, but not for longer text" {
-  var session = retyped(cut_short(labeled(["San Francisco"])))
+  var session = retyped(cut_short(places_of(["San Francisco"])))
   expect session.shows(["San Francisco"], :partial)
   session.type_on("sant")
   expect session.shows(["Santiago"], :complete)
 }
 
 test "an empty answer that's cut short is an answer, and isn't asked for again" {
-  var session = guessing()
+  var session = asking_for_par()
   expect session.reply(2, cut_short([]), 2s).redraw == View { list: 2, status: :partial }
 
   step = session.enter(3s)
@@ -482,46 +472,46 @@ fn Session.narrow_to(edit self, text: Str) {
 const virginias: List<Str> = ["West Virginia, United States", "Virginia, United States"]
 
 test "a label that's typed in full comes first, and Enter takes it" {
-  var session = answered("vi", complete(labeled(virginias)))
+  var session = answered("vi", complete(places_of(virginias)))
   session.narrow_to(each("Virginia, United States", "virginia united states"))
   expect session.shows(virginias.reversed(), :complete)
   expect session.enter(300ms).outcome == :best_match(place("Virginia, United States"))
 }
 
 test "a label that's partly typed earns nothing" {
-  var session = answered("vi", complete(labeled(virginias)))
+  var session = answered("vi", complete(places_of(virginias)))
   session.narrow_to("virginia united")
   expect session.shows(virginias, :complete)
 }
 
 test "a whole label isn't put first in the server's answer for that very text" {
-  var session = answered("Virginia, United States", complete(labeled(virginias)))
+  var session = answered("Virginia, United States", complete(places_of(virginias)))
   expect session.shows(virginias, :complete)
   expect session.enter(300ms).outcome == :best_match(place("West Virginia, United States"))
 }
 
 test "a whole label isn't put first among guesses" {
-  var session = answered("vi", cut_short(labeled(virginias)))
+  var session = answered("vi", cut_short(places_of(virginias)))
   _ = session.set_text("Virginia, United States", 200ms)
   expect session.shows(virginias, :provisional)
 }
 
 test "a whole label comes after an exact name, before the list is cut to its rows" {
-  found = complete(labeled(["Disneyland Paris, France", "Paris, France", "Paris France (hotel)"]))
+  found = complete(places_of(["Disneyland Paris, France", "Paris, France", "Paris France (hotel)"]))
   var session = answered("pa", found, Settings { max_rows: 2 })
   session.narrow_to("Paris, France")
   expect session.shows(["Paris France (hotel)", "Paris, France"], :partial)
 }
 
 test "a whole label is exact with or without its apostrophe" {
-  var session = answered("xi", complete(labeled(["Xi'an North, China", "Xi'an, China"])))
+  var session = answered("xi", complete(places_of(["Xi'an North, China", "Xi'an, China"])))
   session.narrow_to(each("xian china", "xi'an, china"))
   expect session.shows(["Xi'an, China", "Xi'an North, China"], :complete)
 }
 
 test "a romanized Arabic name is found from a plain keyboard" {
   maan = "Ma{each("ʿ", "ʾ", "ʹ", "\u{02ba}", "ʽ", "ꞌ", "Ꞌ")}ān"
-  var session = answered("ma", complete(labeled(["Maanshan", maan])))
+  var session = answered("ma", complete(places_of(["Maanshan", maan])))
   if each(true, false) {
     session.narrow_to(each("ma'an", "ma an", "maʿan"))
     expect session.shows([maan], :complete)
@@ -534,20 +524,20 @@ test "a romanized Arabic name is found from a plain keyboard" {
 }
 
 test "a mark that only looks like an apostrophe joins no words" {
-  var session = answered("ma", complete(labeled(["Maanshan", "Ma{each("′", "＇", "´")}ān"])))
+  var session = answered("ma", complete(places_of(["Maanshan", "Ma{each("′", "＇", "´")}ān"])))
   session.narrow_to("maan")
   expect session.shows(["Maanshan"], :complete)
 }
 
 test "a name is exact without the mark that ends it" {
-  var session = answered("tv", complete(labeled(["Tverskaya", "Tverʹ"])))
+  var session = answered("tv", complete(places_of(["Tverskaya", "Tverʹ"])))
   session.narrow_to("tver")
   expect session.shows(["Tverʹ", "Tverskaya"], :complete)
   expect session.enter(300ms).outcome == :best_match(place("Tverʹ"))
 }
 
 test "a name is exact without the mark that begins it" {
-  var session = answered("am", complete(labeled(["Amman Airport", "ʿAmmān"])))
+  var session = answered("am", complete(places_of(["Amman Airport", "ʿAmmān"])))
   session.narrow_to("amman")
   expect session.shows(["ʿAmmān", "Amman Airport"], :complete)
 }
@@ -555,14 +545,14 @@ test "a name is exact without the mark that begins it" {
 const sakuras: List<Str> = ["Hotel Sakura", "Hotel Sakura Ⅱ", "Hotel Sakura Ⅰ"]
 
 test "a numeral that's typed in full gives its own place" {
-  var session = answered("ho", complete(labeled(sakuras)))
+  var session = answered("ho", complete(places_of(sakuras)))
   session.narrow_to(each("Hotel Sakura Ⅱ", "hotel sakura ii"))
   expect session.shows(["Hotel Sakura Ⅱ"], :complete)
   expect session.enter(300ms).outcome == :best_match(place("Hotel Sakura Ⅱ"))
 }
 
 test "a Roman numeral counts as its letters, and not as its value" {
-  var session = answered("ho", complete(labeled(sakuras)))
+  var session = answered("ho", complete(places_of(sakuras)))
   session.narrow_to("hotel sakura i")
   expect session.shows(["Hotel Sakura Ⅰ", "Hotel Sakura Ⅱ"], :complete)
   session.narrow_to("hotel sakura 2")
@@ -571,24 +561,24 @@ test "a Roman numeral counts as its letters, and not as its value" {
 
 test "a numeral's plain form is part of the name, even in brackets" {
   hotel = "Hotel {each("⑵", "②", "²")}"
-  var session = answered("ho", complete(labeled(["Hotel 2 Annex", hotel])))
+  var session = answered("ho", complete(places_of(["Hotel 2 Annex", hotel])))
   session.narrow_to("hotel 2")
   expect session.shows([hotel, "Hotel 2 Annex"], :complete)
 }
 
 test "a numeral with no plain form counts as itself" {
-  var session = answered("ho", complete(labeled(["Hotel ❶", "Hotel ❷"])))
+  var session = answered("ho", complete(places_of(["Hotel ❶", "Hotel ❷"])))
   session.narrow_to("Hotel ❷")
   expect session.shows(["Hotel ❷"], :complete)
 }
 
 test "editing a numeral starts a new search, which Enter waits for" {
-  var session = answered("Hotel Sakura Ⅰ", cut_short(labeled(["Hotel Sakura Ⅰ"])))
+  var session = answered("Hotel Sakura Ⅰ", cut_short(places_of(["Hotel Sakura Ⅰ"])))
   _ = session.set_text("Hotel Sakura Ⅱ", 200ms)
   expect session.shows([], :provisional)
 
   entered = session.enter(210ms)
   expect entered.send == Request { id: 2, text: "Hotel Sakura Ⅱ" } and entered.outcome is none
-  expect session.reply(2, complete(labeled(["Hotel Sakura Ⅱ"])), 300ms).outcome
+  expect session.reply(2, complete(places_of(["Hotel Sakura Ⅱ"])), 300ms).outcome
     == :best_match(place("Hotel Sakura Ⅱ"))
 }

@@ -100,7 +100,7 @@ func TestCutShortThenFailed(t *testing.T) {
 }
 
 // List 1 is Mumbai, Munich, Murcia. List 2 guesses Murcia for "murcia", which request 2 is asking for.
-func guessing(t *testing.T) *Session {
+func askingForMurcia(t *testing.T) *Session {
 	s := open(t, DefaultSettings())
 	s.SetText("mu", at(0))
 	s.Reply(1, Found{Places: []Place{mumbai, munich, murcia}}, at(100))
@@ -109,7 +109,7 @@ func guessing(t *testing.T) *Session {
 }
 
 func TestTap(t *testing.T) {
-	s := guessing(t)
+	s := askingForMurcia(t)
 	s.Enter(at(300))
 	failsWith(t, ErrUnknownRow)(s.Tap(2, 1, at(400)))
 	failsWith(t, ErrUnknownRow)(s.Tap(2, math.MinInt, at(400)))
@@ -123,7 +123,7 @@ func TestTap(t *testing.T) {
 }
 
 func TestHover(t *testing.T) {
-	s := guessing(t)
+	s := askingForMurcia(t)
 	gives(t, Step{WakeAt: at(1300)})(s.Hover(at(300)))
 	gives(t, Step{WakeAt: at(1300)})(s.Reply(2, Found{Complete: true}, at(400)))
 	gives(t, Step{Redraw: &View{3, nil, Complete, NoHighlight}})(s.Tick(at(1300)))
@@ -131,9 +131,9 @@ func TestHover(t *testing.T) {
 
 func TestEscapeAndLeave(t *testing.T) {
 	dismissal := Step{Cancel: []int64{2}, Redraw: &View{3, nil, Idle, NoHighlight}}
-	gives(t, dismissal)(guessing(t).Leave(at(300)))
+	gives(t, dismissal)(askingForMurcia(t).Leave(at(300)))
 
-	s := guessing(t)
+	s := askingForMurcia(t)
 	s.Enter(at(300))
 	gives(t, Step{WakeAt: at(1800)})(s.Leave(at(350)))
 	gives(t, dismissal)(s.Escape(at(400)))
@@ -144,7 +144,7 @@ func TestEscapeAndLeave(t *testing.T) {
 // Each row is tapped from a goroutine of its own, among hovers and dismissals.
 func TestConcurrentTapsHaveOneOutcome(t *testing.T) {
 	for range 100 {
-		s := guessing(t)
+		s := askingForMurcia(t)
 		var group sync.WaitGroup
 		var outcomes atomic.Int32
 		for row, place := range []Place{mumbai, munich, murcia} {

@@ -1,0 +1,22 @@
+// Values and helpers that several test files use.
+
+import ./answers { Found, Place }
+import ./typeahead { Step }
+
+pub const paris = Place { id: "PAR", label: "Paris" }
+pub const parma = Place { id: "PMF", label: "Parma" }
+pub const palma = Place { id: "PMI", label: "Palma", keywords: "Mallorca" }
+pub const paros = Place { id: "PAS", label: "Páros" }
+pub const rome = Place { id: "ROM", label: "Rome" }
+
+// The Step of an event that asks nothing of the gateway.
+pub const nothing = Step { cancel: [], send: none, redraw: none, outcome: none, wake_at: none }
+
+// A place whose id is its label.
+pub fn place(label: Str) -> Place { Place { id: label, label } }
+
+pub fn places_of(labels: [Str]) -> List<Place> { labels.map(label => place(label)) }
+
+pub fn complete(take places: List<Place>) -> Found { Found { places, is_complete: true } }
+
+pub fn cut_short(take places: List<Place>) -> Found { Found { places, is_complete: false } }
