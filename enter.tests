@@ -84,6 +84,20 @@ test "with no match or no answer, Enter submits the text" {
   expect step.outcome == :as_typed("par") and step.wake_at is none
 }
 
+test "Enter gives up when its own request fails, and not when one for the start of the text does" {
+  var session = Session(Settings {})
+  expect session.set_text("pa", 0s).send == Request { id: 1, text: "pa" }
+  _ = session.set_text("par", 100ms)
+  expect session.enter(150ms).send == Request { id: 2, text: "par" }
+
+  if each(true, false) {
+    step = session.request_failed(2, 200ms)
+    expect step.outcome == :as_typed("par") and step.cancel == [1]
+  } else {
+    expect session.request_failed(1, 200ms) == Step { ..nothing, wake_at: 1650ms }
+  }
+}
+
 test "Enter asks for text that's short, or whose search failed" {
   var session = Session(Settings {})
   _ = session.set_text("Y", 0s)

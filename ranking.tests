@@ -1,7 +1,8 @@
 // The order of a narrowed list: exact names, then whole labels, and then the rest.
 
 import ./answers { Place }
-import ./helpers { complete, cut_short, place, places_of }
+import ./helpers { complete, cut_short, nothing, place, places_of }
+import ./menu { View }
 import ./search { Request }
 import ./settings { Settings }
 import ./typeahead { Outcome, Session, answered, last_view, narrow_to, shows, type_on }
@@ -109,6 +110,13 @@ test "a name ends at a comma, and is first only while it's the text" {
   expect shows(session, labels, :complete)
 }
 
+test "a name ends at a bracket or a comma, and not at a dash" {
+  (dash, bracket, comma) = ("Frankfurt - Hahn", "Frankfurt (Oder)", "Frankfurt, Germany")
+  var session = answered("fr", complete(places_of([dash, bracket, comma])))
+  expect session.set_text("frankfurt", 200ms).redraw
+    == View { list: 2, rows: places_of([bracket, comma, dash]), status: :complete }
+}
+
 test "a name ends at another script's comma or bracket" {
   kyoto = each("京都（日本）", "京都，日本", "京都、日本", "京都،日本")
   var session = answered("京", complete(places_of(["京都府", kyoto])))
@@ -139,6 +147,15 @@ test "places of the same name keep the server's order" {
   var session = answered("vi", complete(places_of(labels)))
   _ = session.set_text("victoria", 200ms)
   expect shows(session, ["Victoria, Seychelles", "Victoria, Canada", "Victoria Falls"], :complete)
+}
+
+test "a typed accent breaks no tie" {
+  towns = places_of(["Munster", "Münster"])
+  var session = Session(Settings {})
+  _ = session.set_text("mu", 0s)
+  expect session.reply(1, complete(towns), 100ms).redraw?.rows == towns
+  expect session.set_text("Münster", 200ms) == nothing
+  expect session.enter(300ms).outcome == :best_match(place("Munster"))
 }
 
 test "the server's answer for that very text keeps its order" {

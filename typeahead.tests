@@ -2,7 +2,7 @@
 // again. The `pub` helpers are for other test files too, which can't look inside a Session.
 
 import ./answers { Place }
-import ./helpers { complete, cut_short, nothing, palma, paris, parma, place, places_of }
+import ./helpers { complete, cut_short, nothing, palma, paris, parma, paros, place, places_of }
 import ./search { Status }
 
 // The box holds "par", and request 2 is asking for it. List 1 has the guesses Parma and Paris.
@@ -54,6 +54,23 @@ fn retyped(first: Found) -> Session {
   session
 }
 
+// Types `texts` 500 ms apart, with no replies, and makes each tick when it's due, until 500 ms
+// after the last. Returns the text of each request, and when it was sent.
+fn sent_for_slow_typing(texts: [Str]) -> List<(Text, Duration)> {
+  var session = Session(Settings {}), sent = List<(Text, Duration)>()
+  for n, text in texts {
+    var now = n * 500ms, step = session.set_text(text, now)
+    loop {
+      if step.send is some(request) { sent.push((request.text, now)) }
+      now = step.wake_at else break
+      if now >= (n + 1) * 500ms { break }
+      step = session.tick(now)
+    }
+  }
+
+  sent
+}
+
 test "a search is sent, drawn, and then narrowed with no second request" {
   var session = Session(default_settings())
   expect session.set_text("p", 0s) == nothing
@@ -70,6 +87,12 @@ test "a search is sent, drawn, and then narrowed with no second request" {
   expect narrowed.send is none and narrowed.wake_at is none
 }
 
+test "once a typist is known to be slow, a key is sent at once, but a backspace still waits" {
+  sent = sent_for_slow_typing(["b", "ba", "bar", "barc", "barce", "barcel", "barcelo", "barcel"])
+  expected: List<(Text, Duration)> = [("barcel", 2900ms), ("barcelo", 3000ms), ("barcel", 3900ms)]
+  expect sent.last_items(3) == expected
+}
+
 test "a late reply doesn't replace the suggestions for newer text" {
   var session = Session(Settings {})
   _ = session.set_text("pa", 0s)
@@ -81,6 +104,24 @@ test "a late reply doesn't replace the suggestions for newer text" {
 test "time never goes back" {
   var session = asking_for_par()
   expect session.set_text("Palma de Mallorca", -1h).wake_at == 6s
+}
+
+test "an answer doesn't expire" {
+  var session = answered("pa", complete([paris, palma]))
+  expect session.set_text("pal", 100ms + 30 * 24h)
+    == Step { ..nothing, redraw: View { list: 2, rows: [palma], status: :complete } }
+}
+
+test "places with the same id count as one among guesses, but not in an answer" {
+  places: List<Place> = [paris, Place { ..parma, id: paris.id }, paros]
+  var session = Session(Settings {})
+  _ = session.set_text("pa", 0s)
+  expect session.reply(1, cut_short(places), 100ms).redraw?.rows == places
+  _ = session.set_text("", 200ms)
+
+  step = session.set_text("par", 300ms)
+  expect step.send == Request { id: 2, text: "par" }
+  expect step.redraw == View { list: 3, rows: [paris, paros], status: :provisional }
 }
 
 test "backspacing and retyping doesn't change where Enter goes" {
@@ -262,6 +303,18 @@ test "a numeral with no plain form counts as itself" {
   var session = answered("ho", complete(places_of(["Hotel ❶", "Hotel ❷"])))
   narrow_to(edit session, "Hotel ❷")
   expect shows(session, ["Hotel ❷"], :complete)
+}
+
+test "a numeral has as many letters as its plain form" {
+  var two = Session(Settings {}), one = Session(Settings {})
+  expect two.set_text("Ⅱ", 0s).send == Request { id: 1, text: "Ⅱ" }
+  expect one.set_text("Ⅰ", 0s) == nothing
+}
+
+test "a fraction is the words of its two numbers" {
+  var session = answered("ho", complete(places_of(["Hotel 12", "Hotel 1 2 Annex", "Hotel ½"])))
+  expect session.set_text("hotel 1/2", 200ms).redraw
+    == View { list: 2, rows: places_of(["Hotel ½", "Hotel 1 2 Annex"]), status: :complete }
 }
 
 test "editing a numeral starts a new search, which Enter waits for" {

@@ -182,6 +182,16 @@ func TestBadInputLeavesTheSessionUsable(t *testing.T) {
 	failsWith(t, ErrClosed)(s.Tick(at(3)))
 }
 
+func TestEnterAfterARefusedEditIsForTheTextBeforeIt(t *testing.T) {
+	paris, palma := Place{ID: "PAR", Label: "Paris"}, Place{ID: "PMI", Label: "Palma"}
+	s := open(t, DefaultSettings())
+	s.SetText("pa", at(0))
+	s.Reply(1, Found{[]Place{paris, palma}, true}, at(100))
+	failsWith(t, ErrInvalidText)(s.SetText("pal\xff", at(200)))
+	gives(t, Step{Redraw: &View{2, nil, Idle, NoHighlight}, Outcome: &Outcome{Kind: BestMatch, Place: paris}})(
+		s.Enter(at(300)))
+}
+
 func TestSettings(t *testing.T) {
 	if got := DefaultSettings(); got != (Settings{2, 256, 8, 100, 5 * time.Second, 1500 * time.Millisecond}) {
 		t.Errorf("the defaults are %v", got)
@@ -258,6 +268,18 @@ func TestMatches(t *testing.T) {
 	for text, place := range map[string]Place{"mu\xff": munich, "mu": {Label: "Mu\xff"}} {
 		if _, err := Matches(text, place); !errors.Is(err, ErrInvalidText) {
 			t.Errorf("%q and %q give the error %v", text, place.Label, err)
+		}
+	}
+}
+
+func TestMatchesGoesByBothSpellingsAndKeywordsButNotTheID(t *testing.T) {
+	xian := Place{ID: "XIY", Label: "Xi'an, China", Keywords: "Sian"}
+	for text, want := range map[string]bool{
+		"xian": true, "an xi": true, "sian ch": true, "?!": true, "": true,
+		"ian": false, "xiy": false, "xi'ang": false,
+	} {
+		if got, err := Matches(text, xian); got != want || err != nil {
+			t.Errorf("%q gives %v, %v", text, got, err)
 		}
 	}
 }
