@@ -1,7 +1,7 @@
 // What the server has answered so far, and what that says about other text.
 
 import ./settings { Count }
-import ./words { Words }
+import ./words { Spellings, Words }
 
 // A destination, as the server gives it.
 pub data Place {
@@ -15,16 +15,7 @@ pub data Place {
 }
 
 // The words by which a search finds it.
-pub fn Place.words(self) -> Words { Words.either_way("{@label} {@keywords}") }
-
-// A name or a label in both spellings, such as "xi an" and "xian".
-type Spellings { apart: Words, joined: Words? }
-
-fn Spellings.of(text: Str) -> Spellings {
-  Spellings { apart: Words.of(text), joined: Words.joined(text) }
-}
-
-fn Spellings.has(self, query: Words) -> Bool { @apart == query or @joined == query }
+pub fn Place.words(self) -> Words { Spellings.of("{@label} {@keywords}").words() }
 
 // The last four are the full-width, ideographic and Arabic commas, and the full-width bracket.
 const commas_and_brackets = [",", "(", "\u{ff0c}", "\u{3001}", "\u{60c}", "\u{ff08}"]

@@ -26,7 +26,7 @@ test "a place is found by its name, its label and its keywords" (
   name = place.name()
   expect each(name.apart, Words.of(place.label), Words.of(keywords)).finds(place.words())
   if name.joined is some(joined) { expect joined.finds(place.words()) }
-  if Words.joined(place.label) is some(joined) { expect joined.finds(place.words()) }
+  if Spellings.of(place.label).joined is some(joined) { expect joined.finds(place.words()) }
 }
 
 // Every character that ends a word, apart from those that Unicode hasn't defined.
@@ -81,8 +81,7 @@ test "a name is what comes before the first mark that ends one, whatever follows
 ) {
   if start.chars.any(c => name_ends.has(c)) { return }
   label = "{start}{each(name_ends)}{rest}x'y{each(name_ends)}z"
-  expect Place { id: "", label }.name()
-    == Spellings { apart: Words.of(start), joined: Words.joined(start) }
+  expect Place { id: "", label }.name() == Spellings.of(start)
 }
 
 test "a complete answer is narrowed, in the server's order" {

@@ -11,8 +11,33 @@ pub fn Words.of(text: Str) -> Words {
   Words { list: parts.filter(part => not part.is_empty()).map(part => Text(part)) }
 }
 
+// Text in both its spellings, such as "xi an" and "xian" for Xi'an.
+pub type Spellings { pub readonly apart: Words, pub readonly joined: Words? }
+
+pub fn Spellings.of(text: Str) -> Spellings {
+  claim result.apart == Words.of(text) and result.joined == Words.joined(text)
+
+  Spellings { apart: Words.of(text), joined: Words.joined(text) }
+}
+
+pub fn Spellings.has(self, query: Words) -> Bool { @apart == query or @joined == query }
+
+// The words of both, so Xi'an has xi, an and xian.
+pub fn Spellings.words(take self) -> Words {
+  // Whatever finds one of the spellings finds these.
+  claim every typed: Words {
+    if typed.finds(@apart) or (@joined is some(joined) and typed.finds(joined)) {
+      typed.finds(result)
+    }
+  }
+
+  var words = take @apart
+  if @joined is some(joined) { words.list.append(joined.list) }
+  words
+}
+
 // The words of `text` with each run such as "Ka'a'awa" as one, or none if it has no apostrophe.
-pub fn Words.joined(text: Str) -> Words? {
+fn Words.joined(text: Str) -> Words? {
   if not text.chars.any(is_apostrophe) { return none }
 
   // A part with no words stays a gap, so two apostrophes in a row join nothing.
@@ -25,20 +50,6 @@ pub fn Words.joined(text: Str) -> Words? {
 // "'" too, such as the prime.
 fn is_apostrophe(c: Char) -> Bool {
   c is '\'' | '\u{2018}' | '\u{2019}' | '\u{2b9}'..='\u{2bf}' | '\u{a78b}' | '\u{a78c}'
-}
-
-// The words of `text` in both spellings, so "Xi'an" has xi, an and xian.
-pub fn Words.either_way(text: Str) -> Words {
-  // Whatever finds one of the spellings finds these.
-  claim every typed: Words {
-    if typed.finds(Words.of(text)) or (Words.joined(text) is some(joined) and typed.finds(joined)) {
-      typed.finds(result)
-    }
-  }
-
-  var words = Words.of(text)
-  if Words.joined(text) is some(joined) { words.list.append(joined.list) }
-  words
 }
 
 // `text` without what's ignored, and with its numerals written plainly, so that Ⅱ is II and ⑵ is

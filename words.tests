@@ -84,7 +84,7 @@ test "no numeral is ignored, wherever it's typed" {
 test "a numeral that isn't a digit counts as its plain form, or else as itself" {
   for c in numerals.filter(c => not unicode.is_digit(c)) {
     plain = unicode.nfkc("{c}")
-    expect Words.either_way("x'{c}'y{c}z") == Words.either_way("x'{plain}'y{plain}z")
+    expect Spellings.of("x'{c}'y{c}z") == Spellings.of("x'{plain}'y{plain}z")
     if plain == "{c}" { expect Words.of("x{c}y").list == ["x{c}y"] }
   }
 }
