@@ -1,39 +1,8 @@
 // What the server has answered so far, and what that says about other text.
 
+import ./places { Place }
 import ./settings { Count }
 import ./words { Spellings, Words }
-
-// A destination, as the server gives it.
-pub data Place {
-  id: Text,
-
-  // What the traveler sees.
-  label: Text,
-
-  // Any other words by which the server finds it, such as "München MUC" for Munich.
-  keywords: Text = "",
-}
-
-// The words by which a search finds it.
-pub fn Place.words(self) -> Words { Spellings.of("{@label} {@keywords}").words() }
-
-// The last four are the full-width, ideographic and Arabic commas, and the full-width bracket.
-const commas_and_brackets = [",", "(", "\u{ff0c}", "\u{3001}", "\u{60c}", "\u{ff08}"]
-
-// Its label up to the first comma or bracket, so that "Bari, Italy" is named "bari".
-fn Place.name(self) -> Spellings {
-  var name: Str = @label
-  for mark in commas_and_brackets { name = name.cut_text(mark).0 }
-  Spellings.of(name)
-}
-
-spec fn Place.is_named(self, query: Words) -> Bool {
-  @name().apart == query or @name().joined == query
-}
-
-spec fn Place.is_labeled(self, query: Words) -> Bool {
-  Spellings.of(@label).apart == query or Spellings.of(@label).joined == query
-}
 
 // The places for some text. `is_complete` says that there are no others.
 pub data Found { places: List<Place>, is_complete: Bool }

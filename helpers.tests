@@ -1,6 +1,7 @@
 // Values and helpers that several test files use.
 
-import ./answers { Found, Place }
+import ./answers { Found }
+import ./places { Place }
 import ./typeahead { Step }
 
 pub const paris = Place { id: "PAR", label: "Paris" }

@@ -1,8 +1,9 @@
 // Replies with more places than a session keeps, through the exports alone.
 
-import ./answers { Found, Place }
+import ./answers { Found }
 import ./helpers { complete, cut_short, nothing, palma, paris, parma, paros }
 import ./menu { UnknownRow, View }
+import ./places { Place }
 import ./search { Request }
 import ./settings { Settings }
 import ./typeahead { Session, Step }

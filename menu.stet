@@ -3,7 +3,7 @@
 // A redraw takes time to reach the page, so an arrow key or a tap may be aimed at a list that has
 // since been replaced. Each list has a number, which the page sends back with the key or the tap.
 
-import ./answers { Place }
+import ./places { Place }
 import ./search { Status }
 
 // What the page should show.

@@ -1,9 +1,9 @@
 // Tapping, hovering and putting the list away, through the exports alone.
 
 import random
-import ./answers { Place }
 import ./helpers { complete, cut_short, nothing, palma, paris, parma, paros }
 import ./menu { UnknownList, UnknownRow, View }
+import ./places { Place }
 import ./search { Request }
 import ./settings { Settings }
 import ./typeahead { Outcome, Session, Step }

@@ -1,8 +1,8 @@
 // The order of a narrowed list: exact names, then whole labels, and then the rest.
 
-import ./answers { Place }
 import ./helpers { complete, cut_short, nothing, place, places_of }
 import ./menu { View }
+import ./places { Place }
 import ./search { Request }
 import ./settings { Settings }
 import ./typeahead { Outcome, Session, answered, last_view, narrow_to, shows, type_on }

@@ -1,7 +1,8 @@
 // Keeps the best suggestions that are known for the text in the box, and decides when to ask for
 // better ones. It knows nothing of the highlight, or of what's on the screen.
 
-import ./answers { Answers, Found, Place, ranked }
+import ./answers { Answers, Found, ranked }
+import ./places { Place }
 import ./requests { Requests, long_ago }
 import ./rhythm { Edit, Rhythm }
 import ./settings { Settings }

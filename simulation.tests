@@ -2,8 +2,9 @@
 // after each event. It has its own matching and its own highlight, and uses only the exports.
 
 import random
-import ./answers { Found, Place }
+import ./answers { Found }
 import ./menu { UnknownList, UnknownRow, View }
+import ./places { Place }
 import ./search { Status }
 import ./settings { Count, Settings }
 import ./typeahead { Outcome, Session, Step }

@@ -1,7 +1,8 @@
 // Draws labels from syllables and the marks between them, and types each in both of its spellings.
 // The columns are written by hand, so this shares no code with the library.
 
-import ./answers { Found, Place }
+import ./answers { Found }
+import ./places { Place }
 import ./settings { Settings }
 import ./typeahead { Session }
 

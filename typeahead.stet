@@ -8,8 +8,9 @@ must only panic explicitly
 
 part proofs/resting, proofs/waiting
 
-import ./answers { Found, Place, ranked }
+import ./answers { Found, ranked }
 import ./menu { Direction, Menu, UnknownList, UnknownRow, View }
+import ./places { Place }
 import ./requests { long_ago }
 import ./search { Request, Search, earlier }
 import ./settings { Settings }

@@ -1,8 +1,8 @@
 // A whole Session's searching: what it sends and draws, which answer it uses, and when it tries
 // again. The `pub` helpers are for other test files too, which can't look inside a Session.
 
-import ./answers { Place }
 import ./helpers { complete, cut_short, nothing, palma, paris, parma, paros, place, places_of }
+import ./places { Place }
 import ./search { Status }
 
 // The box holds "par", and request 2 is asking for it. List 1 has the guesses Parma and Paris.
