@@ -1,8 +1,9 @@
-// What the server has answered so far, and what that says about other text.
+// Which of the server's answers are remembered, and what they say about other text.
 
 import ./places { Place }
+import ./ranking { Entry, matching_goes_by_place, narrow, ranked }
 import ./settings { Count }
-import ./words { Spellings, Words }
+import ./words { Words }
 
 // The places for some text. `is_complete` says that there are no others.
 pub data Found { places: List<Place>, is_complete: Bool }
@@ -35,27 +36,6 @@ pub spec fn Found.covers(self, asked: Words, query: Words) -> Bool {
     or (@is_complete
       and asked.leads_to(query)
       and every place in @places { asked.finds(place.words()) })
-}
-
-// What the server's `places` for `asked` come to for `query`, in the order that they're shown.
-pub spec fn ranked(places: [Place], asked: Words, query: Words) -> [Place] {
-  if asked == query { return places }
-  exact_first(places.filter(place => query.finds(place.words())), query)
-}
-
-// Exact names, then whole labels, and then the rest. Each group keeps its order.
-spec fn exact_first(matches: [Place], query: Words) -> [Place] {
-  matches.filter(place => place.is_named(query))
-    + matches.filter(place => not place.is_named(query) and place.is_labeled(query))
-    + matches.filter(place => not place.is_named(query) and not place.is_labeled(query))
-}
-
-// A place with its words and its spellings, which are worked out once and not at each keystroke.
-type Entry { place: Place, words: Words, name: Spellings, label: Spellings }
-  claim @words == @place.words() and @name == @place.name() and @label == Spellings.of(@place.label)
-
-fn Entry.of(place: Place) -> Entry {
-  Entry { place, words: place.words(), name: place.name(), label: Spellings.of(place.label) }
 }
 
 type Answer { query: Words, entries: List<Entry>, is_complete: Bool }
@@ -110,52 +90,6 @@ fn Answer.found_for(self, query: Words) -> Found {
   }
 
   Found { places, is_complete: @is_complete }
-}
-
-spec fn matching(entries: [Entry], query: Words) -> [Place] {
-  entries.filter(entry => query.finds(entry.words)).map(entry => entry.place)
-}
-
-proof fn matching_goes_by_place(entries: [Entry], query: Words) {
-  claim matching(entries, query)
-    == entries.map(entry => entry.place).filter(place => query.finds(place.words()))
-}
-
-// The places that match `query`, from an answer that the server ranked for earlier text.
-fn narrow(entries: [Entry], query: Words) -> List<Place> {
-  spec matches = matching(entries, query)
-
-  claim result == exact_first(matches, query)
-
-  // No match is lost or repeated.
-  claim is_permutation(result, matches)
-
-  // The same for one place at a time, which is how callers need it.
-  claim every entry in entries {
-    if query.finds(entry.words) { result.has(entry.place) }
-  }
-
-  claim every place in result { query.finds(place.words()) }
-
-  var named = List<Place>(), labeled = List<Place>(), others = List<Place>()
-  for at, entry in entries {
-    invariant named == matching(entries[..at], query).filter(place => place.is_named(query))
-    invariant labeled == matching(entries[..at], query)
-      .filter(place => not place.is_named(query) and place.is_labeled(query))
-    invariant others == matching(entries[..at], query)
-      .filter(place => not place.is_named(query) and not place.is_labeled(query))
-
-    if not query.finds(entry.words) { continue }
-    if entry.name.has(query) {
-      named.push(entry.place)
-    } else if entry.label.has(query) {
-      labeled.push(entry.place)
-    } else {
-      others.push(entry.place)
-    }
-  }
-
-  named + labeled + others
 }
 
 // Enough to backspace through a long name without asking again.

@@ -2,7 +2,6 @@
 
 import ./helpers { complete, cut_short, nothing, place, places_of }
 import ./menu { View }
-import ./places { Place }
 import ./search { Request }
 import ./settings { Settings }
 import ./typeahead { Outcome, Session, answered, last_view, narrow_to, shows, type_on }

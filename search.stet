@@ -1,8 +1,9 @@
 // Keeps the best suggestions that are known for the text in the box, and decides when to ask for
 // better ones. It knows nothing of the highlight, or of what's on the screen.
 
-import ./answers { Answers, Found, ranked }
+import ./answers { Answers, Found }
 import ./places { Place }
+import ./ranking { ranked }
 import ./requests { Requests, long_ago }
 import ./rhythm { Edit, Rhythm }
 import ./settings { Settings }

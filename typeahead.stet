@@ -8,9 +8,10 @@ must only panic explicitly
 
 part proofs/resting, proofs/waiting
 
-import ./answers { Found, ranked }
+import ./answers { Found }
 import ./menu { Direction, Menu, UnknownList, UnknownRow, View }
 import ./places { Place }
+import ./ranking { ranked }
 import ./requests { long_ago }
 import ./search { Request, Search, earlier }
 import ./settings { Settings }
