@@ -1,8 +1,10 @@
 // Values and helpers that several test files use.
 
+import unicode
 import ./answers { Found }
 import ./places { Place }
 import ./typeahead { Step }
+import ./words { Words }
 
 pub const paris = Place { id: "PAR", label: "Paris" }
 pub const parma = Place { id: "PMF", label: "Parma" }
@@ -21,3 +23,15 @@ pub fn places_of(labels: [Str]) -> List<Place> { labels.map(label => place(label
 pub fn complete(take places: List<Place>) -> Found { Found { places, is_complete: true } }
 
 pub fn cut_short(take places: List<Place>) -> Found { Found { places, is_complete: false } }
+
+// Every character that ends a word, apart from those that Unicode hasn't defined.
+pub fn marks() -> List<Char> {
+  var found = List<Char>()
+  for code in 0..=0x10ffff {
+    c = Char.of(u32(code)) else continue
+    if unicode.category(c) is :other_letter | :unassigned | :private_use { continue }
+    if Words.of("x{c}y").list == ["x", "y"] { found.push(c) }
+  }
+
+  found
+}

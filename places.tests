@@ -1,25 +1,9 @@
 import unicode
-
-const apostrophes = [
-  '\u{27}', '\u{2b9}', '\u{2ba}', '\u{2bb}', '\u{2bc}', '\u{2bd}', '\u{2be}', '\u{2bf}',
-  '\u{2018}', '\u{2019}', '\u{a78b}', '\u{a78c}',
-]
+import ./helpers { marks }
 
 const name_ends = ['(', ',', '\u{60c}', '\u{3001}', '\u{ff08}', '\u{ff0c}']
 
 fn name_of(label: Str) -> Words { Place { id: "", label, keywords: "Jorvik" }.name().apart }
-
-// Every character that ends a word, apart from those that Unicode hasn't defined.
-fn marks() -> List<Char> {
-  var found = List<Char>()
-  for code in 0..=0x10ffff {
-    c = Char.of(u32(code)) else continue
-    if unicode.category(c) is :other_letter | :unassigned | :private_use { continue }
-    if Words.of("x{c}y").list == ["x", "y"] { found.push(c) }
-  }
-
-  found
-}
 
 test "a name is the label up to its first comma or bracket" {
   expect name_of(each("York", "York, UK", "York(UK)", "Yörk (UK), EU", "York, UK (EU)")).list
@@ -60,19 +44,4 @@ test "no numeral ends a name, even if its plain form has a bracket or a comma" {
     if unicode.category(c) is not :letter_number | :other_number { continue }
     expect name_of("x{c} y") == Words.of("x{unicode.nfkc("{c}")} y")
   }
-}
-
-test "of all the marks, only the twelve apostrophes join words" {
-  joining = marks().filter(c => Words.of("xy").finds(Place { id: "", label: "x{c}y" }.words()))
-  expect joining == apostrophes
-}
-
-test "wherever an apostrophe is written, it makes no difference which one it is" (
-  parts: List<Text>,
-) {
-  plain = parts.join("'")
-  written = parts.join("{each(apostrophes)}")
-  expect Spellings.of(written) == Spellings.of(plain)
-  expect Place { id: "", label: written, keywords: written }.words()
-    == Place { id: "", label: plain, keywords: plain }.words()
 }

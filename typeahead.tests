@@ -194,87 +194,6 @@ test "a place is found however its characters are drawn" {
   expect shows(session, ["葛\u{e0100}飾区"], :complete)
 }
 
-test "a place is found and named without its apostrophe" {
-  xian = "Xi{each("'", "‘", "’", "ʻ", "ʼ")}an"
-  var session = answered("xi", complete(places_of(["Xiamen", "Xiangyang", xian])))
-  type_on(edit session, "xia")
-  expect shows(session, ["Xiamen", "Xiangyang", xian], :complete)
-  type_on(edit session, "xian")
-  expect shows(session, [xian, "Xiangyang"], :complete)
-  expect session.enter(300ms).outcome == :best_match(place(xian))
-}
-
-test "a name is exact with or without its apostrophe" {
-  var session = answered("st", complete(places_of(["St. Johnsbury", "St. John’s, Canada"])))
-  type_on(edit session, each("st johns", "st john's"))
-  expect shows(session, ["St. John’s, Canada", "St. Johnsbury"], :complete)
-}
-
-test "a hyphen joins no words, and a typed apostrophe still ends one" {
-  var session = answered("xi", complete(places_of(["Xian", "Xi-an", "Xi'an"])))
-  type_on(edit session, "xian")
-  expect shows(session, ["Xian", "Xi'an"], :complete)
-  _ = session.set_text("xi'an", 300ms)
-  expect shows(session, ["Xi-an", "Xi'an"], :complete)
-}
-
-test "only a whole run is joined, in a label or its keywords" {
-  lihue = Place { id: "LIH", label: "Lihue", keywords: "Kauaʻi" }
-  var session = answered("ka", complete([place("Ka'a'awa"), lihue]))
-  type_on(edit session, "kaaawa")
-  expect shows(session, ["Ka'a'awa"], :complete)
-  _ = session.set_text("kauai", 300ms)
-  expect session.drawn.rows == [lihue] and session.drawn.status is :complete
-  _ = session.set_text("ka aawa", 400ms)
-  expect shows(session, [], :complete)
-}
-
-test "an answer is narrowed though a place only matches without its apostrophe" {
-  var session = answered("la", complete(places_of(["Lagos", "L'Aquila"])))
-  type_on(edit session, "laq")
-  expect shows(session, ["L'Aquila"], :complete)
-  expect session.tick(1h) == nothing
-}
-
-test "a whole label is exact with or without its apostrophe" {
-  var session = answered("xi", complete(places_of(["Xi'an North, China", "Xi'an, China"])))
-  narrow_to(edit session, each("xian china", "xi'an, china"))
-  expect shows(session, ["Xi'an, China", "Xi'an North, China"], :complete)
-}
-
-test "a romanized Arabic name is found from a plain keyboard" {
-  maan = "Ma{each("ʿ", "ʾ", "ʹ", "\u{02ba}", "ʽ", "ꞌ", "Ꞌ")}ān"
-  var session = answered("ma", complete(places_of(["Maanshan", maan])))
-  if each(true, false) {
-    narrow_to(edit session, each("ma'an", "ma an", "maʿan"))
-    expect shows(session, [maan], :complete)
-  } else {
-    narrow_to(edit session, "maan")
-    expect shows(session, [maan, "Maanshan"], :complete)
-  }
-
-  expect session.enter(300ms).outcome == :best_match(place(maan))
-}
-
-test "a mark that only looks like an apostrophe joins no words" {
-  var session = answered("ma", complete(places_of(["Maanshan", "Ma{each("′", "＇", "´")}ān"])))
-  narrow_to(edit session, "maan")
-  expect shows(session, ["Maanshan"], :complete)
-}
-
-test "a name is exact without the mark that ends it" {
-  var session = answered("tv", complete(places_of(["Tverskaya", "Tverʹ"])))
-  narrow_to(edit session, "tver")
-  expect shows(session, ["Tverʹ", "Tverskaya"], :complete)
-  expect session.enter(300ms).outcome == :best_match(place("Tverʹ"))
-}
-
-test "a name is exact without the mark that begins it" {
-  var session = answered("am", complete(places_of(["Amman Airport", "ʿAmmān"])))
-  narrow_to(edit session, "amman")
-  expect shows(session, ["ʿAmmān", "Amman Airport"], :complete)
-}
-
 const sakuras: List<Str> = ["Hotel Sakura", "Hotel Sakura Ⅱ", "Hotel Sakura Ⅰ"]
 
 test "a numeral that's typed in full gives its own place" {

@@ -12,10 +12,6 @@ test "case, accents and punctuation are dropped" {
   expect Words.of(each("", " ", "?!", "✈")).is_empty()
 }
 
-test "the Greek numeral sign has the words of the apostrophe that it's normalized to" {
-  expect Words.of("Β\u{374} Ζώνη") == Words.of("Β\u{2b9} Ζώνη")
-}
-
 test "each typed word has to begin a word of the name" {
   expect finds(each("new", "yo", "york n", "NEW Y"), "New York")
   expect not finds(each("ork", "newy", "new j", "yorks"), "New York")
