@@ -20,6 +20,9 @@ pub fn place(label: Str) -> Place { Place { id: label, label } }
 
 pub fn places_of(labels: [Str]) -> List<Place> { labels.map(label => place(label)) }
 
+// The name of a place that has this label, and a keyword too.
+pub fn name_of(label: Str) -> Words { Place { id: "", label, keywords: "Jorvik" }.name().apart }
+
 pub fn complete(take places: List<Place>) -> Found { Found { places, is_complete: true } }
 
 pub fn cut_short(take places: List<Place>) -> Found { Found { places, is_complete: false } }
@@ -34,4 +37,14 @@ pub fn marks() -> List<Char> {
   }
 
   found
+}
+
+// Every character that has one of Unicode's properties.
+pub fn chars_with(property: Str) -> List<Char> {
+  var chars = List<Char>()
+  for range in (unicode.property_ranges(property) else panic("no such property")).chunks(2) {
+    for code in range[0]..=range[1] { chars.push(Char.of(u32(code)) else panic("a surrogate")) }
+  }
+
+  chars
 }

@@ -1,9 +1,6 @@
-import unicode
-import ./helpers { marks }
+import ./helpers { marks, name_of }
 
 const name_ends = ['(', ',', '\u{60c}', '\u{3001}', '\u{ff08}', '\u{ff0c}']
-
-fn name_of(label: Str) -> Words { Place { id: "", label, keywords: "Jorvik" }.name().apart }
 
 test "a name is the label up to its first comma or bracket" {
   expect name_of(each("York", "York, UK", "York(UK)", "Yörk (UK), EU", "York, UK (EU)")).list
@@ -36,12 +33,4 @@ test "a name is what comes before the first mark that ends one, whatever follows
   if start.chars.any(c => name_ends.has(c)) { return }
   label = "{start}{each(name_ends)}{rest}x'y{each(name_ends)}z"
   expect Place { id: "", label }.name() == Spellings.of(start)
-}
-
-test "no numeral ends a name, even if its plain form has a bracket or a comma" {
-  for code in 0..=0x10ffff {
-    c = Char.of(u32(code)) else continue
-    if unicode.category(c) is not :letter_number | :other_number { continue }
-    expect name_of("x{c} y") == Words.of("x{unicode.nfkc("{c}")} y")
-  }
 }

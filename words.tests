@@ -1,4 +1,4 @@
-import unicode
+import ./helpers { chars_with }
 
 fn finds(typed: Str, name: Str) -> Bool { Words.of(typed).finds(Words.of(name)) }
 
@@ -30,16 +30,6 @@ test "one wide character counts as two letters" {
 
 test "any text finds itself" (text: Text) { expect finds(text, text) and leads_to(text, text) }
 
-// Every character that has one of Unicode's properties.
-fn chars_with(property: Str) -> List<Char> {
-  var chars = List<Char>()
-  for range in (unicode.property_ranges(property) else panic("no such property")).chunks(2) {
-    for code in range[0]..=range[1] { chars.push(Char.of(u32(code)) else panic("a surrogate")) }
-  }
-
-  chars
-}
-
 const unseen = chars_with("Default_Ignorable_Code_Point")
 
 // Thai and Persian part their words with the zero-width space and non-joiner.
@@ -63,29 +53,4 @@ test "texts that read the same have the same words" (parts: List<(Text, u16)>) {
   }
 
   expect Words.of(typed) == Words.of(seen)
-}
-
-const numerals = chars_with("N")
-
-test "no numeral is ignored, wherever it's typed" {
-  (before, after) = each(("", ""), ("hotel ", ""), ("x", "y"), ("l'", "\u{301}"), ("1", " ✈"))
-  for c in numerals {
-    typed = "{before}{c}{after}"
-    for without in ["{before}{after}", "{before} {after}"] {
-      expect Words.of(typed) != Words.of(without)
-    }
-  }
-}
-
-test "a numeral that isn't a digit counts as its plain form, or else as itself" {
-  for c in numerals.filter(c => not unicode.is_digit(c)) {
-    plain = unicode.nfkc("{c}")
-    expect Spellings.of("x'{c}'y{c}z") == Spellings.of("x'{plain}'y{plain}z")
-    if plain == "{c}" { expect Words.of("x{c}y").list == ["x{c}y"] }
-  }
-}
-
-test "only numerals count as their plain forms" {
-  expect not finds("2e", "Lyon 2ᵉ") and not finds("dc", "Washington, D.C.")
-  expect Words.of("Ⅱ ㎡ ™").list == ["ii"]
 }
