@@ -33,6 +33,60 @@ fn draws_answer(list: Int) -> Step {
 // The view becomes empty and idle.
 fn closes(list: Int) -> Step { Step { ..nothing, redraw: View { list } } }
 
+// The answer was list 3, and has been dismissed.
+fn dismissed() -> Session {
+  var session = with_two_lists()
+  _ = session.answer_par(700ms)
+  if each(false, true) { _ = session.arrow(:up, 3, 750ms) }
+  expect each(session.escape(800ms), session.leave(800ms)) == closes(4)
+  session
+}
+
+// A hover holds list 2 until 1.7 s, and the answer has come behind it.
+fn holding() -> Session {
+  var session = with_two_lists()
+  expect session.hover(700ms) == Step { ..nothing, wake_at: 1700ms }
+  expect session.answer_par(900ms) == Step { ..nothing, wake_at: 1700ms }
+  session
+}
+
+// Arrow keys and taps are left out, as they choose from the list that a hover is meant to hold.
+type Move = pa | par | pari | enter | escape | leave | hover | wait | reply | whole_reply | failure
+
+// Each outcome and its time, for a gateway that ticks when it's asked to.
+fn outcomes_of(moves: [Move]) -> List<(Outcome, Duration)> {
+  var session = with_two_lists(), now = 500ms, wake_at = still_asking.wake_at, last_id = 2
+  var outcomes = List<(Outcome, Duration)>()
+  for move in moves {
+    until = now + if move is :wait { 400ms } else { 0s }
+    var step = match move {
+      :pa | :par | :pari => session.set_text(move.name, now)
+      :enter => session.enter(now)
+      :escape => session.escape(now)
+      :leave => session.leave(now)
+      :hover => session.hover(now)
+      :wait => Step { ..nothing, wake_at }
+      :reply => session.reply(last_id, cut_short([paris, parma]), now)
+      :whole_reply => session.reply(last_id, complete(answer), now)
+      :failure => session.request_failed(last_id, now)
+    }
+
+    loop {
+      if step.send is some(request) { last_id = request.id }
+      if step.outcome is some(outcome) { outcomes.push((outcome, now)) }
+      wake_at = step.wake_at
+      at = wake_at else break
+      if at > until { break }
+      now = at
+      step = session.tick(now)
+    }
+
+    now = until
+  }
+
+  outcomes
+}
+
 test "a tap selects from the list that it names, and a second tap does nothing" {
   var session = with_two_lists()
   expect session.answer_par(700ms) == draws_answer(3)
@@ -89,15 +143,6 @@ test "Escape calls off a waiting Enter, and the next Enter submits the text as t
   expect session.answer_par(900ms) == nothing
   expect session.tick(2200ms) == nothing
   expect session.enter(2300ms) == Step { ..nothing, outcome: :as_typed("par") }
-}
-
-// The answer was list 3, and has been dismissed.
-fn dismissed() -> Session {
-  var session = with_two_lists()
-  _ = session.answer_par(700ms)
-  if each(false, true) { _ = session.arrow(:up, 3, 750ms) }
-  expect each(session.escape(800ms), session.leave(800ms)) == closes(4)
-  session
 }
 
 test "an arrow key or a report of the same text reopens the list, with no highlight" {
@@ -158,14 +203,6 @@ test "a dismissal after an outcome doesn't let a second outcome in" {
   expect each(session.escape(800ms), session.leave(800ms)) == nothing
   expect each(session.enter(900ms), session.tap(2, 1, 900ms), session.arrow(:up, 2, 900ms))
     == nothing
-}
-
-// A hover holds list 2 until 1.7 s, and the answer has come behind it.
-fn holding() -> Session {
-  var session = with_two_lists()
-  expect session.hover(700ms) == Step { ..nothing, wake_at: 1700ms }
-  expect session.answer_par(900ms) == Step { ..nothing, wake_at: 1700ms }
-  session
 }
 
 test "the list catches up a second after the last hover" {
@@ -230,43 +267,6 @@ test "a hover does nothing while the list is empty" {
 
   _ = each(session.escape(200ms), session.enter(200ms))
   expect session.hover(300ms) == nothing
-}
-
-// Arrow keys and taps are left out, as they choose from the list that a hover is meant to hold.
-type Move = pa | par | pari | enter | escape | leave | hover | wait | reply | whole_reply | failure
-
-// Each outcome and its time, for a gateway that ticks when it's asked to.
-fn outcomes_of(moves: [Move]) -> List<(Outcome, Duration)> {
-  var session = with_two_lists(), now = 500ms, wake_at = still_asking.wake_at, last_id = 2
-  var outcomes = List<(Outcome, Duration)>()
-  for move in moves {
-    until = now + if move is :wait { 400ms } else { 0s }
-    var step = match move {
-      :pa | :par | :pari => session.set_text(move.name, now)
-      :enter => session.enter(now)
-      :escape => session.escape(now)
-      :leave => session.leave(now)
-      :hover => session.hover(now)
-      :wait => Step { ..nothing, wake_at }
-      :reply => session.reply(last_id, cut_short([paris, parma]), now)
-      :whole_reply => session.reply(last_id, complete(answer), now)
-      :failure => session.request_failed(last_id, now)
-    }
-
-    loop {
-      if step.send is some(request) { last_id = request.id }
-      if step.outcome is some(outcome) { outcomes.push((outcome, now)) }
-      wake_at = step.wake_at
-      at = wake_at else break
-      if at > until { break }
-      now = at
-      step = session.tick(now)
-    }
-
-    now = until
-  }
-
-  outcomes
 }
 
 test "hovers never change what Enter gives, or when" {

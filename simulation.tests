@@ -530,12 +530,6 @@ fn World.expect_an_answer(edit self) {
   expect @wake_at is none
 }
 
-test "the rules hold after any events" (actions: List<Action>) {
-  var world = World(each(1, max_rows, server_limit - 1, server_limit, 100))
-  for action in actions { world.act(action) }
-  world.expect_an_answer()
-}
-
 // Plays long runs of `kinds` of action, and returns the situations that they reach.
 fn reached_by(kinds: [Action], max_places: Count = 100) -> Set<Text> {
   // With no extra keys, the text is seldom typed on far enough to be a place's name.
@@ -549,6 +543,12 @@ fn reached_by(kinds: [Action], max_places: Count = 100) -> Set<Text> {
   }
 
   reached
+}
+
+test "the rules hold after any events" (actions: List<Action>) {
+  var world = World(each(1, max_rows, server_limit - 1, server_limit, 100))
+  for action in actions { world.act(action) }
+  world.expect_an_answer()
 }
 
 // These runs have only keys, since the actions from `tap_top` on cut many searches short.

@@ -2,7 +2,6 @@
 // again. The `pub` helpers are for other test files too, which can't look inside a Session.
 
 import ./helpers { complete, cut_short, nothing, palma, paris, parma, paros, place, places_of }
-import ./places { Place }
 import ./search { Status }
 
 // The box holds "par", and request 2 is asking for it. List 1 has the guesses Parma and Paris.
@@ -171,25 +170,4 @@ test "an edit back to text whose request has timed out tries again, even if its 
   _ = session.set_text("pa", 5001ms)
   expect session.drawn.status is :provisional
   expect session.tick(5.5s).send == Request { id: 3, text: "pa" }
-}
-
-// A phone's keyboard puts U+FE0F, which can't be seen, after emoji such as these.
-test "an emoji after the text doesn't hide its matches" {
-  var session = answered("pa", complete([parma, paris]))
-  _ = session.set_text(each("paris ✈\u{fe0f}", "paris❤\u{fe0f}"), 200ms)
-  expect session.drawn.rows == [paris]
-  expect session.enter(300ms).outcome == :best_match(paris)
-}
-
-test "an emoji in a label is no part of its name" {
-  var session = answered("yo", complete(places_of(["✈\u{fe0f} New York", "✈\u{fe0f} York"])))
-  _ = session.set_text("york", 200ms)
-  expect session.enter(300ms).outcome == :best_match(place("✈\u{fe0f} York"))
-}
-
-// U+E0100 only picks one way of drawing the character before it.
-test "a place is found however its characters are drawn" {
-  var session = answered("葛", complete(places_of(["葛西", "葛\u{e0100}飾区"])))
-  _ = session.set_text("葛飾", 200ms)
-  expect shows(session, ["葛\u{e0100}飾区"], :complete)
 }

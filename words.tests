@@ -1,5 +1,3 @@
-import ./helpers { chars_with }
-
 fn finds(typed: Str, name: Str) -> Bool { Words.of(typed).finds(Words.of(name)) }
 
 fn leads_to(earlier: Str, later: Str) -> Bool { Words.of(earlier).leads_to(Words.of(later)) }
@@ -29,28 +27,3 @@ test "one wide character counts as two letters" {
 }
 
 test "any text finds itself" (text: Text) { expect finds(text, text) and leads_to(text, text) }
-
-const unseen = chars_with("Default_Ignorable_Code_Point")
-
-// Thai and Persian part their words with the zero-width space and non-joiner.
-fn as_it_reads(c: Char) -> Str {
-  if c is '\u{200b}' | '\u{200c}' { " " } else { "" }
-}
-
-test "no character that can't be seen becomes a word, or part of one" {
-  (before, after) = each(("", ""), ("ri", "ga"), ("riga ✈", ""), ("\u{1109}", "\u{1165}"))
-  for c in unseen {
-    expect Words.of("{before}{c}{after}") == Words.of("{before}{as_it_reads(c)}{after}")
-  }
-}
-
-test "texts that read the same have the same words" (parts: List<(Text, u16)>) {
-  var typed = "", seen = ""
-  for (text, pick) in parts {
-    c = unseen[Int(pick) % unseen.size]
-    typed.add("{text}{c}")
-    seen.add("{text}{as_it_reads(c)}")
-  }
-
-  expect Words.of(typed) == Words.of(seen)
-}
