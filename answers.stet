@@ -112,7 +112,7 @@ pub spec fn Answers.gave(self, query: Words, place: Place) -> Bool {
 }
 
 // Whether `place` is kept from any reply.
-pub spec fn Answers.hold(self, place: Place) -> Bool {
+pub spec fn Answers.have_place(self, place: Place) -> Bool {
   opaque
   any answer in @oldest_first { answer.places().has(place) }
 }
@@ -207,7 +207,7 @@ pub fn Answers.look_up(self, query: Words) -> Found? {
   }
 
   claim if result is some(found) {
-    every place in found.places { @hold(place) }
+    every place in found.places { @have_place(place) }
   }
 
   if @oldest_first.last_where(answer => answer.query == query) is some(answer) {
@@ -222,7 +222,7 @@ pub fn Answers.look_up(self, query: Words) -> Found? {
 // to show while its own answer is on the way.
 pub fn Answers.add_guesses(self, query: Words, edit rows: List<Place>, max_rows: Int) {
   claim rows.size >= (old rows).size and rows[..(old rows).size] == old rows
-  claim every row in rows[(old rows).size..] { query.finds(row.words()) and @hold(row) }
+  claim every row in rows[(old rows).size..] { query.finds(row.words()) and @have_place(row) }
 
   for answer in reverse @oldest_first {
     for entry in answer.entries {

@@ -59,7 +59,7 @@ test "Enter waits for the text's own answer, and doesn't take a guess" {
   expect session.reply(2, cut_short([paris, parma]), 2s).outcome == :best_match(paris)
 }
 
-test "Enter sends a held request at once, and a complete earlier answer can settle it" {
+test "Enter sends a postponed request at once, and a complete earlier answer can settle it" {
   var session = Session(Settings {})
   _ = session.set_text("pa", 0s)
   expect session.set_text("pal", 100ms).send is none

@@ -168,7 +168,7 @@ test "Enter on a dismissed list takes neither the best match nor the row that wa
   expect session.enter(950ms) == nothing
 }
 
-test "a request that was held back isn't sent once the list is dismissed" {
+test "a request that was postponed isn't sent once the list is dismissed" {
   var session = with_two_lists()
   expect session.set_text("pari", 600ms).send is none
   expect session.escape(610ms).cancel == [2]

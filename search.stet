@@ -30,8 +30,8 @@ pub fn Status.is_answered(self) -> Bool { self is :complete | :partial }
 // A search to run. `text` is as it was typed.
 pub data Request { id: Int, text: Text }
 
-// A request that's being held back in case more keys come. It won't be put off past `latest`.
-type Held { send_at: Duration, latest: Duration }
+// A request that's waiting in case more keys come. It won't be put off past `latest`.
+type Postponed { send_at: Duration, latest: Duration }
 
 pub type Search {
   pub readonly settings: Settings,
@@ -41,7 +41,7 @@ pub type Search {
   pub readonly status: Status = :idle,
   pub readonly answers: Answers = Answers(),
   pub readonly requests: Requests = Requests(),
-  held: Held? = none,
+  postponed: Postponed? = none,
   rhythm: Rhythm = Rhythm(),
 }
   // Each row matches the text that's in the box now, or the server gave it for that very text.
@@ -68,15 +68,15 @@ pub type Search {
 
   // A new row, even a guess, is a place that was kept. So one that was dropped is never shown.
   claim every pub method {
-    every row in @rows { (old @rows).has(row) or @answers.hold(row) }
+    every row in @rows { (old @rows).has(row) or @answers.have_place(row) }
   }
 
   // Once there's nothing to ask, no reply is awaited, and so none can change the rows.
-  claim if @status is :idle | :complete | :partial { @requests.are_none() and @held is none }
+  claim if @status is :idle | :complete | :partial { @requests.are_none() and @postponed is none }
 
   // Each request may help with the text, and the text is never asked for twice at once.
   claim @requests.all_lead_to(@query)
-  claim if @held is not none { @status is :provisional and not @requests.are_asking(@query) }
+  claim if @postponed is not none { @status is :provisional and not @requests.are_asking(@query) }
 
   claim every pub method {
     if (old self).is_up_to_date() { @is_up_to_date() }
@@ -105,14 +105,14 @@ pub spec fn Search.is_up_to_date(self) -> Bool {
 // False if the traveler is waiting for an answer that isn't being asked for.
 pub spec fn Search.is_attended(self) -> Bool {
   opaque
-  @status is not :provisional or @held is not none or @requests.are_asking(@query)
+  @status is not :provisional or @postponed is not none or @requests.are_asking(@query)
 }
 
-// When each request will have had all its time, even one that's still held back.
+// When each request will have had all its time, even one that's still postponed.
 pub spec fn Search.over_by(self) -> Duration {
   opaque
-  held = @held else return @requests.last_deadline()
-  max(@requests.last_deadline(), held.send_at + @settings.request_timeout)
+  postponed = @postponed else return @requests.last_deadline()
+  max(@requests.last_deadline(), postponed.send_at + @settings.request_timeout)
 }
 
 // Whether the next thing to do is after `now`. Only at the very end of time does adding a timeout
@@ -170,8 +170,8 @@ pub fn Search.set_text(edit self, text: Str, now: Duration) {
 
   // The first request goes at once, since there's nothing to show until it's answered.
   pause = if @status is :idle { 0s } else { @rhythm.pause_after(change) }
-  latest = @held?.latest else (now + longest_wait)
-  @look_for(query, Held { send_at: min(now + pause, latest), latest }, now)
+  latest = @postponed?.latest else (now + longest_wait)
+  @look_for(query, Postponed { send_at: min(now + pause, latest), latest }, now)
 }
 
 // Asks for the text's answer with no more delay, even if it's short or has failed before.
@@ -183,7 +183,9 @@ pub fn Search.hurry(edit self, now: Duration) {
     @is_attended() and @status is not :idle | :failed and not @requests.are_overdue(@query, now)
   }
 
-  if not @query.is_empty() { @look_for(@query, Held { send_at: now, latest: now }, now) }
+  if not @query.is_empty() {
+    @look_for(@query, Postponed { send_at: now, latest: now }, now)
+  }
 }
 
 pub fn Search.stop(edit self) {
@@ -191,22 +193,22 @@ pub fn Search.stop(edit self) {
 
   @status = :idle
   @rows = []
-  @held = none
+  @postponed = none
   @requests.cancel_all()
 }
 
-fn Search.look_for(edit self, take query: Words, held: Held, now: Duration) {
+fn Search.look_for(edit self, take query: Words, postponed: Postponed, now: Duration) {
   claim @is_attended() and @status is not :idle | :failed and not @requests.are_overdue(@query, now)
-  claim @over_by() <= max((old self).over_by(), held.send_at + @settings.request_timeout)
+  claim @over_by() <= max((old self).over_by(), postponed.send_at + @settings.request_timeout)
   claim @requests.follow(old @requests, none)
-  claim every row in @rows { (old @rows).has(row) or @answers.hold(row) }
+  claim every row in @rows { (old @rows).has(row) or @answers.have_place(row) }
 
   @status = :provisional
   @rows.retain(row => query.finds(row.words()))
 
   // If a tick is late, a request that has had all its time would pass for one that's on its way.
   @requests.cancel_overdue(now)
-  @held = if @requests.are_asking(query) { none } else { held }
+  @postponed = if @requests.are_asking(query) { none } else { postponed }
   @requests.cancel_unless_leading_to(query)
   @query = query
   @use_answers()
@@ -214,7 +216,7 @@ fn Search.look_for(edit self, take query: Words, held: Held, now: Duration) {
 
 fn Search.use_answers(edit self) {
   claim @is_up_to_date() and @over_by() <= (old self).over_by()
-  claim every row in @rows { (old @rows).has(row) or @answers.hold(row) }
+  claim every row in @rows { (old @rows).has(row) or @answers.have_place(row) }
 
   found = @answers.look_up(@query) else {
     @answers.add_guesses(@query, edit @rows, @settings.max_rows)
@@ -223,7 +225,7 @@ fn Search.use_answers(edit self) {
 
   @rows = copy found.places.first_items(@settings.max_rows)
   @status = if found.is_complete and @rows.size == found.places.size { :complete } else { :partial }
-  @held = none
+  @postponed = none
   @requests.cancel_all()
 }
 
@@ -289,9 +291,9 @@ pub fn Search.advance(edit self, now: Duration) -> Request? {
 
   @requests.cancel_overdue(now)
 
-  if @held is some(held) {
-    if held.send_at > now { return none }
-    @held = none
+  if @postponed is some(postponed) {
+    if postponed.send_at > now { return none }
+    @postponed = none
     id = @requests.start(@query, now + @settings.request_timeout)
     return Request { id, text: @text }
   }
@@ -310,7 +312,7 @@ pub fn Search.take_canceled(edit self) -> List<Int> {
 pub fn Search.next_deadline(self) -> Duration? {
   claim if result is some(at) { at <= @over_by() }
 
-  earlier(@held?.send_at, @requests.next_deadline())
+  earlier(@postponed?.send_at, @requests.next_deadline())
 }
 
 pub fn earlier(a: Duration?, b: Duration?) -> Duration? {

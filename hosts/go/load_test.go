@@ -111,8 +111,8 @@ func TestHugeAnswerIsCutShort(t *testing.T) {
 		s.SetText("sao 99999", at(2)))
 }
 
-// heldAfter returns the bytes in a Session's heap after 16 replies of that many places.
-func heldAfter(t *testing.T, count int) int {
+// bytesAfter returns the bytes in a Session's heap after 16 replies of that many places.
+func bytesAfter(t *testing.T, count int) int {
 	s := open(t, DefaultSettings())
 	places := towns(count)
 	for n := range 16 {
@@ -127,10 +127,10 @@ func heldAfter(t *testing.T, count int) int {
 	return int(s.state.heap.size)
 }
 
-func TestDroppedPlacesHoldNoMemory(t *testing.T) {
-	want := heldAfter(t, 100)
+func TestDroppedPlacesUseNoMemory(t *testing.T) {
+	want := bytesAfter(t, 100)
 	for _, count := range []int{101, 2000, 20_000} {
-		if got := heldAfter(t, count); got != want {
+		if got := bytesAfter(t, count); got != want {
 			t.Errorf("replies of %d places leave %d bytes, and those of 100 leave %d", count, got, want)
 		}
 	}
