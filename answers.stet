@@ -135,16 +135,16 @@ pub spec fn Answers.are_within(self, max_places: Int) -> Bool {
   every answer in @oldest_first { answer.entries.size <= max_places }
 }
 
-// Whether these are the last 15 answers of `earlier`, and then `found` just as it is.
-pub spec fn Answers.follow(self, earlier: Answers, query: Words, found: Found) -> Bool {
+// Whether these are the last 15 answers of `before`, and then `found` just as it is.
+pub spec fn Answers.have_added(self, before: Answers, query: Words, found: Found) -> Bool {
   @oldest_first.last() is some(newest)
     and newest.is_copy_of(query, found)
-    and @oldest_first[..@oldest_first.size - 1] == earlier.oldest_first.last_items(15)
+    and @oldest_first[..@oldest_first.size - 1] == before.oldest_first.last_items(15)
 }
 
 pub fn Answers.add(edit self, query: Words, found: Found, max_places: Count) {
   spec cut = found.cut_to(max_places)
-  claim @follow(old self, query, cut)
+  claim @have_added(old self, query, cut)
   claim if (old self).are_within(max_places) { @are_within(max_places) }
 
   // From now on, it's the answer for any text that it's enough for, unless that has its own.

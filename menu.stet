@@ -66,12 +66,12 @@ pub fn Menu.rows_of(self, list: Int) -> List<Place>? {
   if list < @oldest { none } else { @recent.get(list - @oldest) }
 }
 
-// Whether each number that `earlier` had given out still means the same rows, or is forgotten.
-pub spec fn Menu.follows(self, earlier: Menu) -> Bool {
-  @oldest >= earlier.oldest
-    and @oldest + @recent.size >= earlier.oldest + earlier.recent.size
-    and every list in @oldest..earlier.oldest + earlier.recent.size {
-      @recent[list - @oldest] == earlier.recent[list - earlier.oldest]
+// Whether each number that `before` had given out still means the same rows, or is forgotten.
+pub spec fn Menu.keeps_numbering(self, before: Menu) -> Bool {
+  @oldest >= before.oldest
+    and @oldest + @recent.size >= before.oldest + before.recent.size
+    and every list in @oldest..before.oldest + before.recent.size {
+      @recent[list - @oldest] == before.recent[list - before.oldest]
     }
 }
 
@@ -96,7 +96,7 @@ pub fn Menu.offer(edit self, rows: [Place], status: Status) {
     @view.rows == rows and @view.status == status and @view.highlight is none
   }
 
-  claim @follows(old self)
+  claim @keeps_numbering(old self)
 
   if @view.highlight is not none { return }
   @view.status = status

@@ -22,7 +22,7 @@ pub fn Requests.new() -> Requests { Requests {} }
 
 pub spec fn Requests.are_none(self) -> Bool { @oldest_first.is_empty() }
 
-pub spec fn Requests.all_follow(self, id: Int) -> Bool {
+pub spec fn Requests.are_all_newer_than(self, id: Int) -> Bool {
   every request in @oldest_first { request.id > id }
 }
 
@@ -46,11 +46,11 @@ pub spec fn Requests.are_overdue(self, query: Words, now: Duration) -> Bool {
   any request in @oldest_first { request.query == query and request.deadline <= now }
 }
 
-// Whether each request is one of `earlier`'s, apart from `sent`, whose id has never been used.
-pub spec fn Requests.follow(self, earlier: Requests, sent: Int?) -> Bool {
-  @last_id >= earlier.last_id
-    and (if sent is some(id) { earlier.last_id < id <= @last_id } else { true })
-    and every request in @oldest_first { request.id == sent or earlier.oldest_first.has(request) }
+// Whether each request is one of `before`'s, apart from `sent`, whose id has never been used.
+pub spec fn Requests.have_gained_only(self, before: Requests, sent: Int?) -> Bool {
+  @last_id >= before.last_id
+    and (if sent is some(id) { before.last_id < id <= @last_id } else { true })
+    and every request in @oldest_first { request.id == sent or before.oldest_first.has(request) }
 }
 
 pub fn Requests.are_asking(self, query: Words) -> Bool {
@@ -75,7 +75,7 @@ pub fn Requests.start(edit self, query: Words, deadline: Duration) -> Int {
   proved require @all_lead_to(query) and not @are_asking(query)
 
   claim result > old @last_id and @query_of(result) == query
-  claim @all_lead_to(query) and @are_asking(query) and @follow(old self, result)
+  claim @all_lead_to(query) and @are_asking(query) and @have_gained_only(old self, result)
 
   // The newest makes way. If the oldest did, a fast typist would never hear from a slow server.
   if @oldest_first.size >= most_in_flight and @oldest_first.pop() is some(newest) {

@@ -82,7 +82,7 @@ pub type Search {
     if (old self).is_up_to_date() { @is_up_to_date() }
   }
 
-  claim every pub method except [advance] { @requests.follow(old @requests, none) }
+  claim every pub method except [advance] { @requests.have_gained_only(old @requests, none) }
 
   // Only a new request can put off the end of the search.
   claim every pub method except [set_text, hurry, advance] { @over_by() <= (old self).over_by() }
@@ -125,7 +125,7 @@ pub spec fn Search.has_done_all_due(self, now: Duration) -> Bool {
 // Whether each request's id stands for the text that the gateway was told to send with it. If not,
 // a reply would be taken as the answer for some other text.
 pub spec fn Search.keeps_track(self, before: Search, send: Request?) -> Bool {
-  @requests.follow(before.requests, send?.id)
+  @requests.have_gained_only(before.requests, send?.id)
     and if send is some(request) {
       request.text == @text and @requests.query_of(request.id) == @query
     } else {
@@ -146,7 +146,7 @@ pub spec fn Search.remembers(self, before: Search, id: Int, found: Found) -> Boo
     }
   }
 
-  @answers.follow(before.answers, asked, found.cut_to(@settings.max_places)) and hides_nothing
+  @answers.have_added(before.answers, asked, found.cut_to(@settings.max_places)) and hides_nothing
 }
 
 pub fn Search.new(settings: Settings) -> Search { Search { settings } }
@@ -200,7 +200,7 @@ pub fn Search.stop(edit self) {
 fn Search.look_for(edit self, take query: Words, postponed: Postponed, now: Duration) {
   claim @is_attended() and @status is not :idle | :failed and not @requests.are_overdue(@query, now)
   claim @over_by() <= max((old self).over_by(), postponed.send_at + @settings.request_timeout)
-  claim @requests.follow(old @requests, none)
+  claim @requests.have_gained_only(old @requests, none)
   claim every row in @rows { (old @rows).has(row) or @answers.have_place(row) }
 
   @status = :provisional
@@ -234,7 +234,7 @@ pub fn Search.reply(edit self, id: Int, found: Found) {
   claim if (old @requests).query_of(id) is none {
     self == old self
   } else {
-    @requests.all_follow(id)
+    @requests.are_all_newer_than(id)
   }
 
   // A reply that doesn't settle the text can only add rows at the bottom.

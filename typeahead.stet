@@ -71,7 +71,7 @@ pub type Session {
   }
 
   // A list's number never comes to mean other rows.
-  claim every pub method { @menu.follows(old @menu) }
+  claim every pub method { @menu.keeps_numbering(old @menu) }
 
   // Only a reply adds to the answers, and only an edit changes what's being searched for. Reopening
   // the list works the query out again, from the same text.
@@ -509,7 +509,7 @@ export fn Session.reply(edit self, id: Int, found: Found, now: Duration) -> Step
   claim if (old @search.requests).query_of(id) is none {
     @search.rows == old @search.rows or result.outcome is not none
   } else {
-    @search.requests.all_follow(id)
+    @search.requests.are_all_newer_than(id)
   }
 
   // Once the text has its answer, no reply redraws it. If a hover held that answer back and its
