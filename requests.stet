@@ -1,5 +1,6 @@
 // The requests that have been sent, and whose replies are still wanted.
 
+import ./times { long_ago }
 import ./words { Words }
 
 const most_in_flight = 3
@@ -29,8 +30,6 @@ pub spec fn Requests.are_all_newer_than(self, id: Int) -> Bool {
 pub spec fn Requests.all_lead_to(self, query: Words) -> Bool {
   every request in @oldest_first { request.query.leads_to(query) }
 }
-
-pub const long_ago = Duration.from_ms(Int.min_value())
 
 pub spec fn Requests.last_deadline(self) -> Duration {
   opaque

@@ -4,9 +4,10 @@
 import ./answers { Answers, Found }
 import ./places { Place }
 import ./ranking { ranked }
-import ./requests { Requests, long_ago }
+import ./requests { Requests }
 import ./rhythm { Edit, Rhythm }
 import ./settings { Settings }
+import ./times { long_ago, sooner_of }
 import ./words { Words }
 
 // Someone who never pauses still gets a request this long after an edit.
@@ -312,9 +313,5 @@ pub fn Search.take_canceled(edit self) -> List<Int> {
 pub fn Search.next_deadline(self) -> Duration? {
   claim if result is some(at) { at <= @over_by() }
 
-  earlier(@postponed?.send_at, @requests.next_deadline())
-}
-
-pub fn earlier(a: Duration?, b: Duration?) -> Duration? {
-  if a is some(first) and b is some(second) { min(first, second) } else { a else b }
+  sooner_of(@postponed?.send_at, @requests.next_deadline())
 }

@@ -12,9 +12,9 @@ import ./answers { Found }
 import ./menu { Direction, Menu, UnknownList, UnknownRow, View }
 import ./places { Place }
 import ./ranking { ranked }
-import ./requests { long_ago }
-import ./search { Request, Search, earlier }
+import ./search { Request, Search }
 import ./settings { Settings }
+import ./times { far_future, long_ago, sooner_of }
 import ./words { Words }
 
 // How long the view stands still after a hover.
@@ -147,7 +147,7 @@ spec fn Session.sets_timer(self, step: Step) -> Bool {
     return step.wake_at is some(at) and at <= deadline and at <= (@hold_ends else at)
   }
 
-  step.wake_at == earlier(@search.next_deadline(), @hold_ends)
+  step.wake_at == sooner_of(@search.next_deadline(), @hold_ends)
     and (@search.status is not :provisional or @search.next_deadline() is not none)
     and @search.has_done_all_due(@now else long_ago)
     and if @hold_ends is some(end) { end > (@now else long_ago) } else { true }
@@ -625,7 +625,7 @@ fn Session.step(edit self, take send: Request?, take outcome: Outcome?) -> Step 
     send,
     redraw: @redraw(),
     outcome,
-    wake_at: earlier(earlier(@search.next_deadline(), @hold_ends), enter_deadline),
+    wake_at: sooner_of(sooner_of(@search.next_deadline(), @hold_ends), enter_deadline),
   }
 }
 

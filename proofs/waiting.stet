@@ -6,9 +6,6 @@ part of typeahead
 // Whatever can happen while the traveler doesn't edit, press Enter, tap or dismiss the list.
 pub type Event = arrow(Direction, Int) | hover | reply(Int, Found) | request_failed(Int) | tick
 
-// Durations stop growing after about 36,000 years, and then no timer can be set.
-const far_future = 30_000 * 365 * 24h
-
 // The traveler's last edit leaves `text` in the box. The gateway reports any `events`, none of them
 // later than the tick that's due, and then only the ticks that are asked for, until the wait is
 // over.
