@@ -1,8 +1,10 @@
 // The decisions behind a search box. A gateway reports each event to a Session, and does what the
 // Step that comes back says.
 //
-// `now` is the time since any fixed moment. An event that's stamped earlier than the one before it
-// counts as happening at the same time as that one.
+// `now` is the time since any fixed moment. A Session's clock never goes back: an event that's
+// stamped earlier than the clock counts as happening at the clock's time. Every event moves the
+// clock on to its stamp, except Enter on a highlighted row, and an arrow key or a tap that's
+// refused.
 
 must only panic explicitly
 
@@ -64,6 +66,8 @@ pub type Session {
 
   // The last view that the gateway was told to draw.
   drawn: View = View {},
+
+  // The clock, which is none until an event has set it.
   now: Duration? = none,
 }
   claim every pub method {
@@ -293,7 +297,7 @@ export fn Session.set_text(edit self, text: Str, now: Duration) -> Step {
     @phase = :typing
     @hold_ends = none
     @menu.clear_highlight()
-    @search.set_text(text, @clock(now))
+    @search.set_text(text, @advance_clock(now))
   }
 
   @tick(now)
@@ -401,12 +405,12 @@ export fn Session.enter(edit self, now: Duration) -> Step {
   if @menu.highlighted() is some(place) { return @finish(:selected(place)) }
 
   if @phase is :dismissed {
-    _ = @clock(now)
+    _ = @advance_clock(now)
     return @finish(:as_typed(@search.text))
   }
 
   if @phase is :typing {
-    pressed_at = @clock(now)
+    pressed_at = @advance_clock(now)
     @phase = :entering(pressed_at + @search.settings.enter_timeout)
     @search.hurry(pressed_at)
   }
@@ -435,7 +439,7 @@ export fn Session.tap(edit self, list: Int, row: Int, now: Duration) -> Step
   if @phase is :finished { return @tick(now) }
 
   place = @menu.place_at(list, row)
-  _ = @clock(now)
+  _ = @advance_clock(now)
   @finish(:selected(place))
 }
 
@@ -456,7 +460,7 @@ export fn Session.hover(edit self, now: Duration) -> Step {
 
   claim if (old self).is_in_step() { @drawn.highlight == (old @drawn).highlight }
 
-  if not @drawn.rows.is_empty() { @hold_ends = @clock(now) + hold_time }
+  if not @drawn.rows.is_empty() { @hold_ends = @advance_clock(now) + hold_time }
   @tick(now)
 }
 
@@ -573,7 +577,7 @@ export fn Session.tick(edit self, now: Duration) -> Step {
     if (old @search.rows).first() is some(top) { result.outcome == :best_match(top) }
   }
 
-  time = @clock(now)
+  time = @advance_clock(now)
   if @hold_ends is some(end) and end <= time { @hold_ends = none }
   send = @search.advance(time)
   if @phase is :entering(deadline) and meaning_of_enter(@search, deadline, time) is some(outcome) {
@@ -629,7 +633,8 @@ fn Session.step(edit self, take send: Request?, take outcome: Outcome?) -> Step 
   }
 }
 
-fn Session.clock(edit self, now: Duration) -> Duration {
+// Moves the clock on to `now`, unless it's past that. Returns the time that it then shows.
+fn Session.advance_clock(edit self, now: Duration) -> Duration {
   latest = max(@now else now, now)
   @now = latest
   latest

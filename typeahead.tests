@@ -105,6 +105,15 @@ test "time never goes back" {
   expect session.set_text("Palma de Mallorca", -1h).wake_at == 6s
 }
 
+test "Enter on a highlight, and a key or a tap that's refused, don't move the clock" {
+  var session = asking_for_par()
+  _ = session.arrow(:down, 99, 1h) catch _ { nothing }
+  _ = session.tap(99, 0, 1h) catch _ { nothing }
+  _ = session.arrow(:down, 1, 2s)
+  expect session.enter(1h).outcome == :selected(parma)
+  expect session.set_text("rome", 3s).wake_at == 8s
+}
+
 test "an answer doesn't expire" {
   var session = answered("pa", complete([paris, palma]))
   expect session.set_text("pal", 100ms + 30 * 24h)
