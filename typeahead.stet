@@ -5,10 +5,12 @@
 // stamped earlier than the clock counts as happening at the clock's time. Every event moves the
 // clock on to its stamp, except Enter on a highlighted row, and an arrow key or a tap that's
 // refused.
+//
+// The claims here name what each event promises, and promises.stet spells that out.
 
 must only panic explicitly
 
-part proofs/resting, proofs/waiting
+part promises, proofs/resting, proofs/waiting
 
 import ./answers { Found }
 import ./menu { Direction, Menu, UnknownList, UnknownRow, View }
@@ -96,172 +98,6 @@ pub type Session {
   }
 
   claim every pub method { @search.settings == old @search.settings }
-
-// True between events: what's drawn is the search's own rows, unless a highlight or a hover is
-// holding them. So the claims on Search are also about the screen.
-spec fn Session.is_in_step(self) -> Bool {
-  @can_tick()
-    and @search.is_attended()
-    and @is_rightly_drawn()
-    and (@phase is not :entering(_) or @search.status is :provisional)
-}
-
-spec fn Session.is_rightly_drawn(self) -> Bool {
-  @drawn == @menu.view and (@drawn.highlight is not none or @shows_search() or @holds_guesses())
-}
-
-spec fn Session.shows_search(self) -> Bool {
-  @drawn.rows == @search.rows and @drawn.status == @search.status
-}
-
-// All that a hover can keep on screen is guesses that match the text, and don't pass for its
-// answer.
-spec fn Session.holds_guesses(self) -> Bool {
-  @hold_ends is not none
-    and @drawn.status is :provisional | :failed
-    and (@search.status.is_answered() or @search.rows.first_items(@drawn.rows.size) == @drawn.rows)
-    and every row in @drawn.rows { @search.query.finds(row.words()) }
-}
-
-// True even partway through an event, when all that's left of it is the tick.
-spec fn Session.can_tick(self) -> Bool {
-  is_searching = match @phase {
-    :typing => @search.status is not :idle or @search.is_too_short()
-    :entering(_) => @search.status is not :idle | :failed or @search.query.is_empty()
-    :finished | :dismissed => @search.status is :idle and @search.rows.is_empty()
-  }
-
-  is_searching
-    and @search.is_for_text()
-    and @search.is_up_to_date()
-    and @search.over_by() <= @waits_until()
-    and (@menu.view.highlight is none or @phase is :typing)
-    and (@hold_ends is none or (not @phase.is_closed() and @is_rightly_drawn()))
-}
-
-// With no more edits, the search is over by this time: the longest pause, and then one request.
-spec fn Session.waits_until(self) -> Duration {
-  (@now else long_ago) + 400ms + @search.settings.request_timeout
-}
-
-// Whether `step` asks for a tick when the search next needs one or the hold ends, or by Enter's
-// deadline.
-spec fn Session.sets_timer(self, step: Step) -> Bool {
-  if @phase is :entering(deadline) {
-    return step.wake_at is some(at) and at <= deadline and at <= (@hold_ends else at)
-  }
-
-  step.wake_at == sooner_of(@search.next_deadline(), @hold_ends)
-    and (@search.status is not :provisional or @search.next_deadline() is not none)
-    and @search.has_done_all_due(@now else long_ago)
-    and if @hold_ends is some(end) { end > (@now else long_ago) } else { true }
-}
-
-// Whether an event that came no later than the tick that was due has left the end of the search
-// no further off.
-spec fn Session.puts_nothing_off(self, before: Session, now: Duration) -> Bool {
-  time = before.time_of(now)
-  is_on_time = time <= (before.search.next_deadline() else time)
-  @now == time
-    and (@search.status is not :idle or before.search.status is :idle or @phase is :finished)
-    and (not is_on_time or @search.over_by() <= before.search.over_by())
-}
-
-// What holds of every Step but a tap's, where `before` is the session as the event found it.
-spec fn Session.stands_by(self, step: Step, before: Session) -> Bool {
-  is_rightly_chosen = match step.outcome {
-    some(:selected(place)) => before.menu.highlighted() == place
-    some(:best_match(place)) => @search.answers.look_up(@search.query) is some(found)
-      and found.places.first() == place
-      and (@search.answers.listed(@search.query, found.places) or found.favors_exact(@search.query))
-    some(:as_typed(text)) => text == @search.text
-    none => true
-  }
-
-  is_rightly_chosen and @instructs_gateway(step, before)
-}
-
-// What holds of every Step, whatever its outcome.
-spec fn Session.instructs_gateway(self, step: Step, before: Session) -> Bool {
-  tells_each_change = @drawn == (step.redraw else before.drawn)
-  tells_each_change
-    and @sets_timer(step)
-    and @search.keeps_track(before.search, step.send)
-    and (not before.is_in_step() or not @phase.is_closed() or @is_quiet(step, before))
-}
-
-// Whether the view is empty and idle, with nothing sent, awaited or due. Once it's closed, it isn't
-// drawn again.
-spec fn Session.is_quiet(self, step: Step, before: Session) -> Bool {
-  @drawn.rows.is_empty()
-    and @drawn.status is :idle
-    and @drawn.highlight is none
-    and @search.requests.are_none()
-    and step.send is none
-    and step.wake_at is none
-    and (step.redraw is none or not before.phase.is_closed())
-}
-
-// The time at which an event that's stamped `now` counts as happening.
-spec fn Session.time_of(self, now: Duration) -> Duration { max(@now else now, now) }
-
-// Whether a search that has just failed, or text that's submitted as typed, had good cause.
-// `has_failed` says that the event is the failure of the text's own request.
-spec fn Session.gives_up_for_cause(
-  self,
-  step: Step,
-  before: Session,
-  now: Duration,
-  has_failed: Bool,
-) -> Bool {
-  if not before.can_tick() { return true }
-  time = before.time_of(now)
-
-  // A search is only unattended partway through an event, when its request has just failed.
-  is_lost = has_failed
-    or not before.search.is_attended()
-    or before.search.requests.are_overdue(@search.query, time)
-  if step.outcome is not some(:as_typed(_)) {
-    return @search.status is not :failed or before.search.status is :failed or is_lost
-  }
-
-  if @search.query.is_empty() or before.phase is :dismissed { return true }
-  if @search.answers.look_up(@search.query) is some(found) { return found.places.is_empty() }
-  deadline = if before.phase is :entering(at) { at } else { time + @search.settings.enter_timeout }
-  is_lost or time >= deadline
-}
-
-// Whether an Enter that's in `phase` has its outcome, or waits on with time left. If none was
-// waiting, there's no outcome.
-spec fn Session.carries_on(self, step: Step, phase: Phase, time: Duration) -> Bool {
-  :entering(deadline) = phase else return step.outcome is none and @phase == phase
-  if step.outcome is none { @phase == phase and time < deadline } else { @phase is :finished }
-}
-
-// Whether a Step leaves the view alone, if that has a highlight.
-spec fn Step.respects_highlight(self, before: Session) -> Bool {
-  not before.is_in_step()
-    or before.drawn.highlight is none
-    or (@redraw is none and @outcome is none)
-}
-
-// Whether an event leaves the view alone while a hover holds it, unless it brings an outcome. The
-// hold is over when its time is up, and no sooner.
-spec fn Session.respects_hold(self, step: Step, before: Session, now: Duration) -> Bool {
-  if before.hold_ends is some(end) and before.time_of(now) < end and step.outcome is none {
-    @hold_ends == end and (step.redraw is none or not before.is_in_step())
-  } else {
-    @hold_ends is none
-  }
-}
-
-// Whether a new search has begun. Whatever became of earlier requests, it isn't met with a failure.
-spec fn Session.starts_afresh(self, step: Step, before: Session) -> Bool {
-  step.outcome is none
-    and @phase is :typing
-    and @hold_ends is none
-    and (not before.is_in_step() or (@drawn.highlight is none and @drawn.status is not :failed))
-}
 
 export fn default_settings() -> Settings { Settings {} }
 
