@@ -3,9 +3,10 @@
 
 part of typeahead
 
-// True between events: what's drawn is the search's own rows, unless a highlight or a hover is
-// holding them. So the claims on Search are also about the screen.
-spec fn Session.is_in_step(self) -> Bool {
+// True between events: the search is under way for the text in the box, and what's drawn is its own
+// rows, unless a highlight or a hover is holding them. So the claims on Search are also about the
+// screen.
+spec fn Session.screen_tracks_search(self) -> Bool {
   @can_tick()
     and @search.is_attended()
     and @is_rightly_drawn()
@@ -53,9 +54,10 @@ spec fn Session.waits_until(self) -> Duration {
 // The time at which an event that's stamped `now` counts as happening.
 spec fn Session.time_of(self, now: Duration) -> Duration { max(@now else now, now) }
 
-// What holds of every Step but a tap's, where `before` is the session as the event found it.
-spec fn Session.stands_by(self, step: Step, before: Session) -> Bool {
-  is_rightly_chosen = match step.outcome {
+// Whether any outcome is the highlighted place, the top of the text's answer, or the text itself.
+// That's so for every event but a tap.
+spec fn Session.chooses_rightly(self, step: Step, before: Session) -> Bool {
+  match step.outcome {
     some(:selected(place)) => before.menu.highlighted() == place
     some(:best_match(place)) => @search.answers.look_up(@search.query) is some(found)
       and found.places.first() == place
@@ -63,17 +65,16 @@ spec fn Session.stands_by(self, step: Step, before: Session) -> Bool {
     some(:as_typed(text)) => text == @search.text
     none => true
   }
-
-  is_rightly_chosen and @instructs_gateway(step, before)
 }
 
-// What holds of every Step, whatever its outcome.
+// Whether `step` tells the gateway of each change to the view, the timer and the requests. That's
+// so for every event.
 spec fn Session.instructs_gateway(self, step: Step, before: Session) -> Bool {
   tells_each_change = @drawn == (step.redraw else before.drawn)
   tells_each_change
     and @sets_timer(step)
     and @search.keeps_track(before.search, step.send)
-    and (not before.is_in_step() or not @phase.is_closed() or @is_quiet(step, before))
+    and (not before.screen_tracks_search() or not @phase.is_closed() or @is_quiet(step, before))
 }
 
 // Whether `step` asks for a tick when the search next needs one or the hold ends, or by Enter's
@@ -129,7 +130,7 @@ spec fn Session.gives_up_for_cause(
 
 // Whether an Enter that's in `phase` has its outcome, or waits on with time left. If none was
 // waiting, there's no outcome.
-spec fn Session.carries_on(self, step: Step, phase: Phase, time: Duration) -> Bool {
+spec fn Session.settles_enter_in_time(self, step: Step, phase: Phase, time: Duration) -> Bool {
   :entering(deadline) = phase else return step.outcome is none and @phase == phase
   if step.outcome is none { @phase == phase and time < deadline } else { @phase is :finished }
 }
@@ -146,7 +147,7 @@ spec fn Session.puts_nothing_off(self, before: Session, now: Duration) -> Bool {
 
 // Whether a Step leaves the view alone, if that has a highlight.
 spec fn Step.respects_highlight(self, before: Session) -> Bool {
-  not before.is_in_step()
+  not before.screen_tracks_search()
     or before.drawn.highlight is none
     or (@redraw is none and @outcome is none)
 }
@@ -155,7 +156,7 @@ spec fn Step.respects_highlight(self, before: Session) -> Bool {
 // hold is over when its time is up, and no sooner.
 spec fn Session.respects_hold(self, step: Step, before: Session, now: Duration) -> Bool {
   if before.hold_ends is some(end) and before.time_of(now) < end and step.outcome is none {
-    @hold_ends == end and (step.redraw is none or not before.is_in_step())
+    @hold_ends == end and (step.redraw is none or not before.screen_tracks_search())
   } else {
     @hold_ends is none
   }
@@ -166,5 +167,6 @@ spec fn Session.starts_afresh(self, step: Step, before: Session) -> Bool {
   step.outcome is none
     and @phase is :typing
     and @hold_ends is none
-    and (not before.is_in_step() or (@drawn.highlight is none and @drawn.status is not :failed))
+    and (not before.screen_tracks_search()
+      or (@drawn.highlight is none and @drawn.status is not :failed))
 }

@@ -73,7 +73,7 @@ pub type Session {
   now: Duration? = none,
 }
   claim every pub method {
-    if (old self).is_in_step() { @is_in_step() }
+    if (old self).screen_tracks_search() { @screen_tracks_search() }
   }
 
   // A list's number never comes to mean other rows.
@@ -85,7 +85,7 @@ pub type Session {
   claim every pub method except [set_text] {
     @search.text == old @search.text
       and (@search.query == old @search.query
-        or (old @phase is :dismissed and not (old self).is_in_step()))
+        or (old @phase is :dismissed and not (old self).screen_tracks_search()))
   }
 
   // A list that's closed never comes back by itself, and only an edit undoes an outcome.
@@ -105,7 +105,7 @@ export fn default_settings() -> Settings { Settings {} }
 export fn matches(text: Str, place: Place) -> Bool { Words.of(text).finds(place.words()) }
 
 export fn Session.new(settings: Settings) -> Session {
-  claim result.is_in_step() and result.search.settings == settings
+  claim result.screen_tracks_search() and result.search.settings == settings
   claim result.search.answers.are_none() and result.search.requests.are_none()
 
   Session { search: Search(settings) }
@@ -113,7 +113,9 @@ export fn Session.new(settings: Settings) -> Session {
 
 // The box now holds `text`. Even if it did before, this reopens a list that's closed.
 export fn Session.set_text(edit self, text: Str, now: Duration) -> Step {
-  claim @stands_by(result, old self) and @search.text == text
+  claim @chooses_rightly(result, old self)
+    and @instructs_gateway(result, old self)
+    and @search.text == text
   claim @gives_up_for_cause(result, old self, now, has_failed: false)
   claim if text != old @search.text {
     @drawn.highlight is none
@@ -124,7 +126,7 @@ export fn Session.set_text(edit self, text: Str, now: Duration) -> Step {
   claim if text != old @search.text or (old @phase).is_closed() {
     @starts_afresh(result, old self)
   } else {
-    @carries_on(result, old @phase, (old self).time_of(now))
+    @settles_enter_in_time(result, old @phase, (old self).time_of(now))
       and result.respects_highlight(old self)
       and @respects_hold(result, old self, now)
   }
@@ -143,7 +145,12 @@ export fn Session.set_text(edit self, text: Str, now: Duration) -> Step {
 // this only reopens it.
 export fn Session.arrow(edit self, direction: Direction, seen: Int, now: Duration) -> Step
     fails UnknownList {
-  claim if succeeds { @stands_by(result, old self) } else { self == old self }
+  claim if succeeds {
+    @chooses_rightly(result, old self) and @instructs_gateway(result, old self)
+  } else {
+    self == old self
+  }
+
   claim if succeeds {
     @gives_up_for_cause(result, old self, now, has_failed: false)
   }
@@ -154,10 +161,10 @@ export fn Session.arrow(edit self, direction: Direction, seen: Int, now: Duratio
     @puts_nothing_off(old self, now)
   }
 
-  claim if (old self).is_in_step() and succeeds { @hold_ends is none }
+  claim if (old self).screen_tracks_search() and succeeds { @hold_ends is none }
 
   // A highlight enters the list that the traveler saw, and then stays in it.
-  claim if (old self).is_in_step() and succeeds and @drawn.highlight is not none {
+  claim if (old self).screen_tracks_search() and succeeds and @drawn.highlight is not none {
     if (old @drawn).highlight is none {
       (old @menu).rows_of(seen) == @drawn.rows
     } else {
@@ -166,7 +173,7 @@ export fn Session.arrow(edit self, direction: Direction, seen: Int, now: Duratio
   }
 
   // It moves by one row, and only a list that isn't remembered is refused.
-  claim if (old self).is_in_step() and not (old @phase).is_closed() {
+  claim if (old self).screen_tracks_search() and not (old @phase).is_closed() {
     if (old @menu).aimed_at(seen) is some(rows) {
       succeeds and direction.leads((old @drawn).highlight, @drawn.highlight, rows.size)
     } else {
@@ -175,9 +182,9 @@ export fn Session.arrow(edit self, direction: Direction, seen: Int, now: Duratio
   }
 
   // Only a highlight calls off a waiting Enter.
-  claim if (old self).is_in_step() and succeeds and old @phase is not :dismissed {
+  claim if (old self).screen_tracks_search() and succeeds and old @phase is not :dismissed {
     if @drawn.highlight is none {
-      @carries_on(result, old @phase, (old self).time_of(now))
+      @settles_enter_in_time(result, old @phase, (old self).time_of(now))
     } else {
       result.outcome is none
     }
@@ -197,14 +204,16 @@ export fn Session.arrow(edit self, direction: Direction, seen: Int, now: Duratio
 // Enter was pressed. Its outcome is in this Step, or a later one if the answer is still to come.
 // An edit, a highlight, a tap or Escape before then calls it off.
 export fn Session.enter(edit self, now: Duration) -> Step {
-  claim @stands_by(result, old self)
+  claim @chooses_rightly(result, old self) and @instructs_gateway(result, old self)
   claim @gives_up_for_cause(result, old self, now, has_failed: false)
-  claim if (old self).is_in_step() and (old @drawn).highlight is some(row) {
+  claim if (old self).screen_tracks_search() and (old @drawn).highlight is some(row) {
     result.outcome is some(:selected(place)) and place == (old @drawn).rows[row]
   }
 
   // With no highlight, an answer that's on screen gives Enter its best match at once.
-  claim if (old self).is_in_step() and old @phase is :typing and (old @drawn).highlight is none {
+  claim if (old self).screen_tracks_search()
+      and old @phase is :typing
+      and (old @drawn).highlight is none {
     if (old @drawn).status.is_answered() and (old @drawn).rows.first() is some(top) {
       result.outcome == :best_match(top)
     }
@@ -212,7 +221,9 @@ export fn Session.enter(edit self, now: Duration) -> Step {
 
   // So does one that a hover is holding back.
   claim @hold_ends is none
-  claim if (old self).is_in_step() and old @phase is :typing and (old @drawn).highlight is none {
+  claim if (old self).screen_tracks_search()
+      and old @phase is :typing
+      and (old @drawn).highlight is none {
     if (old @search.status).is_answered() and (old @search.rows).first() is some(top) {
       result.outcome == :best_match(top)
     }
@@ -225,13 +236,13 @@ export fn Session.enter(edit self, now: Duration) -> Step {
   } else if old @phase is :dismissed {
     @phase is :finished and result.outcome == :as_typed(@search.text)
   } else if old @phase is :typing {
-    @carries_on(result, :entering(time + @search.settings.enter_timeout), time)
+    @settles_enter_in_time(result, :entering(time + @search.settings.enter_timeout), time)
   } else {
-    @carries_on(result, old @phase, time)
+    @settles_enter_in_time(result, old @phase, time)
   }
 
   // Whatever became of earlier requests, it waits for the answer if there's one to be had.
-  claim if (old self).is_in_step() and old @phase is :typing and time < far_future {
+  claim if (old self).screen_tracks_search() and old @phase is :typing and time < far_future {
     result.outcome is not some(:as_typed(_))
       or @search.query.is_empty()
       or @search.answers.look_up(@search.query) is not none
@@ -281,20 +292,22 @@ export fn Session.tap(edit self, list: Int, row: Int, now: Duration) -> Step
 
 // The pointer moved over the list, or a finger landed on it.
 export fn Session.hover(edit self, now: Duration) -> Step {
-  claim @stands_by(result, old self) and result.respects_highlight(old self)
+  claim @chooses_rightly(result, old self)
+    and @instructs_gateway(result, old self)
+    and result.respects_highlight(old self)
   claim @gives_up_for_cause(result, old self, now, has_failed: false)
-  claim @carries_on(result, old @phase, (old self).time_of(now))
+  claim @settles_enter_in_time(result, old @phase, (old self).time_of(now))
   claim @puts_nothing_off(old self, now)
 
   // It holds the view as it is for a second, unless that's empty, and highlights nothing.
   spec time = (old self).time_of(now)
   claim if (old @drawn).rows.is_empty() {
     @respects_hold(result, old self, now)
-  } else if (old self).is_in_step() and result.outcome is none and time < far_future {
+  } else if (old self).screen_tracks_search() and result.outcome is none and time < far_future {
     @hold_ends == time + 1s and result.redraw is none
   }
 
-  claim if (old self).is_in_step() { @drawn.highlight == (old @drawn).highlight }
+  claim if (old self).screen_tracks_search() { @drawn.highlight == (old @drawn).highlight }
 
   if not @drawn.rows.is_empty() { @hold_ends = @advance_clock(now) + hold_time }
   @tick(now)
@@ -302,7 +315,9 @@ export fn Session.hover(edit self, now: Duration) -> Step {
 
 // Escape was pressed, which dismisses the list.
 export fn Session.escape(edit self, now: Duration) -> Step {
-  claim @stands_by(result, old self) and result.outcome is none
+  claim @chooses_rightly(result, old self)
+    and @instructs_gateway(result, old self)
+    and result.outcome is none
   claim if old @phase is not :finished { @phase is :dismissed }
 
   if @phase is not :finished { @close(:dismissed) }
@@ -312,9 +327,9 @@ export fn Session.escape(edit self, now: Duration) -> Step {
 // The box has lost focus. That's like Escape, except that an Enter which is waiting goes on, since
 // a phone's Go key puts the keyboard away.
 export fn Session.leave(edit self, now: Duration) -> Step {
-  claim @stands_by(result, old self)
+  claim @chooses_rightly(result, old self) and @instructs_gateway(result, old self)
   claim if old @phase is :entering(_) {
-    @carries_on(result, old @phase, (old self).time_of(now))
+    @settles_enter_in_time(result, old @phase, (old self).time_of(now))
       and @gives_up_for_cause(result, old self, now, has_failed: false)
       and @respects_hold(result, old self, now)
   } else {
@@ -326,9 +341,11 @@ export fn Session.leave(edit self, now: Duration) -> Step {
 
 // The server has answered request `id`.
 export fn Session.reply(edit self, id: Int, found: Found, now: Duration) -> Step {
-  claim @stands_by(result, old self) and result.respects_highlight(old self)
+  claim @chooses_rightly(result, old self)
+    and @instructs_gateway(result, old self)
+    and result.respects_highlight(old self)
   claim @gives_up_for_cause(result, old self, now, has_failed: false)
-  claim @carries_on(result, old @phase, (old self).time_of(now))
+  claim @settles_enter_in_time(result, old @phase, (old self).time_of(now))
   claim @puts_nothing_off(old self, now) and @respects_hold(result, old self, now)
 
   // It's remembered as the server gave it, up to `max_places`. It's complete only if the server
@@ -342,7 +359,9 @@ export fn Session.reply(edit self, id: Int, found: Found, now: Duration) -> Step
       and kept.covers(asked, @search.query) {
     @search.answers.look_up(@search.query) is some(answer)
       and (@search.status.is_answered() or result.outcome is not none)
-      and if (old self).is_in_step() { answer.places == ranked(kept.places, asked, @search.query) }
+      and if (old self).screen_tracks_search() {
+        answer.places == ranked(kept.places, asked, @search.query)
+      }
   }
 
   // A reply that isn't awaited changes no row, and after one that is, no earlier one is awaited.
@@ -354,13 +373,15 @@ export fn Session.reply(edit self, id: Int, found: Found, now: Duration) -> Step
 
   // Once the text has its answer, no reply redraws it. If a hover held that answer back and its
   // tick is late, a reply may be what lets it through.
-  claim if (old self).is_in_step() and (old @search.status).is_answered() {
+  claim if (old self).screen_tracks_search() and (old @search.status).is_answered() {
     result.redraw is none
       or ((old self).holds_guesses() and @drawn.rows == old @search.rows and @shows_search())
   }
 
   // Until then, a reply that doesn't settle the text, or Enter, can only add rows at the bottom.
-  claim if (old self).is_in_step() and not @drawn.status.is_answered() and result.outcome is none {
+  claim if (old self).screen_tracks_search()
+      and not @drawn.status.is_answered()
+      and result.outcome is none {
     @drawn.rows.first_items((old @drawn).rows.size) == (old @drawn).rows
   }
 
@@ -370,14 +391,16 @@ export fn Session.reply(edit self, id: Int, found: Found, now: Duration) -> Step
 
 // Request `id` has ended without an answer.
 export fn Session.request_failed(edit self, id: Int, now: Duration) -> Step {
-  claim @stands_by(result, old self) and result.respects_highlight(old self)
+  claim @chooses_rightly(result, old self)
+    and @instructs_gateway(result, old self)
+    and result.respects_highlight(old self)
   claim @gives_up_for_cause(
     result,
     old self,
     now,
     has_failed: (old @search.requests).query_of(id) == @search.query,
   )
-  claim @carries_on(result, old @phase, (old self).time_of(now))
+  claim @settles_enter_in_time(result, old @phase, (old self).time_of(now))
   claim @puts_nothing_off(old self, now) and @respects_hold(result, old self, now)
 
   @search.request_failed(id)
@@ -386,16 +409,18 @@ export fn Session.request_failed(edit self, id: Int, now: Duration) -> Step {
 
 // Time has passed. An extra tick does no harm.
 export fn Session.tick(edit self, now: Duration) -> Step {
-  claim @stands_by(result, old self) and result.respects_highlight(old self)
+  claim @chooses_rightly(result, old self)
+    and @instructs_gateway(result, old self)
+    and result.respects_highlight(old self)
   claim @gives_up_for_cause(result, old self, now, has_failed: false)
-  claim @carries_on(result, old @phase, (old self).time_of(now))
+  claim @settles_enter_in_time(result, old @phase, (old self).time_of(now))
   claim @puts_nothing_off(old self, now) and @respects_hold(result, old self, now)
 
   // Enter never waits past its deadline.
   claim if old @phase is :entering(deadline) and now >= deadline { result.outcome is not none }
 
   // The other events end with a tick, and their proofs need the rest of what it does.
-  claim if (old self).can_tick() { @is_in_step() }
+  claim if (old self).can_tick() { @screen_tracks_search() }
   claim @drawn == @menu.view and (result.redraw is none) == (@drawn == old @drawn)
   claim if result.outcome is none {
     @search.rows == old @search.rows

@@ -17,11 +17,11 @@ pub fn stop_typing(
 ) {
   spec limit =
     (old session).time_of(typed_at) + 400ms + (old session.search.settings).request_timeout
-  proved require session.is_in_step() and text != session.search.text
+  proved require session.screen_tracks_search() and text != session.search.text
   proved require session.time_of(typed_at) + 400ms + session.search.settings.request_timeout
     < far_future
 
-  claim session.is_in_step() and session.now is some(now) and now <= limit
+  claim session.screen_tracks_search() and session.now is some(now) and now <= limit
   claim session.search.status is :complete | :partial | :failed or session.search.is_too_short()
 
   var step = session.set_text(text, typed_at)
@@ -39,7 +39,7 @@ pub fn stop_typing(
 
 // Whether the search is over or will be by `limit`, and `step` has set the timer for it.
 spec fn Session.is_on_course(self, step: Step, limit: Duration) -> Bool {
-  @is_in_step()
+  @screen_tracks_search()
     and @sets_timer(step)
     and @phase is :typing
     and @search.status is not :idle
