@@ -170,3 +170,20 @@ spec fn Session.starts_afresh(self, step: Step, before: Session) -> Bool {
     and (not before.screen_tracks_search()
       or (@drawn.highlight is none and @drawn.status is not :failed))
 }
+
+// What a reply, a failure, a tick and a hover all promise. None of them takes away a highlight,
+// calls off a waiting Enter or puts off the search.
+spec fn Session.disturbs_nothing(
+  self,
+  step: Step,
+  before: Session,
+  now: Duration,
+  has_failed: Bool,
+) -> Bool {
+  @chooses_rightly(step, before)
+    and @instructs_gateway(step, before)
+    and @gives_up_for_cause(step, before, now, has_failed)
+    and step.respects_highlight(before)
+    and @settles_enter_in_time(step, before.phase, before.time_of(now))
+    and @puts_nothing_off(before, now)
+}

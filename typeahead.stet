@@ -292,12 +292,7 @@ export fn Session.tap(edit self, list: Int, row: Int, now: Duration) -> Step
 
 // The pointer moved over the list, or a finger landed on it.
 export fn Session.hover(edit self, now: Duration) -> Step {
-  claim @chooses_rightly(result, old self)
-    and @instructs_gateway(result, old self)
-    and result.respects_highlight(old self)
-  claim @gives_up_for_cause(result, old self, now, has_failed: false)
-  claim @settles_enter_in_time(result, old @phase, (old self).time_of(now))
-  claim @puts_nothing_off(old self, now)
+  claim @disturbs_nothing(result, old self, now, has_failed: false)
 
   // It holds the view as it is for a second, unless that's empty, and highlights nothing.
   spec time = (old self).time_of(now)
@@ -341,12 +336,8 @@ export fn Session.leave(edit self, now: Duration) -> Step {
 
 // The server has answered request `id`.
 export fn Session.reply(edit self, id: Int, found: Found, now: Duration) -> Step {
-  claim @chooses_rightly(result, old self)
-    and @instructs_gateway(result, old self)
-    and result.respects_highlight(old self)
-  claim @gives_up_for_cause(result, old self, now, has_failed: false)
-  claim @settles_enter_in_time(result, old @phase, (old self).time_of(now))
-  claim @puts_nothing_off(old self, now) and @respects_hold(result, old self, now)
+  claim @disturbs_nothing(result, old self, now, has_failed: false)
+  claim @respects_hold(result, old self, now)
 
   // It's remembered as the server gave it, up to `max_places`. It's complete only if the server
   // said so, and no place was dropped.
@@ -391,17 +382,9 @@ export fn Session.reply(edit self, id: Int, found: Found, now: Duration) -> Step
 
 // Request `id` has ended without an answer.
 export fn Session.request_failed(edit self, id: Int, now: Duration) -> Step {
-  claim @chooses_rightly(result, old self)
-    and @instructs_gateway(result, old self)
-    and result.respects_highlight(old self)
-  claim @gives_up_for_cause(
-    result,
-    old self,
-    now,
-    has_failed: (old @search.requests).query_of(id) == @search.query,
-  )
-  claim @settles_enter_in_time(result, old @phase, (old self).time_of(now))
-  claim @puts_nothing_off(old self, now) and @respects_hold(result, old self, now)
+  spec asked = (old @search.requests).query_of(id)
+  claim @disturbs_nothing(result, old self, now, has_failed: asked == @search.query)
+  claim @respects_hold(result, old self, now)
 
   @search.request_failed(id)
   @tick(now)
@@ -409,12 +392,8 @@ export fn Session.request_failed(edit self, id: Int, now: Duration) -> Step {
 
 // Time has passed. An extra tick does no harm.
 export fn Session.tick(edit self, now: Duration) -> Step {
-  claim @chooses_rightly(result, old self)
-    and @instructs_gateway(result, old self)
-    and result.respects_highlight(old self)
-  claim @gives_up_for_cause(result, old self, now, has_failed: false)
-  claim @settles_enter_in_time(result, old @phase, (old self).time_of(now))
-  claim @puts_nothing_off(old self, now) and @respects_hold(result, old self, now)
+  claim @disturbs_nothing(result, old self, now, has_failed: false)
+  claim @respects_hold(result, old self, now)
 
   // Enter never waits past its deadline.
   claim if old @phase is :entering(deadline) and now >= deadline { result.outcome is not none }
