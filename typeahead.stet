@@ -210,17 +210,11 @@ export fn Session.enter(edit self, now: Duration) -> Step {
     result.outcome is some(:selected(place)) and place == (old @drawn).rows[row]
   }
 
-  // With no highlight, an answer that's on screen gives Enter its best match at once.
-  claim if (old self).screen_tracks_search()
-      and old @phase is :typing
-      and (old @drawn).highlight is none {
-    if (old @drawn).status.is_answered() and (old @drawn).rows.first() is some(top) {
-      result.outcome == :best_match(top)
-    }
-  }
-
-  // So does one that a hover is holding back.
+  // It ends a hover's hold.
   claim @hold_ends is none
+
+  // With no highlight, the text's answer gives Enter its best match at once, whether it's on screen
+  // or a hover is holding it back.
   claim if (old self).screen_tracks_search()
       and old @phase is :typing
       and (old @drawn).highlight is none {
