@@ -1,5 +1,6 @@
-// What the claims in typeahead.stet promise: first of a Session, and then of an event. For an
-// event, `before` is the Session as it found it, `self` is as it left it, and `step` is its result.
+// What the claims in typeahead.stet promise: first of a Session, then of several events, and then
+// of each event in turn. `before` is the Session as an event found it, and `step` is the event's
+// result.
 
 part of typeahead
 
@@ -180,10 +181,155 @@ spec fn Session.disturbs_nothing(
   now: Duration,
   has_failed: Bool,
 ) -> Bool {
-  @chooses_rightly(step, before)
-    and @instructs_gateway(step, before)
-    and @gives_up_for_cause(step, before, now, has_failed)
-    and step.respects_highlight(before)
-    and @settles_enter_in_time(step, before.phase, before.time_of(now))
+  // A proof can only use a line once it knows that those above return, so the simplest come first.
+  @settles_enter_in_time(step, before.phase, before.time_of(now))
     and @puts_nothing_off(before, now)
+    and @chooses_rightly(step, before)
+    and @instructs_gateway(step, before)
+    and step.respects_highlight(before)
+    and @gives_up_for_cause(step, before, now, has_failed)
+}
+
+// Whether the box has `text`. If that's an edit, it's what is searched for, with no highlight.
+spec fn Session.takes_text(self, before: Session, text: Str) -> Bool {
+  if text == before.search.text { return @search.text == text }
+  @search.text == text
+    and @drawn.highlight is none
+    and (text.size > @search.settings.max_text_bytes or @search.query == Words.of(text))
+}
+
+// Whether an arrow key's highlight enters the list that the traveler saw, and then stays in it.
+spec fn Session.highlights_in_list_seen(self, before: Session, seen: Int) -> Bool {
+  if @drawn.highlight is none { return true }
+  if before.drawn.highlight is none { return before.menu.rows_of(seen) == @drawn.rows }
+  @drawn.rows == before.drawn.rows
+}
+
+// Whether an arrow key calls off a waiting Enter if it highlights a row, and only then.
+spec fn Session.calls_off_enter_only_by_highlight(
+  self,
+  step: Step,
+  before: Session,
+  now: Duration,
+) -> Bool {
+  if before.phase is :dismissed { return true }
+  if @drawn.highlight is not none { return step.outcome is none }
+  @settles_enter_in_time(step, before.phase, before.time_of(now))
+}
+
+// Whether Enter on a highlighted row selects the place that was drawn there.
+spec fn Step.selects_highlighted_place(self, before: Session) -> Bool {
+  if not before.screen_tracks_search() { return true }
+  row = before.drawn.highlight else return true
+  @outcome is some(:selected(place)) and before.drawn.rows.get(row) == place
+}
+
+// Whether Enter with no highlight gives the top of the text's answer at once, if that's in. It may
+// be on screen, or a hover may be holding it back.
+spec fn Step.gives_known_answer_at_once(self, before: Session) -> Bool {
+  if not before.screen_tracks_search() or before.phase is not :typing { return true }
+  if before.drawn.highlight is not none or not before.search.status.is_answered() { return true }
+  top = before.search.rows.first() else return true
+  @outcome == :best_match(top)
+}
+
+// Whether the first Enter starts the wait, and a second doesn't extend it. There's no wait on a
+// highlight or a dismissed list.
+spec fn Session.starts_wait_once(self, step: Step, before: Session, now: Duration) -> Bool {
+  time = before.time_of(now)
+  if before.menu.highlighted() is not none { return @phase is :finished }
+  match before.phase {
+    :dismissed => @phase is :finished and step.outcome == :as_typed(@search.text)
+    :typing => @settles_enter_in_time(step, :entering(time + @search.settings.enter_timeout), time)
+    :entering(_) | :finished => @settles_enter_in_time(step, before.phase, time)
+  }
+}
+
+// Whether a new Enter waits for the answer if there's one to be had, whatever became of earlier
+// requests.
+spec fn Session.waits_for_answer(self, step: Step, before: Session, now: Duration) -> Bool {
+  if not before.screen_tracks_search() or before.phase is not :typing { return true }
+  before.time_of(now) >= far_future
+    or step.outcome is not some(:as_typed(_))
+    or @search.query.is_empty()
+    or @search.answers.look_up(@search.query) is not none
+}
+
+// Whether a hover holds the view as it is for a second, unless that's empty.
+spec fn Session.holds_view_for_a_second(self, step: Step, before: Session, now: Duration) -> Bool {
+  if before.drawn.rows.is_empty() { return @respects_hold(step, before, now) }
+  if not before.screen_tracks_search() or step.outcome is not none { return true }
+  time = before.time_of(now)
+  time >= far_future or (@hold_ends == time + 1s and step.redraw is none)
+}
+
+// If what's kept of a reply is enough for the text, whether it gives the suggestions, or else the
+// waiting Enter its outcome.
+spec fn Session.uses_reply_that_is_enough(
+  self,
+  step: Step,
+  before: Session,
+  id: Int,
+  found: Found,
+) -> Bool {
+  asked = before.search.requests.query_of(id) else return true
+  kept = found.cut_to(before.search.settings.max_places)
+  if not kept.covers(asked, @search.query) { return true }
+  @search.answers.look_up(@search.query) is some(answer)
+    and (@search.status.is_answered() or step.outcome is not none)
+    and (not before.screen_tracks_search()
+      or answer.places == ranked(kept.places, asked, @search.query))
+}
+
+// Whether a reply that isn't awaited changes no row, and after one that is, no earlier one is
+// awaited.
+spec fn Session.ignores_late_replies(self, step: Step, before: Session, id: Int) -> Bool {
+  if before.search.requests.query_of(id) is none {
+    @search.rows == before.search.rows or step.outcome is not none
+  } else {
+    @search.requests.are_all_newer_than(id)
+  }
+}
+
+// Whether a reply redraws nothing, once the text has its answer. If a hover held that answer back
+// and its tick is late, a reply may be what lets it through.
+spec fn Session.keeps_answer_on_screen(self, step: Step, before: Session) -> Bool {
+  if not before.screen_tracks_search() or not before.search.status.is_answered() { return true }
+  step.redraw is none
+    or (before.holds_guesses() and @drawn.rows == before.search.rows and @shows_search())
+}
+
+// Whether a reply that doesn't settle the text, or Enter, only adds rows at the bottom.
+spec fn Session.adds_guesses_at_the_bottom(self, step: Step, before: Session) -> Bool {
+  if not before.screen_tracks_search() { return true }
+  @drawn.status.is_answered()
+    or step.outcome is not none
+    or @drawn.rows.first_items(before.drawn.rows.size) == before.drawn.rows
+}
+
+// Whether a tick leaves the menu drawn, and redraws only if that's a change.
+spec fn Session.redraws_just_on_change(self, step: Step, before: Session) -> Bool {
+  @drawn == @menu.view and (step.redraw is none) == (@drawn == before.drawn)
+}
+
+// Whether a tick with no outcome keeps the search's rows and the highlight. The search may fail,
+// but a menu that's highlighted or held stays as it was.
+spec fn Session.keeps_rows_and_highlight(self, step: Step, before: Session) -> Bool {
+  if step.outcome is not none { return true }
+  @search.rows == before.search.rows
+    and (@search.status == before.search.status
+      or (before.search.status is :provisional and @search.status is :failed))
+    and (if before.menu.view.highlight is none {
+      @drawn.highlight is none
+    } else {
+      @menu == before.menu
+    })
+    and (@hold_ends is none or @menu == before.menu)
+}
+
+// Whether a tick gives a waiting Enter the top of the text's answer, if that's in.
+spec fn Step.gives_waiting_enter_its_answer(self, before: Session) -> Bool {
+  if before.phase is not :entering(_) or not before.search.status.is_answered() { return true }
+  top = before.search.rows.first() else return true
+  @outcome == :best_match(top)
 }

@@ -135,7 +135,7 @@ pub spec fn Search.keeps_track(self, before: Search, send: Request?) -> Bool {
 }
 
 // Whether the answers are those of `before`, with what's kept of the reply to request `id` if that
-// was awaited.
+// was awaited. That's complete only if the server said so, and no place was dropped.
 pub spec fn Search.remembers(self, before: Search, id: Int, found: Found) -> Bool {
   opaque
   asked = before.requests.query_of(id) else return @answers == before.answers

@@ -113,14 +113,9 @@ export fn Session.new(settings: Settings) -> Session {
 
 // The box now holds `text`. Even if it did before, this reopens a list that's closed.
 export fn Session.set_text(edit self, text: Str, now: Duration) -> Step {
-  claim @chooses_rightly(result, old self)
-    and @instructs_gateway(result, old self)
-    and @search.text == text
+  claim @chooses_rightly(result, old self) and @instructs_gateway(result, old self)
   claim @gives_up_for_cause(result, old self, now, has_failed: false)
-  claim if text != old @search.text {
-    @drawn.highlight is none
-      and (text.size > @search.settings.max_text_bytes or @search.query == Words.of(text))
-  }
+  claim @takes_text(old self, text)
 
   // An edit calls off a waiting Enter. The text that's already there disturbs nothing.
   claim if text != old @search.text or (old @phase).is_closed() {
@@ -161,15 +156,10 @@ export fn Session.arrow(edit self, direction: Direction, seen: Int, now: Duratio
     @puts_nothing_off(old self, now)
   }
 
-  claim if (old self).screen_tracks_search() and succeeds { @hold_ends is none }
-
-  // A highlight enters the list that the traveler saw, and then stays in it.
-  claim if (old self).screen_tracks_search() and succeeds and @drawn.highlight is not none {
-    if (old @drawn).highlight is none {
-      (old @menu).rows_of(seen) == @drawn.rows
-    } else {
-      @drawn.rows == (old @drawn).rows
-    }
+  claim if succeeds and (old self).screen_tracks_search() {
+    @hold_ends is none
+      and @highlights_in_list_seen(old self, seen)
+      and @calls_off_enter_only_by_highlight(result, old self, now)
   }
 
   // It moves by one row, and only a list that isn't remembered is refused.
@@ -178,15 +168,6 @@ export fn Session.arrow(edit self, direction: Direction, seen: Int, now: Duratio
       succeeds and direction.leads((old @drawn).highlight, @drawn.highlight, rows.size)
     } else {
       fails
-    }
-  }
-
-  // Only a highlight calls off a waiting Enter.
-  claim if (old self).screen_tracks_search() and succeeds and old @phase is not :dismissed {
-    if @drawn.highlight is none {
-      @settles_enter_in_time(result, old @phase, (old self).time_of(now))
-    } else {
-      result.outcome is none
     }
   }
 
@@ -206,41 +187,13 @@ export fn Session.arrow(edit self, direction: Direction, seen: Int, now: Duratio
 export fn Session.enter(edit self, now: Duration) -> Step {
   claim @chooses_rightly(result, old self) and @instructs_gateway(result, old self)
   claim @gives_up_for_cause(result, old self, now, has_failed: false)
-  claim if (old self).screen_tracks_search() and (old @drawn).highlight is some(row) {
-    result.outcome is some(:selected(place)) and place == (old @drawn).rows[row]
-  }
+  claim result.selects_highlighted_place(old self)
+  claim result.gives_known_answer_at_once(old self)
+  claim @starts_wait_once(result, old self, now)
+  claim @waits_for_answer(result, old self, now)
 
   // It ends a hover's hold.
   claim @hold_ends is none
-
-  // With no highlight, the text's answer gives Enter its best match at once, whether it's on screen
-  // or a hover is holding it back.
-  claim if (old self).screen_tracks_search()
-      and old @phase is :typing
-      and (old @drawn).highlight is none {
-    if (old @search.status).is_answered() and (old @search.rows).first() is some(top) {
-      result.outcome == :best_match(top)
-    }
-  }
-
-  // The first Enter starts the wait, and a second doesn't extend it.
-  spec time = (old self).time_of(now)
-  claim if (old @menu).highlighted() is not none {
-    @phase is :finished
-  } else if old @phase is :dismissed {
-    @phase is :finished and result.outcome == :as_typed(@search.text)
-  } else if old @phase is :typing {
-    @settles_enter_in_time(result, :entering(time + @search.settings.enter_timeout), time)
-  } else {
-    @settles_enter_in_time(result, old @phase, time)
-  }
-
-  // Whatever became of earlier requests, it waits for the answer if there's one to be had.
-  claim if (old self).screen_tracks_search() and old @phase is :typing and time < far_future {
-    result.outcome is not some(:as_typed(_))
-      or @search.query.is_empty()
-      or @search.answers.look_up(@search.query) is not none
-  }
 
   @hold_ends = none
   if @menu.highlighted() is some(place) { return @finish(:selected(place)) }
@@ -287,15 +240,7 @@ export fn Session.tap(edit self, list: Int, row: Int, now: Duration) -> Step
 // The pointer moved over the list, or a finger landed on it.
 export fn Session.hover(edit self, now: Duration) -> Step {
   claim @disturbs_nothing(result, old self, now, has_failed: false)
-
-  // It holds the view as it is for a second, unless that's empty, and highlights nothing.
-  spec time = (old self).time_of(now)
-  claim if (old @drawn).rows.is_empty() {
-    @respects_hold(result, old self, now)
-  } else if (old self).screen_tracks_search() and result.outcome is none and time < far_future {
-    @hold_ends == time + 1s and result.redraw is none
-  }
-
+  claim @holds_view_for_a_second(result, old self, now)
   claim if (old self).screen_tracks_search() { @drawn.highlight == (old @drawn).highlight }
 
   if not @drawn.rows.is_empty() { @hold_ends = @advance_clock(now) + hold_time }
@@ -304,9 +249,8 @@ export fn Session.hover(edit self, now: Duration) -> Step {
 
 // Escape was pressed, which dismisses the list.
 export fn Session.escape(edit self, now: Duration) -> Step {
-  claim @chooses_rightly(result, old self)
-    and @instructs_gateway(result, old self)
-    and result.outcome is none
+  claim @chooses_rightly(result, old self) and @instructs_gateway(result, old self)
+  claim result.outcome is none
   claim if old @phase is not :finished { @phase is :dismissed }
 
   if @phase is not :finished { @close(:dismissed) }
@@ -332,43 +276,11 @@ export fn Session.leave(edit self, now: Duration) -> Step {
 export fn Session.reply(edit self, id: Int, found: Found, now: Duration) -> Step {
   claim @disturbs_nothing(result, old self, now, has_failed: false)
   claim @respects_hold(result, old self, now)
-
-  // It's remembered as the server gave it, up to `max_places`. It's complete only if the server
-  // said so, and no place was dropped.
   claim @search.remembers(old @search, id, found)
-
-  // If what's kept is enough for the text, it gives the suggestions, or else the waiting Enter its
-  // outcome.
-  spec kept = found.cut_to((old @search.settings).max_places)
-  claim if (old @search.requests).query_of(id) is some(asked)
-      and kept.covers(asked, @search.query) {
-    @search.answers.look_up(@search.query) is some(answer)
-      and (@search.status.is_answered() or result.outcome is not none)
-      and if (old self).screen_tracks_search() {
-        answer.places == ranked(kept.places, asked, @search.query)
-      }
-  }
-
-  // A reply that isn't awaited changes no row, and after one that is, no earlier one is awaited.
-  claim if (old @search.requests).query_of(id) is none {
-    @search.rows == old @search.rows or result.outcome is not none
-  } else {
-    @search.requests.are_all_newer_than(id)
-  }
-
-  // Once the text has its answer, no reply redraws it. If a hover held that answer back and its
-  // tick is late, a reply may be what lets it through.
-  claim if (old self).screen_tracks_search() and (old @search.status).is_answered() {
-    result.redraw is none
-      or ((old self).holds_guesses() and @drawn.rows == old @search.rows and @shows_search())
-  }
-
-  // Until then, a reply that doesn't settle the text, or Enter, can only add rows at the bottom.
-  claim if (old self).screen_tracks_search()
-      and not @drawn.status.is_answered()
-      and result.outcome is none {
-    @drawn.rows.first_items((old @drawn).rows.size) == (old @drawn).rows
-  }
+  claim @uses_reply_that_is_enough(result, old self, id, found)
+  claim @ignores_late_replies(result, old self, id)
+  claim @keeps_answer_on_screen(result, old self)
+  claim @adds_guesses_at_the_bottom(result, old self)
 
   @search.reply(id, found)
   @tick(now)
@@ -394,22 +306,9 @@ export fn Session.tick(edit self, now: Duration) -> Step {
 
   // The other events end with a tick, and their proofs need the rest of what it does.
   claim if (old self).can_tick() { @screen_tracks_search() }
-  claim @drawn == @menu.view and (result.redraw is none) == (@drawn == old @drawn)
-  claim if result.outcome is none {
-    @search.rows == old @search.rows
-      and (@search.status == old @search.status
-        or (old @search.status is :provisional and @search.status is :failed))
-      and (if old @menu.view.highlight is none {
-        @drawn.highlight is none
-      } else {
-        @menu == old @menu
-      })
-      and (@hold_ends is none or @menu == old @menu)
-  }
-
-  claim if old @phase is :entering(_) and (old @search.status).is_answered() {
-    if (old @search.rows).first() is some(top) { result.outcome == :best_match(top) }
-  }
+  claim @redraws_just_on_change(result, old self)
+  claim @keeps_rows_and_highlight(result, old self)
+  claim result.gives_waiting_enter_its_answer(old self)
 
   time = @advance_clock(now)
   if @hold_ends is some(end) and end <= time { @hold_ends = none }
