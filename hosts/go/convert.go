@@ -95,24 +95,6 @@ func goPlace(place *C.typeahead_Place) Place {
 	return Place{ID: goText(&place.id), Label: goText(&place.label), Keywords: goText(&place.keywords)}
 }
 
-func arrowStep(result *C.typeahead_StepOrUnknownList) (*C.typeahead_Step, error) {
-	if result.kind != C.typeahead_StepOrUnknownList_ok {
-		return nil, ErrUnknownList
-	}
-	return (*C.typeahead_Step)(unsafe.Pointer(&result.anon0)), nil
-}
-
-func tapStep(result *C.typeahead_StepOrUnknownListOrUnknownRow) (*C.typeahead_Step, error) {
-	value := unsafe.Pointer(&result.anon0)
-	if result.kind == C.typeahead_StepOrUnknownListOrUnknownRow_ok {
-		return (*C.typeahead_Step)(value), nil
-	}
-	if (*C.typeahead_UnknownListOrUnknownRow)(value).kind == C.typeahead_UnknownListOrUnknownRow_UnknownRow {
-		return nil, ErrUnknownRow
-	}
-	return nil, ErrUnknownList
-}
-
 func goStep(raw *C.typeahead_Step, origin time.Time) Step {
 	var step Step
 	for _, id := range items(&raw.cancel.data, raw.cancel.size) {

@@ -45,6 +45,8 @@ var (
 	ErrClosed      = errors.New("typeahead: the session is closed")
 )
 
+var errOutOfMemory = errors.New("typeahead: out of memory")
+
 // A Session is one traveler's search box. Any goroutine may call it, but its Steps have to be
 // carried out in order, so it's simplest to drive it from one.
 type Session struct {
@@ -68,31 +70,34 @@ func Matches(text string, place Place) (bool, error) {
 		return false, err
 	}
 
-	// The call needs a heap, and a Session knows how to keep one.
-	s, err := NewSession(DefaultSettings())
-	if err != nil {
-		return false, err
+	heap := (*C.typeahead_Heap)(C.calloc(1, C.sizeof_typeahead_Heap))
+	if heap == nil {
+		return false, errOutOfMemory
 	}
-	defer s.Close()
+	defer C.free(unsafe.Pointer(heap))
+	defer C.typeahead_free_heap(heap)
+
+	runtime.LockOSThread() // For stopError.
+	defer runtime.UnlockOSThread()
 	var isMatch C.bool
-	err = s.try(func() C.typeahead_TryStatus {
-		return C.typeahead_try_matches(&s.state.heap, cStr(text), &raw, &isMatch)
-	})
-	return bool(isMatch), err
+	if C.typeahead_try_matches(heap, cStr(text), &raw, &isMatch) != C.typeahead_RETURNED {
+		return false, stopError()
+	}
+	return bool(isMatch), nil
 }
 
 // NewSession returns a Session whose box is empty. Close it when the connection ends.
 func NewSession(settings Settings) (*Session, error) {
 	s := &Session{state: (*C.State)(C.calloc(1, C.sizeof_State))}
 	if s.state == nil {
-		return nil, errors.New("typeahead: out of memory")
+		return nil, errOutOfMemory
 	}
 	limits := cSettings(settings)
-	err := s.try(func() C.typeahead_TryStatus {
-		return C.typeahead_try_Session_new(&s.state.heap, &limits, &s.state.session)
-	})
-	if err != nil {
-		return nil, err
+
+	runtime.LockOSThread() // For stopError.
+	defer runtime.UnlockOSThread()
+	if C.typeahead_try_Session_new(&s.state.heap, &limits, &s.state.session) != C.typeahead_RETURNED {
+		return nil, s.closeAfterStop()
 	}
 	return s, nil
 }
@@ -110,8 +115,8 @@ func (s *Session) SetText(text string, now time.Time) (Step, error) {
 	if !utf8.ValidString(text) {
 		return Step{}, ErrInvalidText
 	}
-	return s.report(now, func(at C.typeahead_Duration, step *C.typeahead_Step) C.typeahead_TryStatus {
-		return C.typeahead_try_Session_set_text(&s.state.heap, &s.state.session, cStr(text), at, step)
+	return s.report(now, plainStep, func(at C.typeahead_Duration) C.typeahead_TryStatus {
+		return C.typeahead_try_Session_set_text(&s.state.heap, &s.state.session, cStr(text), at, &s.state.step)
 	})
 }
 
@@ -119,23 +124,17 @@ func (s *Session) SetText(text string, now time.Time) (Step, error) {
 // pressed, which may not be the last one that was sent there. If the list is dismissed, the key
 // only reopens it.
 func (s *Session) Arrow(direction Direction, seen int64, now time.Time) (Step, error) {
-	return s.reportRefusable(now, func(at C.typeahead_Duration) (*C.typeahead_Step, error) {
-		err := s.try(func() C.typeahead_TryStatus {
-			return C.typeahead_try_Session_arrow(
-				&s.state.heap, &s.state.session, cDirection(direction), C.int64_t(seen), at, &s.state.arrow)
-		})
-		if err != nil {
-			return nil, err
-		}
-		return arrowStep(&s.state.arrow)
+	return s.report(now, arrowStep, func(at C.typeahead_Duration) C.typeahead_TryStatus {
+		return C.typeahead_try_Session_arrow(
+			&s.state.heap, &s.state.session, cDirection(direction), C.int64_t(seen), at, &s.state.arrow)
 	})
 }
 
 // Enter reports the Enter key. Its Outcome is in this Step, or a later one if the answer is still
 // to come. An edit, a highlight, a tap or Escape before then calls it off.
 func (s *Session) Enter(now time.Time) (Step, error) {
-	return s.report(now, func(at C.typeahead_Duration, step *C.typeahead_Step) C.typeahead_TryStatus {
-		return C.typeahead_try_Session_enter(&s.state.heap, &s.state.session, at, step)
+	return s.report(now, plainStep, func(at C.typeahead_Duration) C.typeahead_TryStatus {
+		return C.typeahead_try_Session_enter(&s.state.heap, &s.state.session, at, &s.state.step)
 	})
 }
 
@@ -143,38 +142,32 @@ func (s *Session) Enter(now time.Time) (Step, error) {
 // of the View that was on the page when the finger landed. It may be refused, with ErrUnknownList
 // or ErrUnknownRow.
 func (s *Session) Tap(seen int64, row int, now time.Time) (Step, error) {
-	return s.reportRefusable(now, func(at C.typeahead_Duration) (*C.typeahead_Step, error) {
-		err := s.try(func() C.typeahead_TryStatus {
-			return C.typeahead_try_Session_tap(
-				&s.state.heap, &s.state.session, C.int64_t(seen), C.int64_t(row), at, &s.state.tap)
-		})
-		if err != nil {
-			return nil, err
-		}
-		return tapStep(&s.state.tap)
+	return s.report(now, tapStep, func(at C.typeahead_Duration) C.typeahead_TryStatus {
+		return C.typeahead_try_Session_tap(
+			&s.state.heap, &s.state.session, C.int64_t(seen), C.int64_t(row), at, &s.state.tap)
 	})
 }
 
 // Hover reports that the pointer moved over the list, or a finger landed on it. That holds the
 // View still for a second.
 func (s *Session) Hover(now time.Time) (Step, error) {
-	return s.report(now, func(at C.typeahead_Duration, step *C.typeahead_Step) C.typeahead_TryStatus {
-		return C.typeahead_try_Session_hover(&s.state.heap, &s.state.session, at, step)
+	return s.report(now, plainStep, func(at C.typeahead_Duration) C.typeahead_TryStatus {
+		return C.typeahead_try_Session_hover(&s.state.heap, &s.state.session, at, &s.state.step)
 	})
 }
 
 // Escape reports the Escape key, which dismisses the list until the next SetText or Arrow.
 func (s *Session) Escape(now time.Time) (Step, error) {
-	return s.report(now, func(at C.typeahead_Duration, step *C.typeahead_Step) C.typeahead_TryStatus {
-		return C.typeahead_try_Session_escape(&s.state.heap, &s.state.session, at, step)
+	return s.report(now, plainStep, func(at C.typeahead_Duration) C.typeahead_TryStatus {
+		return C.typeahead_try_Session_escape(&s.state.heap, &s.state.session, at, &s.state.step)
 	})
 }
 
 // Leave reports that the box has lost focus. It's like Escape, but does nothing while an Enter is
 // waiting.
 func (s *Session) Leave(now time.Time) (Step, error) {
-	return s.report(now, func(at C.typeahead_Duration, step *C.typeahead_Step) C.typeahead_TryStatus {
-		return C.typeahead_try_Session_leave(&s.state.heap, &s.state.session, at, step)
+	return s.report(now, plainStep, func(at C.typeahead_Duration) C.typeahead_TryStatus {
+		return C.typeahead_try_Session_leave(&s.state.heap, &s.state.session, at, &s.state.step)
 	})
 }
 
@@ -187,39 +180,34 @@ func (s *Session) Reply(id int64, found Found, now time.Time) (Step, error) {
 	if err != nil {
 		return Step{}, err
 	}
-	return s.report(now, func(at C.typeahead_Duration, step *C.typeahead_Step) C.typeahead_TryStatus {
-		return C.typeahead_try_Session_reply(&s.state.heap, &s.state.session, C.int64_t(id), &answer, at, step)
+	return s.report(now, plainStep, func(at C.typeahead_Duration) C.typeahead_TryStatus {
+		return C.typeahead_try_Session_reply(
+			&s.state.heap, &s.state.session, C.int64_t(id), &answer, at, &s.state.step)
 	})
 }
 
 // RequestFailed reports that the Request with that id has ended without an answer.
 func (s *Session) RequestFailed(id int64, now time.Time) (Step, error) {
-	return s.report(now, func(at C.typeahead_Duration, step *C.typeahead_Step) C.typeahead_TryStatus {
-		return C.typeahead_try_Session_request_failed(&s.state.heap, &s.state.session, C.int64_t(id), at, step)
+	return s.report(now, plainStep, func(at C.typeahead_Duration) C.typeahead_TryStatus {
+		return C.typeahead_try_Session_request_failed(
+			&s.state.heap, &s.state.session, C.int64_t(id), at, &s.state.step)
 	})
 }
 
 // Tick reports that time has passed. Call it at the last Step's WakeAt, or simply every so often.
 func (s *Session) Tick(now time.Time) (Step, error) {
-	return s.report(now, func(at C.typeahead_Duration, step *C.typeahead_Step) C.typeahead_TryStatus {
-		return C.typeahead_try_Session_tick(&s.state.heap, &s.state.session, at, step)
+	return s.report(now, plainStep, func(at C.typeahead_Duration) C.typeahead_TryStatus {
+		return C.typeahead_try_Session_tick(&s.state.heap, &s.state.session, at, &s.state.step)
 	})
 }
 
-// An event is a call of the library that fills in a step.
-type event func(at C.typeahead_Duration, step *C.typeahead_Step) C.typeahead_TryStatus
-
-func (s *Session) report(now time.Time, call event) (Step, error) {
-	return s.reportRefusable(now, func(at C.typeahead_Duration) (*C.typeahead_Step, error) {
-		raw := &s.state.step
-		return raw, s.try(func() C.typeahead_TryStatus { return call(at, raw) })
-	})
-}
-
-// A refusable event calls the library, and returns the step in its result, or why there's none.
-type refusable func(at C.typeahead_Duration) (*C.typeahead_Step, error)
-
-func (s *Session) reportRefusable(now time.Time, call refusable) (Step, error) {
+// report is the path of every event. call makes the library's call, and stepOf then finds the step
+// in its result, or why the event was refused.
+func (s *Session) report(
+	now time.Time,
+	stepOf func(*C.State) (*C.typeahead_Step, error),
+	call func(at C.typeahead_Duration) C.typeahead_TryStatus,
+) (Step, error) {
 	s.mutex.Lock()
 	defer s.mutex.Unlock()
 	if s.state == nil {
@@ -229,24 +217,51 @@ func (s *Session) reportRefusable(now time.Time, call refusable) (Step, error) {
 		s.origin = &now
 	}
 
-	raw, err := call(cDuration(now.Sub(*s.origin)))
-	if err != nil {
-		return Step{}, err
+	runtime.LockOSThread() // For stopError.
+	defer runtime.UnlockOSThread()
+	if call(cDuration(now.Sub(*s.origin))) != C.typeahead_RETURNED {
+		return Step{}, s.closeAfterStop()
+	}
+	raw, refusal := stepOf(s.state)
+	if refusal != nil {
+		return Step{}, refusal
 	}
 	step := goStep(raw, *s.origin)
-	return step, s.try(func() C.typeahead_TryStatus { return C.typeahead_try_drop_Step(&s.state.heap, raw) })
+	if C.typeahead_try_drop_Step(&s.state.heap, raw) != C.typeahead_RETURNED {
+		return step, s.closeAfterStop()
+	}
+	return step, nil
 }
 
-// try makes a call of the library. One that stops loses the whole heap, so that closes the Session.
-func (s *Session) try(call func() C.typeahead_TryStatus) error {
-	// The reason for a stop is kept by the thread.
-	runtime.LockOSThread()
-	defer runtime.UnlockOSThread()
-	if call() == C.typeahead_RETURNED {
-		return nil
+// plainStep is for the events that are never refused.
+func plainStep(state *C.State) (*C.typeahead_Step, error) { return &state.step, nil }
+
+func arrowStep(state *C.State) (*C.typeahead_Step, error) {
+	if state.arrow.kind != C.typeahead_StepOrUnknownList_ok {
+		return nil, ErrUnknownList
 	}
+	return (*C.typeahead_Step)(unsafe.Pointer(&state.arrow.anon0)), nil
+}
+
+func tapStep(state *C.State) (*C.typeahead_Step, error) {
+	value := unsafe.Pointer(&state.tap.anon0)
+	if state.tap.kind == C.typeahead_StepOrUnknownListOrUnknownRow_ok {
+		return (*C.typeahead_Step)(value), nil
+	}
+	if (*C.typeahead_UnknownListOrUnknownRow)(value).kind == C.typeahead_UnknownListOrUnknownRow_UnknownRow {
+		return nil, ErrUnknownRow
+	}
+	return nil, ErrUnknownList
+}
+
+// stopError says why a call of the library stopped. The thread keeps that, so the goroutine has to
+// have been locked to its thread since before the call.
+func stopError() error { return fmt.Errorf("typeahead: %s", C.GoString(C.typeahead_stopped())) }
+
+// A call that stops loses the whole heap, so that closes the Session.
+func (s *Session) closeAfterStop() error {
 	defer s.free()
-	return fmt.Errorf("typeahead: %s", C.GoString(C.typeahead_stopped()))
+	return stopError()
 }
 
 func (s *Session) free() {
