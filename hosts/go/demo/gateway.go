@@ -8,8 +8,8 @@ import (
 	"typeahead"
 )
 
-// A Key is a message from the page.
-type Key struct {
+// An Event is a message from the page.
+type Event struct {
 	Name string // "edit", "up", "down", "enter", "tap", "hover", "escape" or "leave"
 	Text string // For an edit, what the box now holds. The page sends that on focus too.
 	Seen int64  // For an arrow, the number of the list that was on the page. For a tap, when the finger landed.
@@ -18,7 +18,7 @@ type Key struct {
 
 // A Page is the gateway's end of one traveler's connection.
 type Page interface {
-	Keys() <-chan Key
+	Events() <-chan Event
 	Draw(typeahead.View)
 }
 
@@ -54,11 +54,11 @@ func Serve(page Page, search Search) (*typeahead.Outcome, error) {
 	for {
 		var step typeahead.Step
 		select {
-		case key, ok := <-page.Keys():
+		case event, ok := <-page.Events():
 			if !ok {
 				return nil, nil
 			}
-			step, err = reportKey(session, key)
+			step, err = reportEvent(session, event)
 		case r := <-replies:
 			forget(r.id)
 			step, err = reportReply(session, r)
@@ -91,18 +91,18 @@ func Serve(page Page, search Search) (*typeahead.Outcome, error) {
 	}
 }
 
-func reportKey(session *typeahead.Session, key Key) (typeahead.Step, error) {
-	switch key.Name {
+func reportEvent(session *typeahead.Session, event Event) (typeahead.Step, error) {
+	switch event.Name {
 	case "edit":
-		return session.SetText(key.Text, time.Now())
+		return session.SetText(event.Text, time.Now())
 	case "up":
-		return session.Arrow(typeahead.Up, key.Seen, time.Now())
+		return session.Arrow(typeahead.Up, event.Seen, time.Now())
 	case "down":
-		return session.Arrow(typeahead.Down, key.Seen, time.Now())
+		return session.Arrow(typeahead.Down, event.Seen, time.Now())
 	case "enter":
 		return session.Enter(time.Now())
 	case "tap":
-		return session.Tap(key.Seen, key.Row, time.Now())
+		return session.Tap(event.Seen, event.Row, time.Now())
 	case "hover":
 		return session.Hover(time.Now())
 	case "escape":
@@ -110,7 +110,7 @@ func reportKey(session *typeahead.Session, key Key) (typeahead.Step, error) {
 	case "leave":
 		return session.Leave(time.Now())
 	}
-	return typeahead.Step{}, errors.New("unknown key " + key.Name)
+	return typeahead.Step{}, errors.New("unknown event " + event.Name)
 }
 
 func reportReply(session *typeahead.Session, r reply) (typeahead.Step, error) {

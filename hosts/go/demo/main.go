@@ -1,4 +1,4 @@
-// Demo plays a traveler's keys through a gateway (gateway.go) to a slow, pretend server, and prints
+// Demo plays a traveler's script through a gateway (gateway.go) to a slow, pretend server, and prints
 // what happens. Each argument is text to type, or one of :back, :up, :down, :enter, :escape,
 // :hover, :leave, :focus and :wait. :tap0 taps the first row, :tap1 the second, and so on. A finger
 // can land earlier, with :touch, and its tap then names the list that was showing at that time.
@@ -31,7 +31,7 @@ const (
 type demo struct {
 	log     *log.Logger
 	started time.Time
-	keys    chan Key
+	events  chan Event
 	seen    atomic.Int64
 }
 
@@ -39,7 +39,7 @@ func (d *demo) say(format string, args ...any) {
 	d.log.Printf("%5d ms  %s", time.Since(d.started).Milliseconds(), fmt.Sprintf(format, args...))
 }
 
-func (d *demo) Keys() <-chan Key { return d.keys }
+func (d *demo) Events() <-chan Event { return d.events }
 
 func (d *demo) Draw(view typeahead.View) {
 	var rows []string
@@ -81,24 +81,24 @@ func (d *demo) search(ctx context.Context, text string) (typeahead.Found, error)
 
 // travel presses the keys, waits a while, and hangs up.
 func (d *demo) travel(ctx context.Context, script []string) {
-	defer close(d.keys)
+	defer close(d.events)
 	pause := func(length time.Duration) {
 		select {
 		case <-time.After(length):
 		case <-ctx.Done():
 		}
 	}
-	press := func(key Key, shown string) {
+	press := func(event Event, shown string) {
 		if ctx.Err() == nil {
 			d.say("%s", shown)
-			d.keys <- key
+			d.events <- event
 			pause(keyGap)
 		}
 	}
 	var box []rune
 	edit := func(text []rune) {
 		box = text
-		press(Key{Name: "edit", Text: string(box)}, fmt.Sprintf("type %q", string(box)))
+		press(Event{Name: "edit", Text: string(box)}, fmt.Sprintf("type %q", string(box)))
 	}
 
 	var touched *int64 // The list that a finger has landed on.
@@ -107,7 +107,7 @@ func (d *demo) travel(ctx context.Context, script []string) {
 		if touched != nil {
 			seen, touched = *touched, nil
 		}
-		press(Key{Name: "tap", Seen: seen, Row: row}, fmt.Sprintf("tap row %d", row))
+		press(Event{Name: "tap", Seen: seen, Row: row}, fmt.Sprintf("tap row %d", row))
 	}
 
 	for _, word := range script {
@@ -123,13 +123,13 @@ func (d *demo) travel(ctx context.Context, script []string) {
 		case ":back":
 			edit(box[:max(len(box)-1, 0)])
 		case ":up", ":down", ":enter", ":escape", ":hover", ":leave":
-			press(Key{Name: word[1:], Seen: d.seen.Load()}, word[1:])
+			press(Event{Name: word[1:], Seen: d.seen.Load()}, word[1:])
 		case ":focus":
-			press(Key{Name: "edit", Text: string(box)}, "focus")
+			press(Event{Name: "edit", Text: string(box)}, "focus")
 		case ":touch":
 			seen := d.seen.Load()
 			touched = &seen
-			press(Key{Name: "hover"}, "touch")
+			press(Event{Name: "hover"}, "touch")
 		default:
 			for _, c := range word {
 				edit(append(box, c))
@@ -140,7 +140,7 @@ func (d *demo) travel(ctx context.Context, script []string) {
 }
 
 func run(script []string, out io.Writer) error {
-	d := &demo{log: log.New(out, "", 0), started: time.Now(), keys: make(chan Key, 1)}
+	d := &demo{log: log.New(out, "", 0), started: time.Now(), events: make(chan Event, 1)}
 	ctx, stop := context.WithCancel(context.Background())
 	defer stop()
 	go d.travel(ctx, script)
