@@ -10,9 +10,6 @@ import (
 	"io"
 	"log"
 	"os"
-	"strconv"
-	"strings"
-	"sync/atomic"
 	"time"
 
 	"typeahead"
@@ -25,32 +22,17 @@ var cities = []string{
 
 const (
 	serverLimit = 4
-	keyGap      = 130 * time.Millisecond
+	actionGap   = 130 * time.Millisecond
 )
 
+// A demo plays the server, and prints each thing that happens with its time.
 type demo struct {
 	log     *log.Logger
 	started time.Time
-	events  chan Event
-	seen    atomic.Int64
 }
 
 func (d *demo) say(format string, args ...any) {
 	d.log.Printf("%5d ms  %s", time.Since(d.started).Milliseconds(), fmt.Sprintf(format, args...))
-}
-
-func (d *demo) Events() <-chan Event { return d.events }
-
-func (d *demo) Draw(view typeahead.View) {
-	var rows []string
-	for at, place := range view.Rows {
-		if at == view.Highlight {
-			place.Label = ">" + place.Label + "<"
-		}
-		rows = append(rows, place.Label)
-	}
-	d.seen.Store(view.List)
-	d.say("  draw [%s] %s", strings.Join(rows, ", "), view.Status)
 }
 
 // search takes longer over shorter text, so replies can overtake each other.
@@ -79,73 +61,38 @@ func (d *demo) search(ctx context.Context, text string) (typeahead.Found, error)
 	return typeahead.Found{Places: given, Complete: len(given) == len(places)}, nil
 }
 
-// travel presses the keys, waits a while, and hangs up.
-func (d *demo) travel(ctx context.Context, script []string) {
-	defer close(d.events)
-	pause := func(length time.Duration) {
-		select {
-		case <-time.After(length):
-		case <-ctx.Done():
+// travel plays the actions at a traveler's pace, waits a while, and hangs up.
+func travel(ctx context.Context, page *pretendPage, actions []action) {
+	defer page.hangUp()
+	for _, a := range actions {
+		if ctx.Err() != nil {
+			return
+		}
+		if a.name == "wait" {
+			pause(ctx, 500*time.Millisecond)
+		} else {
+			page.play(a)
+			pause(ctx, actionGap)
 		}
 	}
-	press := func(event Event, shown string) {
-		if ctx.Err() == nil {
-			d.say("%s", shown)
-			d.events <- event
-			pause(keyGap)
-		}
-	}
-	var box []rune
-	edit := func(text []rune) {
-		box = text
-		press(Event{Name: "edit", Text: string(box)}, fmt.Sprintf("type %q", string(box)))
-	}
+	pause(ctx, 2*time.Second)
+}
 
-	var touched *int64 // The list that a finger has landed on.
-	tap := func(row int) {
-		seen := d.seen.Load()
-		if touched != nil {
-			seen, touched = *touched, nil
-		}
-		press(Event{Name: "tap", Seen: seen, Row: row}, fmt.Sprintf("tap row %d", row))
+func pause(ctx context.Context, length time.Duration) {
+	select {
+	case <-time.After(length):
+	case <-ctx.Done():
 	}
-
-	for _, word := range script {
-		if number, ok := strings.CutPrefix(word, ":tap"); ok {
-			if row, err := strconv.Atoi(number); err == nil {
-				tap(row)
-				continue
-			}
-		}
-		switch word {
-		case ":wait":
-			pause(500 * time.Millisecond)
-		case ":back":
-			edit(box[:max(len(box)-1, 0)])
-		case ":up", ":down", ":enter", ":escape", ":hover", ":leave":
-			press(Event{Name: word[1:], Seen: d.seen.Load()}, word[1:])
-		case ":focus":
-			press(Event{Name: "edit", Text: string(box)}, "focus")
-		case ":touch":
-			seen := d.seen.Load()
-			touched = &seen
-			press(Event{Name: "hover"}, "touch")
-		default:
-			for _, c := range word {
-				edit(append(box, c))
-			}
-		}
-	}
-	pause(2 * time.Second)
 }
 
 func run(script []string, out io.Writer) error {
-	d := &demo{log: log.New(out, "", 0), started: time.Now(), events: make(chan Event, 1)}
+	d := &demo{log: log.New(out, "", 0), started: time.Now()}
+	page := &pretendPage{say: d.say, events: make(chan Event, 1)}
 	ctx, stop := context.WithCancel(context.Background())
 	defer stop()
-	go d.travel(ctx, script)
+	go travel(ctx, page, readScript(script))
 
-	outcome, err := Serve(d, d.search)
+	outcome, err := Serve(page, d.search)
 	if outcome != nil {
 		d.say("  %s: %s", outcome.Kind, outcome.Place.Label+outcome.Text)
 	}
