@@ -6,9 +6,24 @@ import (
 	"testing/synctest"
 )
 
-// Each script runs on a simulated clock, and has to print these lines, in order, as its last.
+// expectEndings runs each script on a simulated clock. What it prints has to end with that text,
+// apart from the tabs.
+func expectEndings(t *testing.T, endings map[string]string) {
+	for script, ending := range endings {
+		synctest.Test(t, func(t *testing.T) {
+			var out strings.Builder
+			if err := run(strings.Fields(script), &out); err != nil {
+				t.Fatal(err)
+			}
+			if !strings.HasSuffix(out.String(), strings.ReplaceAll(ending, "\t", "")+"\n") {
+				t.Errorf("%s printed\n%s", script, &out)
+			}
+		})
+	}
+}
+
 func TestScripts(t *testing.T) {
-	for script, ending := range map[string]string{
+	expectEndings(t, map[string]string{
 		"par :wait :wait m": `
 			  880 ms  reply for "pa", with 3 of 3
 			  880 ms    draw [Paris, Parma] complete
@@ -64,32 +79,12 @@ func TestScripts(t *testing.T) {
 			  880 ms  reply for "pa", with 3 of 3
 			  880 ms    draw [] idle
 			  880 ms    best match: Paris`,
-	} {
-		synctest.Test(t, func(t *testing.T) {
-			var out strings.Builder
-			if err := run(strings.Fields(script), &out); err != nil {
-				t.Fatal(err)
-			}
-			if !strings.HasSuffix(out.String(), strings.ReplaceAll(ending, "\t", "")+"\n") {
-				t.Errorf("%s printed\n%s", script, &out)
-			}
-		})
-	}
+	})
 }
 
 func TestPunctuationAndAccentsLoseNoPlace(t *testing.T) {
-	for script, best := range map[string]string{
-		"san-j :wait :wait :enter":             "San Juan",
-		"sá :wait :wait :back an :wait :enter": "San Francisco",
-	} {
-		synctest.Test(t, func(t *testing.T) {
-			var out strings.Builder
-			if err := run(strings.Fields(script), &out); err != nil {
-				t.Fatal(err)
-			}
-			if !strings.HasSuffix(out.String(), "best match: "+best+"\n") {
-				t.Errorf("%s printed\n%s", script, &out)
-			}
-		})
-	}
+	expectEndings(t, map[string]string{
+		"san-j :wait :wait :enter":             "best match: San Juan",
+		"sá :wait :wait :back an :wait :enter": "best match: San Francisco",
+	})
 }
