@@ -1,11 +1,82 @@
 # typeahead
 
-The decisions behind a search-as-you-type box, as a library for a Go gateway. You report edits, keys, taps, hovers, leaving the box, replies and timer ticks. It says what to send, cancel and redraw, and what Enter or a tap meant. It reads no clock and does no I/O.
+This library makes the decisions behind a search box that suggests destinations as a traveler types. It decides which keystrokes deserve a request, when an earlier answer can be narrowed without asking again, when the list may change, and what Enter or a tap meant. It copes with replies that come slowly and out of order.
 
-## Build and run
-You need Stet, Go 1.25 and a C compiler.
+It's written in Stet, and is called from Go by a *gateway*, which is your program between the traveler's page and your search server. The library reads no clock and does no I/O. The gateway reports each event to a `Session`, and gets back a `Step` that says what to do.
+
+## Build it and drive a search box
+You need Stet, Go 1.25 and a C compiler. This builds the library:
 
     stet release typeahead.stet --lib c -o hosts/go/lib
+
+Now save this as main.go in a new folder. It plays one search, with a made-up reply in place of a server.
+
+```go
+package main
+
+import (
+	"fmt"
+	"log"
+	"time"
+
+	"typeahead"
+)
+
+func main() {
+	// Each search box has a Session of its own.
+	session, err := typeahead.NewSession(typeahead.DefaultSettings())
+	if err != nil {
+		log.Fatal(err)
+	}
+	defer session.Close()
+
+	// The traveler types "pa", and the Step asks for a search.
+	step := must(session.SetText("pa", time.Now()))
+	fmt.Println("send", step.Send.Text)
+
+	// The server answers with every match.
+	places := []typeahead.Place{{ID: "PAR", Label: "Paris"}, {ID: "PMI", Label: "Palma"}}
+	found := typeahead.Found{Places: places, Complete: true}
+	step = must(session.Reply(step.Send.ID, found, time.Now()))
+	fmt.Println("draw", step.Redraw.Rows[0].Label, step.Redraw.Rows[1].Label)
+
+	// So "pal" needs no request.
+	step = must(session.SetText("pal", time.Now()))
+	fmt.Println("draw", step.Redraw.Rows[0].Label, "and send", step.Send)
+
+	// The traveler highlights that row, and presses Enter.
+	must(session.Arrow(typeahead.Down, step.Redraw.List, time.Now()))
+	step = must(session.Enter(time.Now()))
+	fmt.Println(step.Outcome.Kind, step.Outcome.Place.ID)
+}
+
+func must(step typeahead.Step, err error) typeahead.Step {
+	if err != nil {
+		log.Fatal(err)
+	}
+	return step
+}
+```
+
+Run it in that folder, with the path of this project in place of `PATH/TO`:
+
+    go mod init gateway
+    go mod edit -require typeahead@v0.0.0 -replace typeahead=PATH/TO/hosts/go
+    go run .
+
+It prints this:
+
+```text
+send pa
+draw Paris Palma
+draw Palma and send <nil>
+selected PMI
+```
+
+If you vendor your modules, run `go mod vendor` after each build of the library, which it copies along with the package.
+
+For a real gateway, start from the demo's [gateway.go](hosts/go/demo/gateway.go), which is a whole event loop. The demo plays a script against a slow, pretend server, and [main.go](hosts/go/demo/main.go) lists the words that it takes.
+
     cd hosts/go
     go run ./demo                # type, narrow, and pick a row
     go run ./demo santo :enter   # Enter before the answer is in
@@ -13,112 +84,100 @@ You need Stet, Go 1.25 and a C compiler.
     go run ./demo pa :wait :wait :hover :escape :down  # put the list away, and reopen it
     go test ./...
 
-The demo plays keys against a slow, pretend server, and [main.go](hosts/go/demo/main.go) lists the words that it takes. Its [gateway.go](hosts/go/demo/gateway.go) is a whole event loop to start from. To use the package from your own module:
+## What's up to a gateway
+Report each of these events, with the time:
 
-    go mod edit -require typeahead@v0.0.0 -replace typeahead=PATH/TO/hosts/go
+| When | You call | With |
+|-|-|-|
+| The text is edited | `SetText` | The text in the box |
+| The box gets focus, if you want that to reopen the list | `SetText` | The text in the box |
+| An arrow key is pressed | `Arrow` | Its direction, and the list's number |
+| Enter or Escape is pressed | `Enter` or `Escape` | |
+| A row is tapped or clicked | `Tap` | The list's number, and the row's position from 0 |
+| The pointer moves over the list, or a finger lands on it | `Hover` | |
+| The box loses focus | `Leave` | |
+| The server answers, or gives up | `Reply` or `RequestFailed` | The request's id, and any answer |
+| It's the last Step's `WakeAt` | `Tick` | |
 
-If you vendor your modules, run `go mod vendor` after each build of the library, which it copies along with the package.
+### Steps and time
+- **Carry out every Step, in order.** Any event's Step can cancel, send, redraw or give an outcome.
+- **Keep your timer if an event is refused.** The call returns an error and nothing changes, so an Enter that was waiting still has its outcome.
+- **Use a clock that isn't set back.** If it is, timers wait until it has caught up. Go's `time.Now()` is safe from that, unless it's converted, as by `UTC()`.
 
-## Use
-Keep one Session for each search box. This leaves out the checks for errors.
+### The page
+- **Have the page send back `View.List` with each arrow key.** A redraw may cross the key on the wire, and this says which list the traveler was looking at. If it isn't one of the last 16, and the list is neither highlighted nor dismissed, the key is refused with `ErrUnknownList`. An Enter after that has no highlight, so it gives the best match, and not the row that the traveler aimed at.
+- **Have a tap name the list that was showing when the finger landed.** So note `View.List` and the row on `pointerdown`, and send those with the click. By then the page may have drawn other rows, or an empty list because the box lost focus. It has to deliver that click even if the row is gone.
+- **Send a hover each time that the pointer really moves, and only then,** since each one holds the list still for another second.
+- **Don't report what your page does after a choice,** such as putting the label in the box or giving it focus. Any `SetText` then starts a new search, even with the same text, so a double click could get two outcomes.
+- **Limit the size of text.** Text that's too long to search for is still kept until the next edit.
+- **Report only valid text.** An edit that isn't UTF-8 is refused with `ErrInvalidText`, so an Enter after it is for the text before it.
 
-```go
-session, _ := typeahead.NewSession(typeahead.DefaultSettings())
-defer session.Close()
+### The server
+- **Set `Complete` only when a reply has every match,** by [the rule below](#matching). Any other reply is *cut short*. A server that does more than that rule, such as mending typos, has to report its answers as cut short.
+- **Call `RequestFailed` when your server gave up with nothing.** An empty reply that's cut short is an answer, and not a failure. It clears the list, Enter submits the text as typed, and the text isn't asked for again while that answer is remembered.
+- **Give places different ids.** While an answer is on its way, the list has *guesses* from other answers, and among those, places with the same id count as one.
+- **Give valid text here too.** `Reply` is refused with `ErrInvalidText` if any place isn't UTF-8, even one that would be dropped.
 
-step, _ := session.SetText("pa", time.Now())
-fmt.Println(step.Send.Text) // pa
+### Settings and memory
+By default, text needs 2 letters or one wide character to be searched for without Enter, and text of over 256 bytes never is. 8 rows are shown, a request has 5 s, and Enter waits 1.5 s. Each of the [settings](hosts/go/types.go) has to be positive.
 
-places := []typeahead.Place{{ID: "PAR", Label: "Paris"}, {ID: "PMI", Label: "Palma"}}
-session.Reply(step.Send.ID, typeahead.Found{Places: places, Complete: true}, time.Now())
+A Session remembers its last 16 answers, which don't expire. It keeps at most `MaxPlaces` places from each, which is 100 by default. It then needs about 1.4 MB, or 860 bytes for each place whose label and keywords have six words in all. Longer ones take more. On our test machine, a keystroke that narrows 50 places takes about 16 µs from Go.
+- From a longer reply, that many places are kept from the top, repeats included. The rest are dropped at once, and aren't shown even as guesses, unless another reply brings them.
+- Such a reply counts as cut short, even if you set `Complete`. It's still the answer for its own text, and is shown as partial, but longer text is sent to the server. So a higher setting trades memory for fewer requests.
+- `MaxPlaces` may be lower than `MaxRows`. A reply then fills only that many rows, though guesses from several replies may fill more.
 
-step, _ = session.SetText("pal", time.Now())
-fmt.Println(step.Send, step.Redraw.Rows[0].Label) // <nil> Palma
+## The rules
+[NOTES.md](NOTES.md) has the finer ones, such as just when a request is sent.
 
-session.Arrow(typeahead.Down, step.Redraw.List, time.Now())
-step, _ = session.Enter(time.Now())
-fmt.Println(step.Outcome.Kind, step.Outcome.Place.ID) // selected PMI
-```
+### Matching
+A place matches if each typed word begins a word of its label or keywords, ignoring case and accents. `typeahead.Matches(text, place)` applies this rule to one place, so you can test your server against it. Labels, keywords and typed text are all split into words in this way:
+- **Any punctuation ends a word.** But where a place's words have just one apostrophe between them, the whole run is a word too. So Xi'an has xi, an and xian, and Ka'a'awa has ka, a, awa and kaaawa. A typed apostrophe still ends a word, so "xi'an" doesn't find Xian, and "ka'aawa" doesn't find Ka'a'awa.
+- **There are twelve apostrophes:** ' ‘ ’ (U+0027, U+2018 and U+2019), ʹ ʺ ʻ ʼ ʽ ʾ ʿ (U+02B9 to U+02BF), and Ꞌ ꞌ (U+A78B and U+A78C). None counts as a letter, so Maʿān has ma, an and maan. No other mark joins words, even one that looks alike, such as ＇, ′ or ´.
+- **Any character that Unicode classes as a number counts in a word.** One that isn't a decimal digit counts as its plain (compatibility) form, if it has one: Ⅱ and ⅱ as II, ② and ² as 2, and ⑵ as (2). One with no such form, such as ❷, counts as itself. II and 2 stay different.
+- **No other spellings count,** so "dc" doesn't find D.C., and "2e" doesn't find 2ᵉ.
 
-Four things are up to you:
-- **Carry out every Step, in order.** Any event's Step can cancel, send, redraw or give an outcome. Call `Tick` at its `WakeAt`.
-- **Have the page send back `View.List` with each arrow key.** A redraw may cross the key on the wire, and this says which list the traveler was looking at. If that's 16 or more lists ago and the list is neither highlighted nor dismissed, `Arrow` refuses the key with `ErrUnknownList`, and nothing changes. Beware that an Enter after it is an Enter with no highlight, so it gives the best match, and not the row that the traveler aimed at.
-- **Set `Complete` only when a reply has every match,** by [the rule below](#what-matches).
-- **Call `RequestFailed` when your server gave up with nothing.** An empty reply that's cut short is an answer, and not a failure. Enter then submits the text as typed, and the text isn't asked for again while that answer is remembered.
+### Order
+*The text's answer* is the server's answer for that very text, while that's remembered. It keeps the server's order, even if it was cut short. Otherwise it's narrowed from the newest complete answer that's enough for the text. Enter with no row highlighted gives the top of the text's answer, as the *best match*. If there's no match, or no answer in time, it submits the text as typed.
 
-On our test machine, a keystroke that narrows 50 places takes about 16 µs from Go. [NOTES.md](NOTES.md) has the finer rules, and what else is up to a gateway: its clock, the size and validity of text, and places' ids.
+A narrowed list has three groups, which are worked out before it's cut to the rows that are shown:
+1. First come the places whose name is exactly the text. If "yo" is answered with New York, York, then "york" shows York, New York.
+2. Next come those whose whole label is exactly the text. So "Virginia, United States" puts that place above "West Virginia, United States".
+3. The other matches come last. Keywords, or a label that's only partly typed, earn nothing.
 
-## What matches
-A place matches if each typed word begins a word of its label or keywords, ignoring case and accents. A server's complete answers have to follow these rules too, which apply to labels, keywords and typed text.
-- **Any punctuation ends a word.** But where a place's words have just one apostrophe between them, the whole run is a word too, so Xi'an has xi, an and xian, and Ka'a'awa has ka, a, awa and kaaawa. A typed apostrophe still ends a word, so "xi'an" doesn't find a place that is only spelled Xian.
-- **There are twelve apostrophes:** ' ‘ ’ (U+0027, U+2018 and U+2019), ʹ ʺ ʻ ʼ ʽ ʾ ʿ (U+02B9 to U+02BF), and Ꞌ ꞌ (U+A78B and U+A78C). None counts as a letter, so Maʿān has ma, an and maan. No other mark joins words.
-- **Any character that Unicode classes as a number counts in a word.** One that isn't a decimal digit counts as its plain (compatibility) form, if it has one: Ⅱ and ⅱ as II, ② and ² as 2, and ⑵ as (2), though those brackets don't end a name. One with no such form, such as ❷, counts as itself. II and 2 stay different.
+Each group has the order that the server chose for the earlier text, which may not be how it would rank this one. Guesses keep the order that they had.
+- **A place's name** is its label up to the first of "," "(" "，" "、" "،" and "（" (the last four are U+FF0C, U+3001, U+060C and U+FF08), or the whole label if it has none. So it ends at the bracket in Frankfurt (Oder), but not at a dash, or at a numeral such as ⑵.
+- **"Exactly"** means the same words in the same order, ignoring case, accents and the marks between words. So "Münster" leaves Munster and Münster in the server's order. A name or a label also counts with all its apostrophes' runs joined, so Xi'an is both "xi an" and "xian".
 
-`typeahead.Matches(text, place)` applies this rule to one place. The demo's server uses it, and you can test yours against it.
-
-## Long replies and memory
-`Settings.MaxPlaces` is the most places that are kept from one reply. It's 100 by default, and has to be positive. From a longer reply, that many are kept from the top, repeats included, and the rest are dropped at once.
-- **With the default, a Session holds about 1.4 MB** once it has 16 answers of 100 places or more. That's about 860 bytes for each place that's kept, with a label and keywords of six words in all. Longer ones take more.
-- **A reply that loses a place counts as cut short,** even if you set `Complete`. It's still the answer for its own text, shown as partial, but longer text is sent to the server and not narrowed. So a higher setting trades memory for fewer requests.
-- **It may be lower than `MaxRows`.** A reply then fills only that many rows.
-- **The whole reply is still checked,** so `Reply` gives `ErrInvalidText` even for a place that would be dropped.
-
-## Taps, hovers and putting the list away
-| When | The page sends | You call | What it does |
-|-|-|-|-|
-| A row is tapped or clicked | The list's number, and the row's position from 0 | `Tap(list, row, now)` | Selects the place that was shown there, at once, and closes the list |
-| The pointer moves over the list, or a finger lands on it | Only that it happened, each time | `Hover(now)` | Holds the view still for 1 s, unless it's empty |
-| Escape is pressed | Only that it happened | `Escape(now)` | Dismisses the list, cancels requests, and calls off a waiting Enter |
-| The box loses focus | Only that it happened | `Leave(now)` | The same, but nothing while an Enter is waiting |
-| The box gets focus, if you want that to reopen the list | The text in the box | `SetText(text, now)` | Reopens a dismissed list, as an edit or an arrow key does |
-
-- **A tap should name the list that was showing when the finger landed.** So have the page note `View.List` and the row on `pointerdown`, and send those with the click. By then it may have drawn other rows, or an empty list because the box lost focus. The page has to deliver that click even if the row is gone.
-- **A tap is refused** with `ErrUnknownList` if its list isn't one of the last 16, or with `ErrUnknownRow` if that had no such row. Nothing changes, so keep your timer: an Enter that was waiting still has its outcome.
-- **Send a hover for real movement only,** since each one starts the second again. The list catches up at the tick that's due then, unless a row is highlighted. An edit, Enter, an arrow key that isn't refused, a dismissal or an outcome ends the hold at once.
-- **On a dismissed list,** Enter submits the text as typed, and a tap still selects.
-- **After an outcome,** all four do nothing until the next `SetText`, so a double click has one outcome. Even the same text starts a new search, so don't report the focus if your page gives it back to the box after a choice.
-
-## The order of a list
-When a complete answer is narrowed, the places whose name is exactly the text come first. If "yo" is answered with New York, York, then "york" shows York, New York, and Enter gives York. Next come the places whose whole label is exactly the text, and then the rest. So "Virginia, United States" puts that place above "West Virginia, United States".
-- A place's name is its label up to the first of "," "(" "，" "、" "،" and "（" (the last four are U+FF0C, U+3001, U+060C and U+FF08), or the whole label if it has none.
-- Keywords are no part of a name or a label, and a label that's only partly typed earns nothing.
-- "Exactly" means the same words in the same order, ignoring case, accents and the marks between words. A name or a label is also exactly the text if it would be with all its apostrophes' runs joined, so Xi'an is both "xi an" and "xian".
-- This is decided before the list is cut to the rows that are shown.
-
-Within each of the three groups, a narrowed list has the order that the server chose for the earlier text, which may not be how it would rank this one. Guesses keep the order that they had. While the server's answer for that very text is remembered, it's the one that's used, in the server's order, even if it was cut short. Otherwise the newest answer that's enough for the text is used.
+### The pointer, and putting the list away
+- **A tap** at once selects the place that was shown in that row of that list, and closes the list. That's so whatever has arrived, been typed or been highlighted since, and even if the list is dismissed. It's refused with `ErrUnknownList` if its list isn't one of the last 16, counting empty ones, or with `ErrUnknownRow` if that had no such row.
+- **A hover** holds the view's rows and status still for 1 s from the latest hover, unless the list is empty. Searching goes on meanwhile, and the list catches up when the second is up, unless a row is highlighted. An edit, Enter, an arrow key that isn't refused, a dismissal or an outcome ends the hold at once.
+- **Escape** dismisses the list. The view is empty and idle, requests are canceled, and a waiting Enter is called off, but answers stay remembered. Enter then submits the text as typed.
+- **Leaving the box** is the same as Escape, except that it does nothing while an Enter is waiting.
+- **`SetText` or an arrow key reopens a dismissed list,** and starts a new search. That arrow key highlights nothing, whatever list it names.
+- **After an outcome,** the list is closed until the next `SetText`. Keys, taps, hovers and leaving the box do nothing, and none is refused, so a double click has one outcome.
 
 ## What's proved
-These hold for any events, in any order. They're about the Steps that the library returns, so they rely on the gateway to carry those out. They also take as given how text is split into words, what matches it and what a place's name is, which are only tested. Text that's longer than `MaxTextBytes` counts as having no words.
+These hold for any events, in any order. They're about the Steps that the library returns, so they rely on the gateway to carry those out. They take as given how text is split into words, what matches it and what a place's name is. Text that's longer than `MaxTextBytes` counts as having no words. A reply is *awaited* until its request ends or is canceled.
 
-Below, *the text's answer* is the server's answer for that very text, or one that's narrowed from a complete answer for earlier text. A reply is *awaited* until its request ends or is canceled.
-
-- **Answers.** Each request has a new id, and the text that's in the box. An awaited reply is remembered for that text, just as the server gave it if it's within `MaxPlaces`. Nothing else is ever remembered.
-- **Suggestions.** While the text is being searched for, they're the top rows of the server's answer for that very text, if that's remembered. Otherwise they come from the newest remembered answer that can be narrowed to it, if there is one.
-- **Long replies.** No remembered answer has more than `MaxPlaces` places. A longer reply is remembered as just that many from its top, in order, and as cut short. A place only joins the suggestions, even as a guess, if it's in a remembered answer. So one that was dropped has to come from another reply.
+- **Answers.** Each request has a new id, and the text that's in the box. Only an awaited reply is remembered: as the server gave it, or else as its top `MaxPlaces` places, cut short. A place only joins the suggestions, even as a guess, from a remembered answer.
+- **Suggestions.** While the text is being searched for, they're the top of the text's answer, if it has one. A narrowed answer has [the order above](#order), and neither loses nor repeats a match. Unless a row is highlighted, each row matches the text, or is from the server's answer for that very text.
 - **Late replies.** A reply that isn't awaited is ignored, and once an awaited one is in, no earlier one is awaited. Until the text has its answer, a reply can only bring that answer or add rows at the bottom. After that, no reply redraws the list, except to show an answer that a hover held back.
-- **Rows.** Unless a row is highlighted, each row matches the text now in the box, or is from the server's answer for that very text. That the list empties when the text is cleared, too short or too long is only tested.
-- **Cut-short lists.** An answer that was cut short, by the server or by `MaxPlaces`, is never the answer for other text. Unless a row is highlighted, a list that's called complete has every match, if the server's complete answers did.
-- **The highlight.** It enters the list that the arrow key names, if that's one of the last 16 and the list isn't dismissed or closed by an outcome. It moves by one row. No reply, failure, tick, hover or report of the same text then changes the view. Enter selects exactly the place in the highlighted row of the last view that the gateway was told to draw.
-- **Enter with no highlight** gives the top of the text's answer, and never a guess. If that place is already on screen as the answer, or a hover is holding it back, Enter gives it at once. It gives the text as typed only if the list is dismissed, the text has no words, the answer has no places, the text's own request fails or times out, or Enter's time is up with no answer.
-- **Enter's wait** ends in one outcome, unless an edit, a highlight, a tap or Escape calls it off. A tick is due by the first Enter's time limit. Once that time is up, the next event ends the wait, unless it's an arrow key or a tap that's refused.
-- **Outcomes.** There's none without an Enter or a tap. After one, the list stays closed and there's no other until the next `SetText`.
-- **A tap** selects exactly the place that was drawn in that row of that list, and closes the list. It's refused only if the list isn't one of the last 16 or had no such row. It then says which, and changes nothing. After an outcome, it does nothing and isn't refused.
-- **A hover** over rows holds the view for 1 s, and a tick is due by then. During the hold, no reply, failure, tick, hover or report of the same text redraws, unless it brings Enter's outcome. Afterwards the view is up to date, unless a row is highlighted. Apart from holding the view, a hover does just what a tick would ([resting.stet](proofs/resting.stet)).
-- **A dismissed list** is empty and idle. Nothing is sent, awaited or drawn, and no tick is due, until `SetText` or an arrow key starts a new search, with no highlight. Escape never gives an outcome, and Enter after it gives the text as typed at once. Leaving the box dismisses the list too, unless an Enter is waiting.
-- **Trying again.** A request that has already failed or run out of time never counts against the next edit or a new Enter, even if its tick is late. The edit isn't shown as failed, and Enter waits for the answer if it needs one, unless the list is dismissed. A second Enter during that wait doesn't try again.
-- **When typing stops,** the search has its suggestions or has failed within 400 ms plus the request timeout, unless the text is too short or too long to search for. It fails only if the text's own request fails or times out. A highlight or a hover holds the result back until it's over. The time limit is proved for a gateway that ticks when it's asked to, and for any replies, failures, hovers and arrow keys after the last edit ([waiting.stet](proofs/waiting.stet)). That a report of the same text doesn't put the search off is only tested.
-- **Exact names and whole labels.** A narrowed list has exact names first and whole labels next, with their apostrophes or without. So if it has an exact name, Enter's best match has that name, and if it has a whole label, the best match has that label or that name. It keeps the server's order in each group and among the rest, and neither loses nor repeats a match before it's cut to its rows. The server's answer for that very text keeps its order.
+- **Cut-short lists.** An answer that was cut short is never the answer for other text. Unless a row is highlighted, a list that's called complete has every match, if the server's complete answers did.
+- **The highlight** enters the list that the arrow key names, if that's one of the last 16 and the list isn't dismissed or closed, and moves by one row. No reply, failure, tick, hover or report of the same text then changes the view. Enter selects exactly the place that was drawn in that row.
+- **Enter with no highlight** gives the top of the text's answer, at once if that's in, and never a guess. It gives the text as typed only if the list is dismissed, the text has no words, the answer has no places, the text's own request fails or times out, or Enter's time is up with no answer.
+- **Enter's wait** ends in one outcome, unless an edit, a highlight, a tap or Escape calls it off. A tick is due by the first Enter's time limit. After that, the next event ends the wait, unless it's refused.
+- **Taps and outcomes.** A tap selects, or is refused and changes nothing, just as the rules above say. There's no outcome without an Enter or a tap. After one, the list stays closed and there's no other until the next `SetText`.
+- **A hover** over rows holds the view for 1 s, and a tick is due by then. Meanwhile no reply, failure, tick, hover or report of the same text redraws, unless it brings Enter's outcome. Afterwards the view is up to date, unless a row is highlighted. In all else, a hover is just a tick ([resting.stet](proofs/resting.stet)).
+- **A dismissed list** is empty and idle. Nothing is sent, awaited or drawn, and no tick is due, until `SetText` or an arrow key starts a new search, with no highlight. Escape dismisses it with no outcome, as does leaving the box unless an Enter is waiting. Enter then gives the text as typed at once.
+- **Trying again.** A request that has already failed or run out of time never counts against the next edit or a new Enter, even if its tick is late. That leaves out an Enter on a dismissed list, and a second Enter during a wait.
+- **When typing stops,** the search has its suggestions or has failed within 400 ms plus the request timeout, unless the text is too short or too long. It fails only if the text's own request fails or times out. A highlight or a hover holds the result back until it's over. The time limit is proved for a gateway that ticks when it's asked to, and for any replies, failures, hovers and arrow keys after the last edit ([waiting.stet](proofs/waiting.stet)).
 - **No index or sum goes out of range** in this project's Stet code, short of a counter overflowing. That leaves out the Unicode routines that it calls.
 
 ## What's only tested
-- Splitting text into words, folding case, accents and numerals, counting letters, joining words at apostrophes, where a name ends, and the rule for a match. So it's only tested that a place is found without its apostrophes, and that a name or a label typed in full matches its place. [spellings.tests](spellings.tests) types drawn labels in both spellings. That a numeral is never ignored is tested for each one in Unicode, in [words.tests](words.tests).
-- The rhythm, what counts as a paste, and just when a request is sent.
-- Which requests are canceled and that a Step says so, that at most 3 requests are in flight, and that a request is given all of its timeout.
-- That a failure is shown as soon as it's reported, unless the view is held.
-- That a whole run has the same outcomes, at the same times, with its hovers and without. [pointer.tests](pointer.tests) plays both, with no arrow keys or taps.
-- That a list which an arrow key brings back is called provisional.
-- Which guesses are shown, and that they keep their order through an edit.
-- That dropped places hold no memory. [load_test.go](hosts/go/load_test.go) compares a Session's bytes after replies of 100 to 20,000 places.
-- The Go package, including calls from several goroutines, and that the example above runs from a vendored copy. It checks text for UTF-8 on every call, and the settings once.
+- **Words.** Tests cover splitting text, folding case, accents and numerals, counting letters, joining at apostrophes, where a name ends, and the rule for a match. So it's only tested that a place is found without its apostrophes, that a name or a label typed in full matches its place, and that no numeral is ignored.
+- **Requests.** Tests cover the rhythm, what counts as a paste, just when a request is sent, and that a report of the same text doesn't put it off. They also cover which requests are canceled and that a Step says so, that at most 3 are in flight, and that each is given all of its timeout.
+- **The view.** Tests cover which guesses are shown, and that they keep their order through an edit. They check that the list empties when the text is cleared, too short or too long, that a failure is shown at once unless the view is held, and that a list which an arrow key brings back is called provisional.
+- **Hovers in a whole run.** [pointer.tests](pointer.tests) checks that a run with no arrow keys or taps has the same outcomes, at the same times, with its hovers and without.
+- **The Go package.** Its tests cover calls from several goroutines, that dropped places take no memory, and that the example above runs from a vendored copy. It checks text for UTF-8 on every call, and the settings once.
 
-[simulation.tests](simulation.tests) plays random travelers, who type, tap, hover and dismiss, with a lagging page, late timers and an unreliable server that ranks each request differently, and may give more places than are kept. After each event, a separate model says exactly what the view, the outcome and the cancels have to be.
+[simulation.tests](simulation.tests) plays random travelers with a lagging page, late timers and an unreliable server. After each event, a separate model says exactly what the view, the outcome and the cancels have to be.

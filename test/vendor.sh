@@ -12,23 +12,12 @@ for file in hosts/go/*; do
 done
 stet build --lib c typeahead.stet -o "$work/package/lib"
 
-example=$(sed -n '/^```go$/,/^```$/p' README.md | sed '/^```/d')
+# Prints the lines of README.md's code block in that language.
+block() { sed -n "/^\`\`\`$1\$/,/^\`\`\`\$/p" README.md | sed '/^```/d'; }
+
+block go > "$work/gateway/main.go"
+block text > "$work/gateway/expected"
 cd "$work/gateway"
-cat > main.go <<END
-package main
-
-import (
-	"fmt"
-	"time"
-
-	"typeahead"
-)
-
-func main() {
-$example
-}
-END
-printf '%s\n' "$example" | sed -n 's|.*fmt\.Println.* // ||p' > expected
 test -s expected
 
 go mod init gateway
