@@ -164,7 +164,7 @@ These hold for any events, in any order. They're about the Steps that the librar
 - **Late replies.** A reply that isn't awaited is ignored, and once an awaited one is in, no earlier one is awaited. Until the text has its answer, a reply can only bring that answer or add rows at the bottom. After that, no reply redraws the list, except to show an answer that a hover held back.
 - **Cut-short lists.** An answer that was cut short is never the answer for other text. Unless a row is highlighted, a list that's called complete has every match, if the server's complete answers did.
 - **The highlight** enters the list that the arrow key names, if that's one of the last 16 and the list isn't dismissed or closed, and moves by one row. No reply, failure, tick, hover or report of the same text then changes the view. Enter selects exactly the place that was drawn in that row.
-- **Enter with no highlight** gives the top of the text's answer, at once if that's in, and never a guess. It gives the text as typed only if the list is dismissed, the text has no words, the answer has no places, the text's own request fails or times out, or Enter's time is up with no answer.
+- **Enter with no highlight** gives the top of the text's answer, and never a guess. If that's on screen, or a hover is holding it back, Enter gives it at once. It gives the text as typed only if the list is dismissed, the text has no words, the answer has no places, the text's own request fails or times out, or Enter's time is up with no answer.
 - **Enter's wait** ends in one outcome, unless an edit, a highlight, a tap or Escape calls it off. A tick is due by the first Enter's time limit. After that, the next event ends the wait, unless it's refused.
 - **Taps and outcomes.** A tap selects, or is refused and changes nothing, just as the rules above say. There's no outcome without an Enter or a tap. After one, the list stays closed and there's no other until the next `SetText`.
 - **A hover** over rows holds the view for 1 s, and a tick is due by then. Meanwhile no reply, failure, tick, hover or report of the same text redraws, unless it brings Enter's outcome. Afterwards the view is up to date, unless a row is highlighted. In all else, a hover is just a tick ([resting.stet](proofs/resting.stet)).
